@@ -1,0 +1,18 @@
+# Notes
+
+## Open questions about the spec
+- **Which squares are "walking squares"?** Taken as doorways, marked aisles, and every square of every saved walk. Other floor counts as empty, so the sheet also complains of a booth that no finished walk uses.
+- **Does a voter overlook her own booth?** The square where she stands to mark doesn't count against that booth. It does count against other booths, and so does the rest of her walk against all of them. Someone who only passes through that square counts too.
+- **What is "the line", and what is its "exit"?** The line is the waiting squares, and each walk's way in as far as its first stop, since a queue backs up along that. The exit is each walk's way out, from its last stop to the door. They cross on any square that's in both.
+- **Do people block a view?** Each doubt is settled on the cautious side. Nobody's body ever hides a marking surface, but a waiting square does hide a box from staff.
+
+## Rules that must always hold
+1. A booth is called private only if no waiting, staff or walking square has a clear view of its marking surface.
+2. A ballot box is called watched only if a member of staff has a clear view of it.
+3. A walk passes only if she comes in by an entrance, makes every stop in the listed order, leaves by an exit, and never goes through a wall or furniture.
+4. No verdict is out of date: moving furniture rechecks every saved walk.
+5. The setup sheet marks every problem that remains, including each square where the line crosses the way out.
+6. Furniture never ends up in a wall, in a doorway or on other furniture.
+7. The evening's work isn't lost, and nor is an edit that someone else made to the plan.
+
+## Other rules
