@@ -1,0 +1,38 @@
+// The empty hall: its walls and doors, and what's marked on its floor.
+import ./grid { Square }
+
+// `symbol` stands for the ground in a plan's map.
+pub table Ground | symbol: Char {
+  floor          | '.'
+  wall           | '#'
+  entrance       | 'E'
+  exit           | 'X'
+  two_way_door   | 'D'
+  waiting        | 'w'
+  aisle          | ':'
+}
+
+// Most of a hall is plain floor, so `marks` holds only the other squares.
+pub type Hall {
+  pub readonly columns: Size,
+  pub readonly rows: Size,
+  pub readonly marks: Map<Square, Ground>,
+}
+  claim every square, _ in @marks { 1 <= square.column <= @columns and 1 <= square.row <= @rows }
+
+pub fn Hall.new(columns: Size, rows: Size) -> Hall { Hall { columns, rows, marks: Map() } }
+
+pub fn Hall.has(self, square: Square) -> Bool {
+  1 <= square.column <= @columns and 1 <= square.row <= @rows
+}
+
+// Everything beyond the map's edge counts as wall.
+pub fn Hall.ground(self, square: Square) -> Ground {
+  if @has(square) { @marks.get(square) else :floor } else { :wall }
+}
+
+pub fn Hall.set_ground(edit self, square: Square, ground: Ground) {
+  require @has(square)
+
+  if ground is :floor { _ = @marks.swap_remove(square) } else { @marks[square] = ground }
+}

@@ -1,0 +1,51 @@
+// voterwalk PLAN
+//
+// Walks a voter through a planned polling place.
+import cli
+import io
+import screen_io { ScreenIo }
+import system
+import terminal
+import extra/term_ui as ui
+import ./app { App }
+import ./plan_file
+import ./view
+
+// Walks a voter through the polling place in PLAN, to find what's wrong with it.
+data Options { plan: cli.File }
+
+Options is cli.Cli { plan as "PLAN" }
+
+// How long the program has to finish after a signal such as SIGTERM.
+const time_to_stop = 5s
+
+// Takes over the terminal, runs the view until it ends, and then puts the terminal back.
+fn run_on_screen(edit app: App) -> ui.Ending {
+  (ending, received) = terminal.full_screen(time_to_stop, screen => with ScreenIo = screen.io() {
+    ui.run(edit app, (edit draft, edit provider) => with ui.View = edit provider {
+      view.show(edit draft)
+    })
+  })
+
+  // If a signal stopped the program, it exits by that signal once main has returned.
+  if received is some(signal) { Signals.exit_with_signal(signal) }
+  ending
+}
+
+fn main() -> u8 {
+  options = cli.read<Options>("voterwalk") catch e { return cli.report(e) }
+  text = io.read_text(options.plan.path()) catch e { return io.report(1, "voterwalk: {e}") }
+  plan = plan_file.parse(text) catch mistake {
+    return io.report(1, "voterwalk: {system.unquoted_line(mistake.text())}")
+  }
+
+  var app = App.new(plan)
+  ending = run_on_screen(edit app) catch e {
+    return io.report(1, "voterwalk: can't use the terminal: {e}")
+  }
+
+  match ending {
+    :quit => 0
+    :interrupted => 130  // as a shell reports Ctrl-C
+  }
+}

@@ -1,0 +1,56 @@
+// A picture of the hall from above. A square is two characters wide, which makes it look square.
+import extra/tui { Frame, Style }
+import ./grid { Square }
+import ./hall { Ground, Hall }
+
+pub data Tile { glyph: Text, style: Style = Style {} }
+
+// The part of the hall that's drawn.
+pub data Window { corner: Square, columns: Int, rows: Int }
+
+pub table ground_tile(ground: Ground) -> Tile {
+  :floor        => Tile { glyph: "· ", style: Style { dim: true } }
+  :wall         => Tile { glyph: "██", style: Style { dim: true } }
+  :entrance     => Tile { glyph: "IN", style: Style { color: :green, bold: true } }
+  :exit         => Tile { glyph: "EX", style: Style { color: :green, bold: true } }
+  :two_way_door => Tile { glyph: "IO", style: Style { color: :green, bold: true } }
+  :waiting      => Tile { glyph: "w ", style: Style { color: :yellow } }
+  :aisle        => Tile { glyph: "::", style: Style { dim: true } }
+}
+
+// The width of the row numbers, with a space after them.
+fn margin(hall: Hall) -> Int { "{hall.rows}".size + 1 }
+
+// Returns the characters and lines that the whole hall takes, with its rulers.
+pub fn full_size(hall: Hall) -> (Int, Int) { (margin(hall) + 2 * hall.columns, 1 + hall.rows) }
+
+// Returns as much of the hall as fits in the frame, with `center` as near the middle as it can be.
+pub fn window_around(hall: Hall, center: Square, frame: Frame) -> Window {
+  columns = min(hall.columns, max(frame.columns - margin(hall), 0) / 2)
+  rows = min(hall.rows, max(frame.rows - 1, 0))
+  corner = Square {
+    column: (center.column - columns / 2).clamp(1, hall.columns - columns + 1),
+    row: (center.row - rows / 2).clamp(1, hall.rows - rows + 1),
+  }
+
+  Window { corner, columns, rows }
+}
+
+// Draws each square in the window as `tile_at` says, with column and row numbers around them.
+pub fn draw(edit frame: Frame, hall: Hall, window: Window, tile_at: fn(Square) -> Tile) {
+  left = margin(hall)
+  ruler = Style { dim: true }
+  for across in 0..window.columns {
+    column = window.corner.column + across
+    if column % 2 == 1 { frame.put(left + 2 * across, 0, "{column}", ruler) }
+  }
+
+  for down in 0..window.rows {
+    row = window.corner.row + down
+    frame.put(0, 1 + down, "{row}".pad_start(left - 1), ruler)
+    for across in 0..window.columns {
+      tile = tile_at(Square { column: window.corner.column + across, row })
+      frame.put(left + 2 * across, 1 + down, tile.glyph, tile.style)
+    }
+  }
+}

@@ -1,0 +1,4 @@
+// Everything that a plan's file holds.
+import ./hall { Hall }
+
+pub data Plan { title: Text, notes: List<Text>, hall: Hall }
