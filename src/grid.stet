@@ -6,3 +6,22 @@ pub data Square { column: Int, row: Int }
 pub Square is Shown {
   fn text(self) -> Text { "{@column},{@row}" }
 }
+
+// These are in clockwise order, and north is the top of the screen.
+pub table Direction | across: Int | down: Int | arrow: Char {
+  north             | 0           | -1        | '^'
+  east              | 1           | 0         | '>'
+  south             | 0           | 1         | 'v'
+  west              | -1          | 0         | '<'
+}
+
+pub table clockwise(direction: Direction) -> Direction {
+  :north => :east
+  :east  => :south
+  :south => :west
+  :west  => :north
+}
+
+pub fn Square.toward(self, direction: Direction) -> Square {
+  Square { column: @column + direction.across, row: @row + direction.down }
+}

@@ -12,6 +12,8 @@ pub table Ground | symbol: Char {
   aisle          | ':'
 }
 
+pub fn Ground.is_door(self) -> Bool { self is :entrance | :exit | :two_way_door }
+
 // Most of a hall is plain floor, so `marks` holds only the other squares.
 pub type Hall {
   pub readonly columns: Size,

@@ -1,14 +1,16 @@
 // A picture of the hall from above. A square is two characters wide, which makes it look square.
 import extra/tui { Frame, Style }
+import ./furniture { Piece }
 import ./grid { Square }
 import ./hall { Ground, Hall }
+import ./room { Room }
 
 pub data Tile { glyph: Text, style: Style = Style {} }
 
 // The part of the hall that's drawn.
 pub data Window { corner: Square, columns: Int, rows: Int }
 
-pub table ground_tile(ground: Ground) -> Tile {
+table ground_tile(ground: Ground) -> Tile {
   :floor        => Tile { glyph: "· ", style: Style { dim: true } }
   :wall         => Tile { glyph: "██", style: Style { dim: true } }
   :entrance     => Tile { glyph: "IN", style: Style { color: :green, bold: true } }
@@ -16,6 +18,29 @@ pub table ground_tile(ground: Ground) -> Tile {
   :two_way_door => Tile { glyph: "IO", style: Style { color: :green, bold: true } }
   :waiting      => Tile { glyph: "w ", style: Style { color: :yellow } }
   :aisle        => Tile { glyph: "::", style: Style { dim: true } }
+}
+
+fn piece_tile(piece: Piece) -> Tile {
+  match piece.kind {
+    :desk => Tile { glyph: "D{piece.facing.arrow}", style: Style { color: :blue, bold: true } }
+    :booth => Tile {
+      glyph: "{initial(piece)}{piece.facing.arrow}",
+      style: Style { color: :cyan, bold: true },
+    }
+    :box => Tile { glyph: "[]", style: Style { color: :magenta, bold: true } }
+    :screen => Tile { glyph: "▒▒", style: Style { color: :cyan } }
+    :staff => Tile { glyph: "S ", style: Style { color: :blue, bold: true } }
+  }
+}
+
+// Only ASCII is sure to be one character wide.
+fn initial(piece: Piece) -> Str {
+  if piece.name.is_ascii() { piece.name.first_bytes(1) } else { "B" }
+}
+
+pub fn room_tile(room: Room, square: Square) -> Tile {
+  index = room.piece_at(square) else return ground_tile(room.hall.ground(square))
+  piece_tile(room.pieces[index])
 }
 
 // The width of the row numbers, with a space after them.

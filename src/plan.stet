@@ -1,4 +1,4 @@
 // Everything that a plan's file holds.
-import ./hall { Hall }
+import ./room { Room }
 
-pub data Plan { title: Text, notes: List<Text>, hall: Hall }
+pub data Plan { title: Text, notes: List<Text>, room: Room }

@@ -1,7 +1,9 @@
 // The text of a plan, which volunteers write by hand. README.md describes it.
-import ./grid { Square }
+import ./furniture { Kind, Length, Piece }
+import ./grid { Direction, Square }
 import ./hall { Ground, Hall }
 import ./plan { Plan }
+import ./room { Room }
 
 // `line` is none if the mistake is something that the plan leaves out.
 pub data Mistake { line: Int?, message: Text }
@@ -24,7 +26,7 @@ pub fn parse(text: Str) -> Plan {
   start = lines.find_where(line => line.keyword == "map") else fail missing("map")
   length = lines[start..].find_where(line => line.keyword == "end")
     else fail lines[start].mistake("the map needs a line after it that says end")
-  hall = parse_map(lines[start], lines[start + 1..start + length])
+  var room = Room.new(parse_map(lines[start], lines[start + 1..start + length]))
 
   var title: Text? = none, notes = List<Text>()
   for line in lines[..start] + lines[start + length + 1..] {
@@ -32,11 +34,11 @@ pub fn parse(text: Str) -> Plan {
       "title" if title is none => title = line.rest
       "note" => notes.push(line.rest)
       "title" | "map" => fail line.mistake("the plan already has a {line.keyword}")
-      else => fail line.mistake("a line can't begin with {line.keyword}")
+      else => add_piece(edit room, line)
     }
   }
 
-  Plan { title: title else fail missing("title"), notes, hall }
+  Plan { title: title else fail missing("title"), notes, room }
 }
 
 // Leaves out blank lines, and makes the space between words a single one.
@@ -77,4 +79,46 @@ fn parse_map(heading: Line, rows: [Line]) -> Hall {
   }
 
   hall
+}
+
+// Reads a line such as "desk Register at 4,2 facing south length 3".
+fn add_piece(edit room: Room, line: Line) {
+  kind =
+    Kind.from_name(line.keyword) else fail line.mistake("a line can't begin with {line.keyword}")
+  words = line.rest.words().list()
+  word_count = 3 + (if kind.has_front { 2 } else { 0 }) + (if kind.is_long { 2 } else { 0 })
+  if words.size != word_count or words[1] != "at" { fail line.mistake(usage(kind)) }
+
+  var piece = Piece { kind, name: words[0], at: parse_square(line, room.hall, words[2]) }
+  if kind.has_front {
+    ("facing", some(facing)) =
+      (words[3], Direction.from_name(words[4])) else fail line.mistake(usage(kind))
+    piece.facing = facing
+  }
+
+  if kind.is_long {
+    ("length", some(length)) = (words[5], words[6].to_int()) else fail line.mistake(usage(kind))
+    piece.length = Length.of(length) else fail line.mistake("a length is 1 or more")
+  }
+
+  if room.pieces.any(other => other.name == piece.name) or Kind.from_name(piece.name) is not none {
+    fail line.mistake("the name {piece.name} is taken")
+  }
+
+  label = piece.label()
+  room.add(piece) catch obstacle { fail line.mistake("{label} runs into {obstacle}") }
+}
+
+fn usage(kind: Kind) -> Text {
+  facing = if kind.has_front { " facing north|east|south|west" } else { "" }
+  length = if kind.is_long { " length SQUARES" } else { "" }
+  "expected {kind.name} NAME at COLUMN,ROW{facing}{length}"
+}
+
+fn parse_square(line: Line, hall: Hall, word: Str) -> Square {
+  numbers = word.split(',').map(part => part.to_int())
+  [some(column), some(row)] = numbers else fail line.mistake("expected COLUMN,ROW, not {word}")
+  square = Square { column, row }
+  if not hall.has(square) { fail line.mistake("{square} isn't on the map") }
+  square
 }

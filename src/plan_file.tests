@@ -8,10 +8,10 @@ fn mistake_in(text: Str) -> Text {
 test "a plan has a title, notes and a map" {
   plan = parse(small)
   expect plan.title == "Room 4" and plan.notes == ["Mind the step."]
-  expect plan.hall.columns == 3 and plan.hall.rows == 2
-  expect plan.hall.ground(Square { column: 2, row: 1 }) == :entrance
-  expect plan.hall.ground(Square { column: 3, row: 2 }) == :floor
-  expect plan.hall.ground(Square { column: 4, row: 2 }) == :wall
+  expect plan.room.hall.columns == 3 and plan.room.hall.rows == 2
+  expect plan.room.hall.ground(Square { column: 2, row: 1 }) == :entrance
+  expect plan.room.hall.ground(Square { column: 3, row: 2 }) == :floor
+  expect plan.room.hall.ground(Square { column: 4, row: 2 }) == :wall
 }
 
 test "what a Windows editor adds makes no difference" {
@@ -30,6 +30,35 @@ test "a mistake in the map or the headings is named, with its line" {
   expect mistake_in("title Again\n" + small) == "line 2: the plan already has a title"
   expect mistake_in("piano\n" + small) == "line 1: a line can't begin with piano"
   expect mistake_in("note \x1b[2J\n" + small) == "line 1: there's a control character"
+}
+
+test "furniture has a name, a place, and for some kinds a front and a length" {
+  expect parse(small + "desk Register at 2,2 facing north length 2").room.pieces == [
+    Piece {
+      kind: :desk,
+      name: "Register",
+      at: Square { column: 2, row: 2 },
+      facing: :north,
+      length: 2,
+    },
+  ]
+}
+
+test "a mistake in the furniture is named" {
+  for (line, message) in [
+    ("box", "expected box NAME at COLUMN,ROW"),
+    ("booth 1 at 2,2 facing up", "expected booth NAME at COLUMN,ROW facing north|east|south|west"),
+    ("box A at 2", "expected COLUMN,ROW, not 2"),
+    ("box A at -9223372036854775808,1", "-9223372036854775808,1 isn't on the map"),
+    ("box A at 2,1", "box A runs into a doorway"),
+    ("box A at 3,2", "box A runs into staff Jo"),
+    ("box Jo at 2,2", "the name Jo is taken"),
+    ("box desk at 2,2", "the name desk is taken"),
+    ("screen A at 2,2 facing east length 0", "a length is 1 or more"),
+    ("screen A at 2,2 facing east length 9223372036854775807", "screen A runs into a wall"),
+  ] {
+    expect mistake_in("{small}staff Jo at 3,2\n{line}") == "line 8: {message}"
+  }
 }
 
 test "no text makes the reader panic" (before: Text, after: Text) {

@@ -7,11 +7,11 @@ import ./picture
 
 // This runs again after every key or timer, so the state changes only inside a handler.
 pub fn show(edit app: App) {
-  hall = app.plan.hall
+  hall = app.plan.room.hall
   ui.label(app.plan.title, style: Style { bold: true })
   ui.canvas((edit frame) => {
     window = picture.window_around(hall, Square { column: 1, row: 1 }, frame)
-    picture.draw(edit frame, hall, window, square => picture.ground_tile(hall.ground(square)))
+    picture.draw(edit frame, hall, window, square => picture.room_tile(app.plan.room, square))
   })
 
   if ui.is_pressed(:char('q'), help: "quit") { ui.quit() }

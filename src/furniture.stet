@@ -1,0 +1,56 @@
+// The things that can be moved. Staff count among them, since each has a chair.
+import ./grid { Direction, Square }
+
+// Nobody can see past what's tall. What isn't long covers one square.
+pub table Kind | is_tall: Bool | is_long: Bool | has_front: Bool {
+  desk         | false         | true          | true
+  booth        | true          | false         | true
+  box          | false         | false         | false
+  screen       | true          | true          | true
+  staff        | false         | false         | false
+}
+
+pub type Length = Int where it >= 1
+
+// `at` is its top or left end. A voter stands on the side that it's `facing`, and it runs at right
+// angles to that.
+pub data Piece {
+  kind: Kind,
+  name: Text,
+  at: Square,
+  facing: Direction = :south,
+  length: Length = 1,
+}
+
+pub fn Piece.label(self) -> Text { "{@kind.name} {@name}" }
+
+pub fn Piece.runs_east(self) -> Bool { @facing is :north | :south }
+
+// Returns the square that's `offset` along the piece.
+pub fn Piece.square(self, offset: Int) -> Square {
+  if @runs_east() {
+    Square { column: @at.column + offset, row: @at.row }
+  } else {
+    Square { column: @at.column, row: @at.row + offset }
+  }
+}
+
+pub spec fn occupies(piece: Piece, square: Square) -> Bool {
+  if piece.facing is :north | :south {
+    square.row == piece.at.row and 0 <= square.column - piece.at.column < piece.length
+  } else {
+    square.column == piece.at.column and 0 <= square.row - piece.at.row < piece.length
+  }
+}
+
+pub fn Piece.covers(self, square: Square) -> Bool {
+  claim result == occupies(self, square)
+
+  across = square.column - @at.column
+  down = square.row - @at.row
+  if @runs_east() {
+    down == 0 and 0 <= across < @length
+  } else {
+    across == 0 and 0 <= down < @length
+  }
+}

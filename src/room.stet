@@ -1,0 +1,70 @@
+// The hall with its furniture in it.
+import ./furniture { Piece, occupies }
+import ./grid { Square }
+import ./hall { Hall }
+
+pub type Room { pub readonly hall: Hall, pub readonly pieces: List<Piece> }
+  // No furniture is in a wall, in a doorway or on other furniture.
+  claim every index in 0..@pieces.size { fits(@hall, @pieces, index, @pieces[index]) }
+
+// Whether the piece has space, if it takes the place of the one at `index`.
+pub spec fn fits(hall: Hall, pieces: [Piece], index: Int, piece: Piece) -> Bool {
+  every square: Square {
+    if occupies(piece, square) { is_vacant(hall, pieces, index, square) }
+  }
+}
+
+spec fn is_vacant(hall: Hall, pieces: [Piece], index: Int, square: Square) -> Bool {
+  hall.ground(square) is :floor | :waiting | :aisle
+    and every other in 0..pieces.size { other == index or not occupies(pieces[other], square) }
+}
+
+// What's in the way.
+pub type Obstacle = wall | doorway | piece(Text)
+
+pub Obstacle is Shown {
+  fn text(self) -> Text {
+    match self {
+      :wall => "a wall"
+      :doorway => "a doorway"
+      :piece(label) => label
+    }
+  }
+}
+
+pub fn Room.new(take hall: Hall) -> Room { Room { hall, pieces: [] } }
+
+pub fn Room.piece_at(self, square: Square) -> Size? {
+  @pieces.find_where(piece => piece.covers(square))
+}
+
+pub fn Room.add(edit self, take piece: Piece) {
+  @check_space(@pieces.size, piece)
+  @pieces.push(piece)
+}
+
+// Puts a piece that has been moved or turned in place of the one at `index`.
+pub fn Room.replace(edit self, index: Size, take piece: Piece) {
+  require index < @pieces.size
+
+  claim succeeds == fits(old @hall, old @pieces, index, piece)
+  claim if succeeds { @pieces[index] == piece } else { identical(self, old self) }
+
+  @check_space(index, piece)
+  @pieces[index] = piece
+}
+
+// Fails with the first obstacle under the piece, other than the piece at `index`.
+fn Room.check_space(self, index: Size, piece: Piece) {
+  claim succeeds == fits(@hall, @pieces, index, piece)
+
+  for offset in 0..piece.length {
+    square = piece.square(offset)
+    ground = @hall.ground(square)
+    if ground is :wall { fail Obstacle.wall }
+    if ground.is_door() { fail Obstacle.doorway }
+    if @piece_at(square) is some(other) and other != index {
+      fail Obstacle.piece(@pieces[other].label())
+    }
+  }
+}

@@ -1,0 +1,35 @@
+import ./plan_file
+
+fn furnished() -> Room {
+  plan_file.parse("""
+    title Test
+    map
+    #####
+    E.w.#
+    #...#
+    #####
+    end
+    desk A at 2,3 facing north length 2
+    box B at 4,2
+    """).room
+}
+
+fn desk_at(column: Int, row: Int) -> Piece {
+  Piece { ..furnished().pieces[0], at: Square { column, row } }
+}
+
+test "a piece can move onto squares that it already covers, or onto the line" {
+  var room = furnished()
+  room.replace(0, desk_at(3, 3))
+  expect room.piece_at(Square { column: 4, row: 3 }) == 0
+  expect room.piece_at(Square { column: 2, row: 3 }) is none
+  room.replace(0, desk_at(2, 2))
+}
+
+test "a move that's refused names what's in the way" {
+  var room = furnished()
+  expect room.replace(0, desk_at(4, 3)) fails :wall
+  expect room.replace(0, desk_at(1, 2)) fails :doorway
+  expect room.replace(0, desk_at(3, 2)) fails :piece("box B")
+  expect room == furnished()
+}
