@@ -25,3 +25,7 @@ pub table clockwise(direction: Direction) -> Direction {
 pub fn Square.toward(self, direction: Direction) -> Square {
   Square { column: @column + direction.across, row: @row + direction.down }
 }
+
+pub fn Square.away_from(self, direction: Direction) -> Square {
+  Square { column: @column - direction.across, row: @row - direction.down }
+}

@@ -12,7 +12,9 @@ pub table Ground | symbol: Char {
   aisle          | ':'
 }
 
-pub fn Ground.is_door(self) -> Bool { self is :entrance | :exit | :two_way_door }
+pub fn Ground.is_entrance(self) -> Bool { self is :entrance | :two_way_door }
+pub fn Ground.is_exit(self) -> Bool { self is :exit | :two_way_door }
+pub fn Ground.is_door(self) -> Bool { @is_entrance() or @is_exit() }
 
 // Most of a hall is plain floor, so `marks` holds only the other squares.
 pub type Hall {

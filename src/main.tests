@@ -5,7 +5,7 @@ import unix { FakeTerminal }
 
 fn disk_with_plan() -> FakeDisk {
   var disk = FakeDisk.new()
-  disk.files["hall.plan"] = copy "title Room 4\nmap\n#E#\nXw.\nend".bytes
+  disk.files["hall.plan"] = copy "title Room 4\nmap\n#E#\nXw.\nend\nbox A at 3,2\nstops A".bytes
   disk
 }
 

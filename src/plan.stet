@@ -1,4 +1,13 @@
 // Everything that a plan's file holds.
 import ./room { Room }
+import ./route { Stop }
+import ./walk { Walk }
 
-pub data Plan { title: Text, notes: List<Text>, room: Room }
+// Each version of a plan shares the walks that haven't changed since the one before.
+pub data Plan {
+  title: Text,
+  notes: List<Text>,
+  room: Room,
+  stops: List<Stop>,
+  walks: List<Frozen<Walk>>,
+}

@@ -4,6 +4,10 @@ import ./grid { Direction, Square }
 import ./hall { Ground, Hall }
 import ./plan { Plan }
 import ./room { Room }
+import ./route { Stop }
+import ./walk { Walk }
+
+const stop_symbol = '*'
 
 // `line` is none if the mistake is something that the plan leaves out.
 pub data Mistake { line: Int?, message: Text }
@@ -29,16 +33,28 @@ pub fn parse(text: Str) -> Plan {
   var room = Room.new(parse_map(lines[start], lines[start + 1..start + length]))
 
   var title: Text? = none, notes = List<Text>()
+  var stops: Line? = none, walks = List<Frozen<Walk>>()
   for line in lines[..start] + lines[start + length + 1..] {
     match line.keyword {
       "title" if title is none => title = line.rest
       "note" => notes.push(line.rest)
-      "title" | "map" => fail line.mistake("the plan already has a {line.keyword}")
+      "stops" if stops is none => stops = line
+      "walk" => walks.push(Frozen.of(parse_walk(line, room.hall, walks)))
+      "title" | "map" | "stops" => fail line.mistake("the plan already has a {line.keyword} line")
       else => add_piece(edit room, line)
     }
   }
 
-  Plan { title: title else fail missing("title"), notes, room }
+  if not room.hall.marks.any((_, ground) => ground.is_entrance()) { fail missing("entrance") }
+  if not room.hall.marks.any((_, ground) => ground.is_exit()) { fail missing("exit") }
+
+  Plan {
+    title: title else fail missing("title"),
+    notes,
+    stops: parse_stops(stops else fail missing("stops"), room),
+    room,
+    walks,
+  }
 }
 
 // Leaves out blank lines, and makes the space between words a single one.
@@ -121,4 +137,42 @@ fn parse_square(line: Line, hall: Hall, word: Str) -> Square {
   square = Square { column, row }
   if not hall.has(square) { fail line.mistake("{square} isn't on the map") }
   square
+}
+
+// Reads a line such as "stops Register booth box".
+fn parse_stops(line: Line, room: Room) -> List<Stop> {
+  var stops = List<Stop>()
+  for word in line.rest.words() {
+    stop: Stop = if Kind.from_name(word) is some(kind) { :any_of(kind) } else { :named(word) }
+    if not room.pieces.any(piece => stop.accepts(piece)) {
+      fail line.mistake("{word} isn't a desk, a booth or a box in this plan")
+    }
+
+    stops.push(stop)
+  }
+
+  if stops.is_empty() { fail line.mistake("no stops are listed") }
+  stops
+}
+
+// Reads a line such as "walk Ada from 1,5 >>*^^>*". It needn't suit the furniture.
+fn parse_walk(line: Line, hall: Hall, earlier: [Frozen<Walk>]) -> Walk {
+  words = line.rest.words().list()
+  [name, "from", start, ..] =
+    words else fail line.mistake("expected walk NAME from COLUMN,ROW MOVES")
+  if earlier.any(other => other.name == name) { fail line.mistake("the name {name} is taken") }
+
+  var walk = Walk.new(name, parse_square(line, hall, start))
+  for symbol in words[3..].join("").chars {
+    if symbol == stop_symbol {
+      walk.make_stop()
+    } else {
+      walk.go(
+        Direction.all.first_where(direction => direction.arrow == symbol)
+          else fail line.mistake("a move is one of ^ > v < *, not {symbol}")
+      )
+    }
+  }
+
+  walk
 }

@@ -1,4 +1,5 @@
-const small = "title Room 4\nnote Mind the step.\nmap\n#E#\nXw.\nend\n"
+const small =
+  "title Room 4\nnote Mind the step.\nmap\n#E##\nXw..\n....\nend\nbox Main at 1,3\nstops box\n"
 
 fn mistake_in(text: Str) -> Text {
   _ = parse(text) catch mistake { return "{mistake}" }
@@ -8,10 +9,10 @@ fn mistake_in(text: Str) -> Text {
 test "a plan has a title, notes and a map" {
   plan = parse(small)
   expect plan.title == "Room 4" and plan.notes == ["Mind the step."]
-  expect plan.room.hall.columns == 3 and plan.room.hall.rows == 2
+  expect plan.room.hall.columns == 4 and plan.room.hall.rows == 3
   expect plan.room.hall.ground(Square { column: 2, row: 1 }) == :entrance
   expect plan.room.hall.ground(Square { column: 3, row: 2 }) == :floor
-  expect plan.room.hall.ground(Square { column: 4, row: 2 }) == :wall
+  expect plan.room.hall.ground(Square { column: 5, row: 2 }) == :wall
 }
 
 test "what a Windows editor adds makes no difference" {
@@ -27,13 +28,13 @@ test "a mistake in the map or the headings is named, with its line" {
   expect mistake_in("map\n..\n.\nend")
     == "line 3: each row of the map needs 2 squares, with no spaces"
   expect mistake_in("map\n.é\nend") == "line 2: é isn't one of the map's symbols"
-  expect mistake_in("title Again\n" + small) == "line 2: the plan already has a title"
+  expect mistake_in("title Again\n" + small) == "line 2: the plan already has a title line"
   expect mistake_in("piano\n" + small) == "line 1: a line can't begin with piano"
   expect mistake_in("note \x1b[2J\n" + small) == "line 1: there's a control character"
 }
 
 test "furniture has a name, a place, and for some kinds a front and a length" {
-  expect parse(small + "desk Register at 2,2 facing north length 2").room.pieces == [
+  expect parse(small + "desk Register at 2,2 facing north length 2").room.pieces[1..] == [
     Piece {
       kind: :desk,
       name: "Register",
@@ -44,7 +45,7 @@ test "furniture has a name, a place, and for some kinds a front and a length" {
   ]
 }
 
-test "a mistake in the furniture is named" {
+test "a mistake in the furniture or a walk is named" {
   for (line, message) in [
     ("box", "expected box NAME at COLUMN,ROW"),
     ("booth 1 at 2,2 facing up", "expected booth NAME at COLUMN,ROW facing north|east|south|west"),
@@ -52,13 +53,26 @@ test "a mistake in the furniture is named" {
     ("box A at -9223372036854775808,1", "-9223372036854775808,1 isn't on the map"),
     ("box A at 2,1", "box A runs into a doorway"),
     ("box A at 3,2", "box A runs into staff Jo"),
+    ("walk Ada", "expected walk NAME from COLUMN,ROW MOVES"),
+    ("walk Ada from 2,1 v?", "a move is one of ^ > v < *, not ?"),
     ("box Jo at 2,2", "the name Jo is taken"),
     ("box desk at 2,2", "the name desk is taken"),
     ("screen A at 2,2 facing east length 0", "a length is 1 or more"),
     ("screen A at 2,2 facing east length 9223372036854775807", "screen A runs into a wall"),
   ] {
-    expect mistake_in("{small}staff Jo at 3,2\n{line}") == "line 8: {message}"
+    expect mistake_in("{small}staff Jo at 3,2\n{line}") == "line 11: {message}"
   }
+}
+
+test "a plan needs its doors and its stops, and each walk a name of its own" {
+  expect mistake_in(small.replace("E", "#")) == "the plan has no entrance"
+  expect mistake_in(small.replace("X", "#")) == "the plan has no exit"
+  expect mistake_in(small.replace("X", "#").replace("E", "D")) == "none"
+  expect mistake_in(small.replace("stops box", "")) == "the plan has no stops"
+  expect mistake_in(small.replace("stops box", "stops")) == "line 9: no stops are listed"
+  expect mistake_in(small.replace("stops box", "stops Jo\nstaff Jo at 3,2"))
+    == "line 9: Jo isn't a desk, a booth or a box in this plan"
+  expect mistake_in(small + "walk Ada from 2,1\n".repeat(2)) == "line 11: the name Ada is taken"
 }
 
 test "no text makes the reader panic" (before: Text, after: Text) {

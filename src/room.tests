@@ -5,12 +5,13 @@ fn furnished() -> Room {
     title Test
     map
     #####
-    E.w.#
+    D.w.#
     #...#
     #####
     end
     desk A at 2,3 facing north length 2
     box B at 4,2
+    stops box
     """).room
 }
 

@@ -28,10 +28,10 @@ test "every short line touches just the squares that points along it do" {
   }
 }
 
-// Returns a map of a 7 by 5 hall, with a * on each square that can see the first piece.
+// Returns the top five rows of a hall, with a * on each square that can see the first piece.
 fn viewpoints(middle_row: Str, furniture: Str) -> Text {
-  map = ".......\n.......\n{middle_row}\n.......\n......."
-  room = plan_file.parse("title Test\nmap\n{map}\nend\n{furniture}").room
+  map = ".......\n.......\n{middle_row}\n.......\n.......\nD......"
+  room = plan_file.parse("title Test\nmap\n{map}\nend\n{furniture}\nbox Z at 7,6\nstops Z").room
   piece = room.pieces[0]
   rows = List.filled_by(
     5,

@@ -1,0 +1,95 @@
+// The stops that a voter has to make, and whether a walk makes them.
+import ./furniture { Kind, Piece }
+import ./grid { Direction, Square }
+import ./room { Room }
+import ./walk { Step, Walk }
+
+// A stop is at any piece of some kind, or at the one with a name.
+pub type Stop = any_of(Kind) | named(Text)
+
+pub fn Stop.accepts(self, piece: Piece) -> Bool {
+  piece.kind is :desk | :booth | :box and match self {
+    :any_of(kind) => piece.kind == kind
+    :named(name) => piece.name == name
+  }
+}
+
+pub fn Stop.label(self, room: Room) -> Text {
+  if self is :any_of(kind) { return "a {kind.name}" }
+  piece = room.pieces.first_where(each => @accepts(each)) else panic("a stop names a piece")
+  piece.label()
+}
+
+// Whether she can make the stop at this piece, from this square. She uses a desk or a booth from
+// the front, and a box from any side.
+pub fn Stop.is_served(self, piece: Piece, square: Square) -> Bool {
+  @accepts(piece)
+    and if piece.kind.has_front {
+      piece.covers(square.away_from(piece.facing))
+    } else {
+      Direction.all.any(side => piece.covers(square.toward(side)))
+    }
+}
+
+pub fn Stop.can_be_made(self, room: Room, square: Square) -> Bool {
+  room.pieces.any(piece => @is_served(piece, square))
+}
+
+pub type Fault = not_an_entrance | blocked | misses(stop: Size) | extra_stop
+
+// An unfinished walk is right as far as it goes. A broken one is right until its `step`.
+pub type Outcome = finished | unfinished | broken(step: Size, fault: Fault)
+
+spec fn is_allowed(room: Room, stops: [Stop], steps: [Step], index: Int) -> Bool {
+  step = steps[index]
+  made = steps[..index].count(earlier => earlier.is_stop)
+  room.hall.ground(step.at) is not :wall
+    and not room.pieces.any(piece => piece.covers(step.at))
+    and (index > 0 or room.hall.ground(step.at) is :entrance | :two_way_door)
+    and (not step.is_stop or (made < stops.size and stops[made].can_be_made(room, step.at)))
+}
+
+// Whether she comes in by an entrance, keeps out of the walls and the furniture, makes every stop
+// in order and no other, and ends at an exit.
+pub spec fn passes(room: Room, stops: [Stop], steps: [Step]) -> Bool {
+  (every index in 0..steps.size { is_allowed(room, stops, steps, index) })
+    and steps.count(step => step.is_stop) == stops.size
+    and steps.last() is some(last)
+    and room.hall.ground(last.at) is :exit | :two_way_door
+}
+
+// Replays the walk in the room as it's now arranged.
+pub fn replay(room: Room, stops: [Stop], walk: Walk) -> Outcome {
+  claim (result is :finished) == passes(room, stops, walk.steps)
+  claim if result is :broken(first, _) {
+    first < walk.steps.size
+      and not is_allowed(room, stops, walk.steps, first)
+      and every index in 0..first { is_allowed(room, stops, walk.steps, index) }
+  } else {
+    every index in 0..walk.steps.size { is_allowed(room, stops, walk.steps, index) }
+  }
+
+  if not room.hall.ground(walk.steps[0].at).is_entrance() { return :broken(0, :not_an_entrance) }
+
+  var made: Size = 0
+  for index, step in walk.steps {
+    invariant made == walk.steps[..index].count(earlier => earlier.is_stop)
+    invariant every earlier in 0..index { is_allowed(room, stops, walk.steps, earlier) }
+
+    if room.hall.ground(step.at) is :wall or room.piece_at(step.at) is not none {
+      return :broken(index, :blocked)
+    }
+
+    if step.is_stop {
+      next = stops.get(made) else return :broken(index, :extra_stop)
+      if not next.can_be_made(room, step.at) { return :broken(index, :misses(made)) }
+      made += 1
+    }
+  }
+
+  if made == stops.size and room.hall.ground(walk.end()).is_exit() {
+    :finished
+  } else {
+    :unfinished
+  }
+}

@@ -1,0 +1,32 @@
+// Where one voter goes. A walk knows nothing of the room, so it outlives any move of the furniture.
+import ./grid { Direction, Square }
+
+// She either comes onto the square, or makes her next stop where she's already standing.
+pub data Step { at: Square, is_stop: Bool = false }
+
+pub type Walk { pub readonly name: Text, pub readonly steps: List<Step> }
+  claim @steps.size > 0 and not @steps[0].is_stop
+  // She never jumps, so she can't get past a wall without stepping on it.
+  claim every index in 1..@steps.size { follows(@steps[index - 1], @steps[index]) }
+
+spec fn follows(before: Step, after: Step) -> Bool {
+  distance = (after.at.column - before.at.column).abs() + (after.at.row - before.at.row).abs()
+  distance == if after.is_stop { 0 } else { 1 }
+}
+
+pub fn Walk.new(name: Str, start: Square) -> Walk { Walk { name, steps: [Step { at: start }] } }
+
+pub fn Walk.end(self) -> Square { @steps[@steps.size - 1].at }
+
+pub fn Walk.go(edit self, direction: Direction) {
+  @steps.push(Step { at: @end().toward(direction) })
+}
+
+pub fn Walk.make_stop(edit self) { @steps.push(Step { at: @end(), is_stop: true }) }
+
+// Drops the steps after this one.
+pub fn Walk.cut_after(edit self, step: Size) { @steps.truncate(step + 1) }
+
+pub fn Walk.stops_made_by(self, step: Size) -> Size {
+  @steps[..step + 1].count(each => each.is_stop)
+}
