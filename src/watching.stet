@@ -1,0 +1,131 @@
+// Who is placed to see each booth and each ballot box.
+import ./furniture { Piece }
+import ./grid { Square }
+import ./hall { Ground, Hall }
+import ./plan { Plan }
+import ./route { Stop }
+import ./sight { has_view_of_box, has_view_of_surface, sees_box, sees_surface }
+import ./walk { Walk }
+
+pub type Role = staff(Text) | waiting | aisle | doorway | voter(Text)
+
+pub data Onlooker { at: Square, role: Role }
+
+// Whether this is where she marks her ballot. If her walk has just reached the booth, and that's
+// her next stop, she's taken to be about to.
+pub fn uses_booth(walk: Walk, stops: [Stop], booth: Piece) -> Bool {
+  halts = walk.steps.filter(step => step.is_stop).map(step => step.at) + [walk.end()]
+  for made, square in halts {
+    if stops.get(made) is some(stop) and stop.is_served(booth, square) { return true }
+  }
+
+  false
+}
+
+// Whether this is a waiting, staff or walking square. The square in front of the booth is left out
+// of the walk of a voter who marks there.
+pub spec fn is_peopled(plan: Plan, booth: Piece, square: Square) -> Bool {
+  plan.room.hall.ground(square) is :waiting | :aisle | :entrance | :exit | :two_way_door
+    or (any piece in plan.room.pieces { piece.kind is :staff and piece.at == square })
+    or any walk in plan.walks { passes_by(walk.value, plan.stops, booth, square) }
+}
+
+spec fn passes_by(walk: Walk, stops: [Stop], booth: Piece, square: Square) -> Bool {
+  (any step in walk.steps { step.at == square })
+    and not (square == booth.at.toward(booth.facing) and uses_booth(walk, stops, booth))
+}
+
+pub spec fn is_private(plan: Plan, booth: Piece) -> Bool {
+  every square: Square {
+    if is_peopled(plan, booth, square) { not has_view_of_surface(plan.room, square, booth) }
+  }
+}
+
+// Returns everyone who could see the booth's marking surface. A walk that's broken or unfinished
+// still counts, or blocking one would make a booth look private.
+pub fn onlookers(plan: Plan, booth: Piece) -> List<Onlooker> {
+  claim result.is_empty() == is_private(plan, booth)
+
+  crowd(plan, booth).filter(person => sees_surface(plan.room, person.at, booth))
+}
+
+fn crowd(plan: Plan, booth: Piece) -> List<Onlooker> {
+  claim every square: Square {
+    result.any(person => person.at == square) == is_peopled(plan, booth, square)
+  }
+
+  staff = plan.room.pieces
+    .filter(piece => piece.kind is :staff)
+    .map(piece => Onlooker { at: piece.at, role: :staff(piece.name) })
+  staff + on_marked_ground(plan.room.hall) + voters(plan, booth)
+}
+
+table role_on(ground: Ground) -> Role? {
+  :waiting                            => :waiting
+  :aisle                              => :aisle
+  :entrance or :exit or :two_way_door => :doorway
+  :floor or :wall                     => none
+}
+
+fn on_marked_ground(hall: Hall) -> List<Onlooker> {
+  claim every square: Square {
+    result.any(person => person.at == square) == (role_on(hall.ground(square)) is not none)
+  }
+
+  var people = List<Onlooker>()
+  for at, ground in hall.marks {
+    invariant every square: Square {
+      people.any(person => person.at == square)
+        == (role_on(hall.ground(square)) is not none and not _rest.has(square))
+    }
+
+    if role_on(ground) is some(role) { people.push(Onlooker { at, role }) }
+  }
+
+  people
+}
+
+fn voters(plan: Plan, booth: Piece) -> List<Onlooker> {
+  claim every square: Square {
+    result.any(person => person.at == square)
+      == any walk in plan.walks { passes_by(walk.value, plan.stops, booth, square) }
+  }
+
+  var people = List<Onlooker>()
+  for index, walk in plan.walks {
+    invariant every square: Square {
+      people.any(person => person.at == square) == any earlier in 0..index {
+        passes_by(plan.walks[earlier].value, plan.stops, booth, square)
+      }
+    }
+
+    people.append(passers(walk.value, plan.stops, booth))
+  }
+
+  people
+}
+
+fn passers(walk: Walk, stops: [Stop], booth: Piece) -> List<Onlooker> {
+  claim every square: Square {
+    result.any(person => person.at == square) == passes_by(walk, stops, booth, square)
+  }
+
+  own_square = booth.at.toward(booth.facing)
+  is_hers = uses_booth(walk, stops, booth)
+  walk.steps
+    .filter(step => not (is_hers and step.at == own_square))
+    .map(step => Onlooker { at: step.at, role: :voter(walk.name) })
+}
+
+pub spec fn is_watched(plan: Plan, box: Piece) -> Bool {
+  any piece in plan.room.pieces {
+    piece.kind is :staff and has_view_of_box(plan.room, piece.at, box.at)
+  }
+}
+
+// Returns the staff who can see the box.
+pub fn guards(plan: Plan, box: Piece) -> List<Piece> {
+  claim result.is_empty() != is_watched(plan, box)
+
+  plan.room.pieces.filter(piece => piece.kind is :staff and sees_box(plan.room, piece.at, box.at))
+}

@@ -1,0 +1,59 @@
+import ./plan_file
+
+// Two booths face the top wall, and are used from 3,2 and 5,2.
+fn hall(top_row: Str, more: Str) -> Plan {
+  plan_file.parse("""
+    title Test
+    map
+    {top_row}
+    .......
+    .......
+    D......
+    end
+    booth 1 at 3,3 facing north
+    booth 2 at 5,3 facing north
+    box A at 7,4
+    stops booth box
+    {more}
+    """)
+}
+
+fn roles_at_booth_1(top_row: Str = ".......", more: Str = "") -> List<Role> {
+  plan = hall(top_row, more)
+  onlookers(plan, plan.room.pieces[0]).map(person => person.role)
+}
+
+test "empty floor sees nothing, but each kind of person does" {
+  expect roles_at_booth_1() == []
+  expect roles_at_booth_1(".w:X..w") == [:waiting, :aisle, :doorway]
+  expect roles_at_booth_1(more: "staff Jo at 2,1") == [:staff("Jo")]
+}
+
+test "a voter doesn't overlook her own booth from where she marks" {
+  expect roles_at_booth_1(more: "walk Ada from 1,4 ^^>>*<<") == []
+  expect roles_at_booth_1(more: "walk Ada from 1,4 ^^>>") == []
+}
+
+test "but the rest of her walk does" {
+  expect roles_at_booth_1(more: "walk Ada from 1,4 ^^>>*^") == [:voter("Ada")]
+}
+
+test "so does someone who squeezes past to another booth, or stops there for something else" {
+  expect roles_at_booth_1(more: "walk Ada from 1,4 ^^>>*\nwalk Bea from 1,4 ^^>>>>*")
+    == [:voter("Bea")]
+  expect roles_at_booth_1(more: "box B at 2,2\nwalk Bea from 1,4 >>>^^>*<<*").has(:voter("Bea"))
+}
+
+test "and a voter at a booth opposite" {
+  expect roles_at_booth_1(more: "booth 3 at 1,1 facing east\nwalk Bea from 1,4 ^^>^*")
+    .has(:voter("Bea"))
+}
+
+test "blocking a walk doesn't make a booth private" {
+  expect roles_at_booth_1(more: "box B at 1,3\nwalk Ada from 1,4 ^^>^") == [:voter("Ada")]
+}
+
+test "a box is guarded by the staff who have a clear view" {
+  plan = hall(".......", "staff Jo at 7,1\nstaff Kit at 3,2")
+  expect guards(plan, plan.room.pieces[2]).map(piece => piece.name) == ["Jo"]
+}
