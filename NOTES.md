@@ -16,3 +16,5 @@
 7. The evening's work isn't lost, and nor is an edit that someone else made to the plan.
 
 ## Other rules
+- A walk that's broken or unfinished still counts as walking squares, so blocking it can't make a booth look private.
+- Furniture may be moved across the line or an aisle, but it's a problem if it stays there.

@@ -1,0 +1,155 @@
+// A plan together with every verdict on it. The only way to change its plan is to survey a new one,
+// so no verdict can be out of date.
+import ./crossing { is_crossing }
+import ./furniture { Piece }
+import ./grid { Square }
+import ./plan { Plan }
+import ./route { Outcome, passes }
+import ./watching { Onlooker, is_private, is_watched }
+
+// A number is a position among the plan's pieces, or for `failed_walk` among its walks.
+pub type Problem =
+  | overlooked(Size)
+  | unwatched(Size)
+  | untried(Size)
+  | in_the_way(Size)
+  | crossing
+  | failed_walk(Size)
+  | no_walk
+
+// Who can see a piece.
+pub type Audience = booth(List<Onlooker>) | box(guards: List<Piece>) | not_needed
+
+pub type Survey {
+  pub readonly plan: Plan,
+  pub readonly audiences: List<Audience>,
+  pub readonly outcomes: List<Outcome>,
+  pub readonly crossings: Set<Square>,
+}
+  claim @audiences.size == @plan.room.pieces.size and @outcomes.size == @plan.walks.size
+  claim every index in 0..@audiences.size {
+    is_true_of(@audiences[index], @plan, @plan.room.pieces[index])
+  }
+  claim every index in 0..@outcomes.size {
+    (@outcomes[index] is :finished) == passes(@plan.room, @plan.stops, @plan.walks[index].steps)
+  }
+  claim every square: Square { @crossings.has(square) == is_crossing(@plan, square) }
+
+spec fn is_true_of(audience: Audience, plan: Plan, piece: Piece) -> Bool {
+  match audience {
+    :booth(onlookers) => piece.kind is :booth and onlookers.is_empty() == is_private(plan, piece)
+    :box(guards) => piece.kind is :box and guards.is_empty() != is_watched(plan, piece)
+    :not_needed => piece.kind is not :booth | :box
+  }
+}
+
+pub fn Survey.new(take plan: Plan) -> Survey {
+  claim identical(result.plan, old plan)
+
+  Survey {
+    audiences: plan.room.pieces.map(piece => audience_of(plan, piece)),
+    outcomes: plan.walks.map(walk => route.replay(plan.room, plan.stops, walk.value)),
+    crossings: crossing.crossings(plan),
+    plan,
+  }
+}
+
+fn audience_of(plan: Plan, piece: Piece) -> Audience {
+  claim is_true_of(result, plan, piece)
+
+  match piece.kind {
+    :booth => :booth(watching.onlookers(plan, piece))
+    :box => :box(watching.guards(plan, piece))
+    :desk | :screen | :staff => :not_needed
+  }
+}
+
+// Returns what's still wrong, with what could harm a ballot first.
+pub fn Survey.problems(self) -> List<Problem> {
+  claim every index, piece in @plan.room.pieces {
+    result.has(:overlooked(index)) == (piece.kind is :booth and not is_private(@plan, piece))
+  }
+
+  claim every index, piece in @plan.room.pieces {
+    result.has(:unwatched(index)) == (piece.kind is :box and not is_watched(@plan, piece))
+  }
+
+  claim every index, walk in @plan.walks {
+    result.has(:failed_walk(index)) != passes(@plan.room, @plan.stops, walk.steps)
+  }
+
+  claim every square: Square {
+    if is_crossing(@plan, square) { result.has(:crossing) }
+  }
+
+  possible_problems(@plan.room.pieces.size, @plan.walks.size).filter(problem => @has(problem))
+}
+
+fn possible_problems(pieces: Size, walks: Size) -> List<Problem> {
+  claim every problem: Problem { result.has(problem) == is_possible(problem, pieces, walks) }
+
+  overlooked = List.filled_by(pieces, index => Problem.overlooked(index))
+  unwatched = List.filled_by(pieces, index => Problem.unwatched(index))
+  failed = List.filled_by(walks, index => Problem.failed_walk(index))
+  in_the_way = List.filled_by(pieces, index => Problem.in_the_way(index))
+  untried = List.filled_by(pieces, index => Problem.untried(index))
+  prove every index in 0..pieces { overlooked.has(:overlooked(index)) } by {
+    prove overlooked[index] == :overlooked(index)
+  }
+
+  prove every index in 0..pieces { unwatched.has(:unwatched(index)) } by {
+    prove unwatched[index] == :unwatched(index)
+  }
+
+  prove every index in 0..walks { failed.has(:failed_walk(index)) } by {
+    prove failed[index] == :failed_walk(index)
+  }
+
+  prove every index in 0..pieces { in_the_way.has(:in_the_way(index)) } by {
+    prove in_the_way[index] == :in_the_way(index)
+  }
+
+  prove every index in 0..pieces { untried.has(:untried(index)) } by {
+    prove untried[index] == :untried(index)
+  }
+
+  overlooked + unwatched + [Problem.crossing, Problem.no_walk] + failed + in_the_way + untried
+}
+
+spec fn is_possible(problem: Problem, pieces: Int, walks: Int) -> Bool {
+  match problem {
+    :overlooked(index) | :unwatched(index) | :in_the_way(index) | :untried(index) => index < pieces
+    :failed_walk(index) => index < walks
+    :crossing | :no_walk => true
+  }
+}
+
+fn Survey.has(self, problem: Problem) -> Bool {
+  match problem {
+    :overlooked(index) => @audiences[index] is :booth(onlookers) and not onlookers.is_empty()
+    :unwatched(index) => @audiences[index] is :box(guards) and guards.is_empty()
+    :untried(index) =>
+      @plan.room.pieces[index].kind is :booth and not @is_tried(@plan.room.pieces[index])
+    :in_the_way(index) => @is_in_the_way(@plan.room.pieces[index])
+    :crossing => not @crossings.is_empty()
+    :failed_walk(index) => @outcomes[index] is not :finished
+    :no_walk => @plan.walks.is_empty()
+  }
+}
+
+fn Survey.is_in_the_way(self, piece: Piece) -> Bool {
+  @plan.room.hall.marks.any(
+    (square, ground) => ground is :waiting | :aisle and piece.covers(square)
+  )
+}
+
+// Until someone has walked to a booth and out again, the squares that its voters need aren't known.
+fn Survey.is_tried(self, booth: Piece) -> Bool {
+  for index, walk in @plan.walks {
+    if @outcomes[index] is :finished and watching.uses_booth(walk.value, @plan.stops, booth) {
+      return true
+    }
+  }
+
+  false
+}
