@@ -29,3 +29,7 @@ pub fn Square.toward(self, direction: Direction) -> Square {
 pub fn Square.away_from(self, direction: Direction) -> Square {
   Square { column: @column - direction.across, row: @row - direction.down }
 }
+
+pub fn Square.steps_to(self, other: Square) -> Int {
+  (@column - other.column).abs() + (@row - other.row).abs()
+}

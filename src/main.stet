@@ -1,4 +1,4 @@
-// voterwalk PLAN
+// voterwalk PLAN [--sheet]
 //
 // Walks a voter through a planned polling place.
 import cli
@@ -9,10 +9,15 @@ import terminal
 import extra/term_ui as ui
 import ./app { App }
 import ./plan_file
+import ./sheet
+import ./survey { Survey }
 import ./view
 
 // Walks a voter through the polling place in PLAN, to find what's wrong with it.
-data Options { plan: cli.File }
+data Options {
+  plan: cli.File,
+  sheet: Bool,  // just print the setup sheet
+}
 
 Options is cli.Cli { plan as "PLAN" }
 
@@ -37,6 +42,11 @@ fn main() -> u8 {
   text = io.read_text(options.plan.path()) catch e { return io.report(1, "voterwalk: {e}") }
   plan = plan_file.parse(text) catch mistake {
     return io.report(1, "voterwalk: {system.unquoted_line(mistake.text())}")
+  }
+
+  if options.sheet {
+    Console.print(sheet.text(Survey.new(plan)))
+    return 0
   }
 
   var app = App.new(plan)

@@ -49,3 +49,10 @@ test "a plan with a mistake isn't opened" {
   expect main() == 1
   expect Log.lines == ["voterwalk: line 2: ? isn't one of the map's symbols"]
 }
+
+test "--sheet prints the sheet, and needs no terminal"
+    with Env = FakeEnv { vars: Map(), arguments: ["hall.plan", "--sheet"] } {
+  run_as_written()
+  Terminal.attached = false
+  expect main() == 0 and Stdout.out.starts_with("SETUP SHEET: Room 4\n")
+}

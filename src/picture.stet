@@ -10,6 +10,11 @@ pub data Tile { glyph: Text, style: Style = Style {} }
 // The part of the hall that's drawn.
 pub data Window { corner: Square, columns: Int, rows: Int }
 
+pub const legend = """
+  IN entrance   EX exit   IO both   w line   :: aisle   S staff   [] ballot box
+  D^ desk   1^ booth 1   ▒▒ screen   (an arrow points to where the voter stands)
+  """
+
 table ground_tile(ground: Ground) -> Tile {
   :floor        => Tile { glyph: "· ", style: Style { dim: true } }
   :wall         => Tile { glyph: "██", style: Style { dim: true } }

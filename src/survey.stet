@@ -153,3 +153,21 @@ fn Survey.is_tried(self, booth: Piece) -> Bool {
 
   false
 }
+
+// Returns the squares of the map that should be marked for the problem.
+pub fn Survey.squares_of(self, problem: Problem) -> List<Square> {
+  match problem {
+    :overlooked(index) | :unwatched(index) | :untried(index) | :in_the_way(index) => {
+      [@plan.room.pieces[index].at]
+    }
+    :crossing => @crossings.keys()
+    :failed_walk(index) => {
+      walk = @plan.walks[index]
+      :broken(step, _) = @outcomes[index] else return [walk.end()]
+      last = walk.steps[..step + 1].last_where(each => @plan.room.hall.has(each.at))
+        else panic("a walk starts on the map")
+      [last.at]
+    }
+    :no_walk => []
+  }
+}

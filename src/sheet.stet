@@ -1,0 +1,74 @@
+// The setup sheet: where everything goes, with the remaining problems marked.
+import extra/tui { Frame }
+import ./grid { Square }
+import ./picture { Tile }
+import ./survey { Audience, Problem, Survey }
+import ./wording
+
+pub fn text(survey: Survey) -> Text {
+  plan = survey.plan
+  problems = survey.problems()
+  var lines = ["SETUP SHEET: {plan.title}", "{wording.problem_count(problems.size)}."] + plan.notes
+  lines += [""]
+    + marked_map(survey, problems)
+    + [""]
+    + picture.legend.lines().map(line => copy line)
+
+  if not problems.is_empty() { lines += ["", "PROBLEMS (marked ! above)"] }
+  for index, problem in problems {
+    lines.push("{index + 1}. {wording.problem(survey, problem)}")
+  }
+
+  lines += ["", "FURNITURE (at column,row)"]
+  for index, piece in plan.room.pieces {
+    far_end = if piece.length > 1 { " to {piece.square(piece.length - 1)}" } else { "" }
+    facing = if piece.kind is :desk | :booth { ", facing {piece.facing.name}" } else { "" }
+    lines.push(
+      "[ ] {piece.label()} at {piece.at}{far_end}{facing}{verdict(survey.audiences[index])}"
+    )
+  }
+
+  lines += ["", "WALKS (to {plan.stops.map(stop => stop.label(plan.room)).join(", then ")})"]
+  for index, walk in plan.walks { lines.push("{walk.name} {wording.outcome(survey, index)}.") }
+  lines.join("\n")
+}
+
+fn verdict(audience: Audience) -> Text {
+  match audience {
+    :booth([]) => ": private"
+    :booth(_) => ": OVERLOOKED"
+    :box([]) => ": OUT OF SIGHT"
+    :box(guards) => ": watched by {wording.listed(guards.map(guard => guard.name))}"
+    :not_needed => ""
+  }
+}
+
+// Puts a ! on each square that has a problem, and the problems' numbers at the end of its row.
+fn marked_map(survey: Survey, problems: [Problem]) -> List<Text> {
+  room = survey.plan.room
+  var marked = Set<Square>(), numbers_by_row = Map<Int, List<Text>>()
+  for index, problem in problems {
+    for square in survey.squares_of(problem) {
+      marked.add(square)
+      numbers_by_row.get_or_insert(square.row, []).push_unique("{index + 1}")
+    }
+  }
+
+  var frame = Frame.new(picture.full_size(room.hall))
+  window = picture.window_around(room.hall, Square { column: 1, row: 1 }, frame)
+  picture.draw(edit frame, room.hall, window, square => {
+    tile = picture.room_tile(room, square)
+    if marked.has(square) { Tile { glyph: "!{tile.glyph.char_list()[1]}" } } else { tile }
+  })
+
+  var lines = List<Text>()
+  for row, line in frame.text().lines() {
+    lines.push(match numbers_by_row.get(row) {
+      some(numbers) =>
+        "{line}{" ".repeat(frame.columns - line.char_count())} ! {numbers.join(", ")}"
+      none => line
+    })
+  }
+
+  lines
+}

@@ -1,0 +1,61 @@
+import ./halls { tidy }
+import ./plan_file
+
+fn sheet_for(plan: Str) -> Text { text(Survey.new(plan_file.parse(plan))) }
+
+test "a tidy hall's sheet says where everything goes" {
+  expect sheet_for(tidy + "note Bring tape.") == """
+    SETUP SHEET: Room 4
+    No problems remain.
+    Bring tape.
+
+      1   3   5   7   9
+    1 ██████████████████
+    2 ██· · · · · · · ██
+    3 ██w D<· · 1^· · ██
+    4 ██w · S · · []· ██
+    5 ██IN██████████EX██
+
+    {picture.legend}
+
+    FURNITURE (at column,row)
+    [ ] desk Register at 3,3, facing west
+    [ ] staff Jo at 4,4
+    [ ] booth 1 at 6,3, facing north: private
+    [ ] box Main at 7,4: watched by Jo
+
+    WALKS (to desk Register, then a booth, then a box)
+    Ada makes every stop in order.
+    """
+}
+
+test "each problem is marked on the map, and explained below it" {
+  sheet =
+    sheet_for(tidy.replace("facing north", "facing west") + "screen A at 5,4 facing north length 2")
+  expect sheet.contains("""
+    2 ██· · · · ! · · ██ ! 3
+    3 ██w D<· · !<· · ██ ! 1, 4
+    4 ██w · S ▒▒▒▒!]· ██ ! 2
+    """)
+  expect sheet.contains("""
+    PROBLEMS (marked ! above)
+    1. Booth 1 is overlooked by the line at 2,3 and Ada's walk at 4,2.
+    2. No staff can see box Main.
+    3. Ada can't use a booth from 6,2.
+    4. No finished walk uses booth 1.
+    """)
+  expect sheet.contains("facing west: OVERLOOKED") and sheet.contains("7,4: OUT OF SIGHT")
+  expect sheet.contains("[ ] screen A at 5,4 to 6,4\n")
+}
+
+test "every square of a crossing is marked" {
+  sheet = sheet_for(tidy.replace("#E#", "#D#").replace(">>vv*v", ">v*^<<<<<vvv"))
+  expect sheet.contains("3 ██! D<· · 1^· · ██ ! 1\n4 ██! · S · · []· ██ ! 1\n5 ██!O")
+  expect sheet.contains("1. The line crosses the way out at (2,3), (2,4) and (2,5).")
+}
+
+test "a walk that leaves the map is marked where it does" {
+  sheet = sheet_for(tidy + "walk Bea from 2,5 vv")
+  expect sheet.contains("5 ██!N██████████EX██ ! 1")
+  expect sheet.contains("1. Bea is blocked by a wall at 2,6.")
+}

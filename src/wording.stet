@@ -1,0 +1,80 @@
+// The survey's findings in words, for both the screen and the sheet.
+import ./furniture { Piece }
+import ./grid { Square }
+import ./route { Fault }
+import ./survey { Problem, Survey }
+import ./watching { Onlooker, Role }
+
+// Joins words as in "Ada, Bea and Cy".
+pub fn listed(words: [Text]) -> Text {
+  if words.size < 2 { return words.join("") }
+  "{words[..words.size - 1].join(", ")} and {words[words.size - 1]}"
+}
+
+pub fn problem_count(count: Size) -> Text {
+  match count {
+    0 => "No problems remain"
+    1 => "1 problem remains"
+    else => "{count} problems remain"
+  }
+}
+
+fn role_name(role: Role) -> Text {
+  match role {
+    :staff(name) => "{name} (staff)"
+    :waiting => "the line"
+    :aisle => "an aisle"
+    :doorway => "a doorway"
+    :voter(name) => "{name}'s walk"
+  }
+}
+
+// Names each kind of onlooker once, with the square that's nearest to the booth.
+pub fn who_sees(onlookers: [Onlooker], booth: Piece) -> List<Text> {
+  var nearest = Map<Role, Square>()
+  for person in onlookers {
+    edit square = nearest.get_or_insert(person.role, person.at)
+    if person.at.steps_to(booth.at) < square.steps_to(booth.at) { square = person.at }
+  }
+
+  nearest.map((role, square) => "{role_name(role)} at {square}")
+}
+
+// Says what's wrong with a step, as in "is blocked by box Main at 3,4".
+pub fn fault(survey: Survey, square: Square, reason: Fault) -> Text {
+  room = survey.plan.room
+  match reason {
+    :not_an_entrance => "starts at {square}, which isn't an entrance"
+    :blocked => {
+      index = room.piece_at(square) else return "is blocked by a wall at {square}"
+      "is blocked by {room.pieces[index].label()} at {square}"
+    }
+    :misses(stop) => "can't use {survey.plan.stops[stop].label(room)} from {square}"
+    :extra_stop => "makes a stop too many at {square}"
+  }
+}
+
+pub fn outcome(survey: Survey, index: Size) -> Text {
+  walk = survey.plan.walks[index]
+  match survey.outcomes[index] {
+    :finished => "makes every stop in order"
+    :unfinished => "ends at {walk.end()}, unfinished"
+    :broken(step, reason) => fault(survey, walk.steps[step].at, reason)
+  }
+}
+
+pub fn problem(survey: Survey, found: Problem) -> Text {
+  pieces = survey.plan.room.pieces
+  match found {
+    :overlooked(index) => {
+      :booth(onlookers) = survey.audiences[index] else panic("only a booth is overlooked")
+      "Booth {pieces[index].name} is overlooked by {listed(who_sees(onlookers, pieces[index]))}."
+    }
+    :unwatched(index) => "No staff can see {pieces[index].label()}."
+    :untried(index) => "No finished walk uses {pieces[index].label()}."
+    :in_the_way(index) => "The line or an aisle is blocked by {pieces[index].label()}."
+    :crossing => "The line crosses the way out at {listed(survey.crossings.map(at => "({at})"))}."
+    :failed_walk(index) => "{survey.plan.walks[index].name} {outcome(survey, index)}."
+    :no_walk => "Nobody has walked through yet."
+  }
+}
