@@ -18,3 +18,4 @@
 ## Other rules
 - A walk that's broken or unfinished still counts as walking squares, so blocking it can't make a booth look private.
 - Furniture may be moved across the line or an aisle, but it's a problem if it stays there.
+- Stepping the way that a saved walk already goes leaves it alone. Any other step replaces the rest of it.

@@ -40,3 +40,10 @@ pub fn Hall.set_ground(edit self, square: Square, ground: Ground) {
 
   if ground is :floor { _ = @marks.swap_remove(square) } else { @marks[square] = ground }
 }
+
+// Returns them in reading order.
+pub fn Hall.entrances(self) -> List<Square> {
+  @marks.keys()
+    .filter(square => @ground(square).is_entrance())
+    .sorted_by(square => (square.row, square.column))
+}

@@ -11,3 +11,12 @@ pub data Plan {
   stops: List<Stop>,
   walks: List<Frozen<Walk>>,
 }
+
+pub type Change = | walks(List<Frozen<Walk>>)
+
+// Returns the change that undoes this one.
+pub fn Plan.apply(edit self, take change: Change) -> Change {
+  match take change {
+    :walks(walks) => :walks(replace(edit @walks, walks))
+  }
+}

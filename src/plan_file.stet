@@ -45,7 +45,7 @@ pub fn parse(text: Str) -> Plan {
     }
   }
 
-  if not room.hall.marks.any((_, ground) => ground.is_entrance()) { fail missing("entrance") }
+  if room.hall.entrances().is_empty() { fail missing("entrance") }
   if not room.hall.marks.any((_, ground) => ground.is_exit()) { fail missing("exit") }
 
   Plan {

@@ -27,6 +27,4 @@ pub fn Walk.make_stop(edit self) { @steps.push(Step { at: @end(), is_stop: true 
 // Drops the steps after this one.
 pub fn Walk.cut_after(edit self, step: Size) { @steps.truncate(step + 1) }
 
-pub fn Walk.stops_made_by(self, step: Size) -> Size {
-  @steps[..step + 1].count(each => each.is_stop)
-}
+pub fn Walk.stops_made(self) -> Size { @steps.count(step => step.is_stop) }
