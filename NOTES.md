@@ -19,3 +19,4 @@
 - A walk that's broken or unfinished still counts as walking squares, so blocking it can't make a booth look private.
 - Furniture may be moved across the line or an aisle, but it's a problem if it stays there.
 - Stepping the way that a saved walk already goes leaves it alone. Any other step replaces the rest of it.
+- The screen says when the voter herself stands between the staff and a box. That passes, so it isn't on the sheet.

@@ -4,6 +4,7 @@ import ./plan { Change, Plan }
 import ./route
 import ./survey { Survey }
 import ./walk { Walk }
+import ./watching { Onlooker }
 import ./wording
 
 const voter_names: List<Text> = ["Ada", "Bea", "Cleo", "Dina", "Esme", "Fay", "Gita", "Hana"]
@@ -159,4 +160,40 @@ fn App.replace_walk(edit self, take walk: Walk) {
 pub fn App.replay_by(edit self, steps: Int) {
   walk = @walk_so_far() else return
   @focus.step = (walk.steps.size - 1 + steps).clamp(0, @last_good_step())
+}
+
+// Returns the square that the map should keep in sight.
+pub fn App.center(self) -> Square {
+  @walk_so_far()?.end() else @survey.plan.room.hall.entrances()[0]
+}
+
+// Returns the booth where the selected voter marks her ballot, if her walk has got to one.
+pub fn App.her_booth(self) -> Size? {
+  walk = try @survey.plan.walks.get(@focus.walk)
+  @survey.plan.room.pieces.find_where(piece => {
+    piece.kind is :booth and watching.uses_booth(walk.value, @survey.plan.stops, piece)
+  })
+}
+
+// Returns the booth whose view is shown, which is the nearest one until she has chosen.
+pub fn App.booth_in_focus(self) -> Size? {
+  if @her_booth() is some(booth) { return booth }
+  pieces = @survey.plan.room.pieces
+  center = @center()
+  nearest = try pieces.find_min_by(piece => (piece.kind is not :booth, piece.at.steps_to(center)))
+  if pieces[nearest].kind is :booth { nearest } else { none }
+}
+
+// Returns the labels of the booths that she overlooks from where she stands.
+pub fn App.booths_she_overlooks(self) -> List<Text> {
+  walk = @walk_so_far() else return []
+  her = Onlooker { at: walk.end(), role: :voter(walk.name) }
+  var labels = List<Text>()
+  for index, audience in @survey.audiences {
+    if audience is :booth(onlookers) and onlookers.has(her) {
+      labels.push(@survey.plan.room.pieces[index].label())
+    }
+  }
+
+  labels
 }

@@ -38,6 +38,11 @@ pub fn Room.piece_at(self, square: Square) -> Size? {
   @pieces.find_where(piece => piece.covers(square))
 }
 
+// Whether it's plain floor with nothing on it.
+pub fn Room.is_bare(self, square: Square) -> Bool {
+  @hall.ground(square) is :floor and @piece_at(square) is none
+}
+
 pub fn Room.add(edit self, take piece: Piece) {
   @check_space(@pieces.size, piece)
   @pieces.push(piece)

@@ -1,9 +1,63 @@
 // A Session runs the view with no terminal.
+import ./halls { tidy }
 import ./plan_file
 
-test "the screen shows the furnished hall, with its columns and rows numbered" {
-  var app = App.new(plan_file.parse("title Room 4\nmap\n#E#\nXw.\nend\nbox A at 3,2\nstops A"))
-  var session = ui.Session.new((80, 24))
+// In `keys`, ^ > v and < stand for the arrow keys.
+fn type_keys(edit app: App, keys: Str, size: (Int, Int) = (80, 24)) -> Text {
+  var session = ui.Session.new(size)
+  session.send_keys(
+    keys.replace("^", "\x1b[A").replace("v", "\x1b[B").replace(">", "\x1b[C").replace("<", "\x1b[D")
+  )
   frame = session.render((edit provider) => with ui.View = edit provider { show(edit app) })
-  expect frame.text().lines()[..4] == ["Room 4", "  1   3", "1 ██IN██", "2 EXw []"]
+  frame.text()
+}
+
+fn screen_after(keys: Str, plan: Str = tidy, size: (Int, Int) = (80, 24)) -> Text {
+  var app = App.new(plan_file.parse(plan))
+  type_keys(edit app, keys, size)
+}
+
+test "the screen shows the hall, the voter, her stops and who can see" {
+  screen = screen_after("....")
+  expect screen.lines()[1..8].join("\n") == """
+    Ada at 2,2, step 4/15  ✓ desk Register  next: a booth  a box  out
+      1   3   5   7   9
+    1 ██████████████████  Jo can see box Main
+    2 ██@ • • • • • • ██
+    3 ██w D<· · 1^· • ██  Her booth, 1, is private
+    4 ██w · S · · []• ██
+    5 ██IN██████████EX██
+    """
+  expect screen.contains("No problems remain")
+}
+
+test "the arrows and the space bar walk a new voter through" {
+  screen = screen_after("n^^ ^>>>> >>vv v")
+  expect screen.contains("✓ a box  ✓ out") and screen.contains("Bea has voted.")
+}
+
+test "a step behind a booth shows at once who is overlooked" {
+  screen = screen_after("n^^^>>>>")
+  expect screen.contains("Booth 1 is overlooked by\n") and screen.contains("- Bea's walk at 6,2")
+  expect screen.contains("From here she can see into booth 1.")
+}
+
+test "the floor that has a view of the surface is shaded" {
+  expect screen_after("xn").contains("2 ██· · · · ░░· · ██")
+}
+
+test "the screen says when she stands between the staff and the box" {
+  expect screen_after("n^^^>>v").contains("Jo can see box Main")
+  expect screen_after("n^^^>>>vv").contains("She hides box Main from staff")
+}
+
+test "a notice lasts until the next key" {
+  expect screen_after("<").contains("Ada is blocked by a wall at 1,5.")
+  expect not screen_after("<.").contains("blocked")
+}
+
+test "a map that doesn't fit follows the voter" {
+  wide = "title Wide\nmap\nD{".".repeat(99)}\nend\nbox A at 100,1\nstops A\nwalk Ada from 1,1"
+  screen = screen_after(">".repeat(97), wide)
+  expect screen.contains("• @ · []") and screen.contains("95  97  99")
 }

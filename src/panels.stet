@@ -1,0 +1,96 @@
+// The words around the map.
+import extra/term_ui as ui
+import extra/tui { Run, Style }
+import ./app { App }
+import ./furniture { Piece }
+import ./sight
+import ./survey { Problem }
+import ./watching { Onlooker }
+import ./wording
+
+const good = Style { color: :green, bold: true }
+const bad = Style { color: :red, bold: true }
+const faint = Style { dim: true }
+const strong = Style { bold: true }
+
+pub fn heading(app: App, problems: [Problem]) {
+  ui.row(gap: 1, () => {
+    ui.label(app.survey.plan.title, style: strong, width: :fill)
+    ui.label(
+      wording.problem_count(problems.size),
+      style: if problems.is_empty() { good } else { bad },
+    )
+  })
+}
+
+// Shows where the voter is, and which stop is next.
+pub fn progress(app: App) {
+  walk = app.walk_so_far() else return ui.label("Press n to bring in a voter.")
+  plan = app.survey.plan
+  last = plan.walks[app.focus.walk].steps.size - 1
+  var runs: List<Run> = [
+    Run { text: "{walk.name} at {walk.end()}, step {walk.steps.size - 1}/{last} ", style: strong },
+  ]
+  made = walk.stops_made()
+  has_left = made == plan.stops.size and plan.room.hall.ground(walk.end()).is_exit()
+  done = if has_left { made + 1 } else { made }
+  for index, label in plan.stops.map(stop => stop.label(plan.room)) + ["out"] {
+    runs.push(
+      if index < done {
+        Run { text: " ✓ {label} ", style: good }
+      } else if index == done {
+        Run { text: " next: {label} ", style: Style { reverse: true } }
+      } else {
+        Run { text: " {label} ", style: faint }
+      }
+    )
+  }
+
+  ui.styled_text(runs)
+}
+
+// Shows who could see her marking surface, and whether staff can see each box.
+pub fn views(app: App) {
+  pieces = app.survey.plan.room.pieces
+  for index, audience in app.survey.audiences {
+    if audience is :box(guards) { box_verdict(app, pieces[index], guards) }
+  }
+
+  if app.booth_in_focus() is some(index) and app.survey.audiences[index] is :booth(onlookers) {
+    ui.label("")
+    booth_verdict(app, index, onlookers)
+  }
+
+  glimpsed = app.booths_she_overlooks()
+  if not glimpsed.is_empty() {
+    ui.label("")
+    ui.text("From here she can see into {wording.listed(glimpsed)}.", style: bad)
+  }
+}
+
+fn box_verdict(app: App, box: Piece, guards: [Piece]) {
+  voter = app.walk_so_far()?.end()
+  clear =
+    guards.filter(guard => not (voter is some(at) and sight.contact(guard.at, box.at, at) is :cuts))
+  if guards.is_empty() {
+    ui.text("No staff can see box {box.name}", style: bad)
+  } else if clear.is_empty() {
+    ui.text("She hides box {box.name} from staff", style: Style { color: :yellow, bold: true })
+  } else {
+    ui.text("{wording.listed(clear.map(guard => guard.name))} can see box {box.name}", style: good)
+  }
+}
+
+fn booth_verdict(app: App, index: Size, onlookers: [Onlooker]) {
+  booth = app.survey.plan.room.pieces[index]
+  name = if app.her_booth() == index { "Her booth, {booth.name}," } else { "Booth {booth.name}" }
+  if onlookers.is_empty() { return ui.text("{name} is private", style: good) }
+  ui.text("{name} is overlooked by", style: bad)
+  for who in wording.who_sees(onlookers, booth) { ui.text("- {who}") }
+}
+
+pub fn problem_list(app: App, problems: [Problem]) {
+  for index, problem in problems {
+    ui.text("{index + 1}. {wording.problem(app.survey.value, problem)}")
+  }
+}

@@ -1,0 +1,66 @@
+// The live map: the room, with the walks, one booth's sight lines and the trouble drawn over it.
+import extra/tui { Frame, Style }
+import ./app { App }
+import ./grid { Square }
+import ./picture { Tile }
+import ./sight
+import ./survey { Problem }
+import ./walk { Step }
+
+const alarm = Style { color: :red, bold: true, reverse: true }
+const in_view = Style { color: :red }
+const voter_style = Style { color: :green, bold: true, reverse: true }
+
+// What's drawn over the room, by square.
+fn overlay(app: App, problems: [Problem]) -> Map<Square, Tile> {
+  survey = app.survey.value
+  room = survey.plan.room
+  var tiles = Map<Square, Tile>()
+  for walk in survey.plan.walks { add_trail(edit tiles, app, walk.steps, Style {}) }
+
+  walked = app.walk_so_far()
+  if walked is some(walk) {
+    add_trail(edit tiles, app, walk.steps, Style { color: :green })
+  }
+
+  var alarming = List<Square>()
+  for problem in problems {
+    if problem is not :untried(_) { alarming.append(survey.squares_of(problem)) }
+  }
+
+  if app.booth_in_focus() is some(booth) and survey.audiences[booth] is :booth(onlookers) {
+    alarming.append(onlookers.map(person => person.at))
+  }
+
+  for square in alarming {
+    glyph = tiles.get(square)?.glyph else picture.room_tile(room, square).glyph
+    tiles[square] = Tile { glyph, style: alarm }
+  }
+
+  for square in survey.crossings { tiles[square] = Tile { glyph: "><", style: alarm } }
+  if walked is some(walk) { tiles[walk.end()] = Tile { glyph: "@ ", style: voter_style } }
+  tiles
+}
+
+fn add_trail(edit tiles: Map<Square, Tile>, app: App, steps: [Step], style: Style) {
+  for step in steps {
+    if app.survey.plan.room.is_bare(step.at) { tiles[step.at] = Tile { glyph: "• ", style } }
+  }
+}
+
+pub fn draw(edit frame: Frame, app: App, problems: [Problem]) {
+  room = app.survey.plan.room
+  tiles = overlay(app, problems)
+  booth = app.booth_in_focus()
+  window = picture.window_around(room.hall, app.center(), frame)
+  picture.draw(edit frame, room.hall, window, square => {
+    if tiles.get(square) is some(tile) { return tile }
+    if booth is some(index)
+        and room.is_bare(square)
+        and sight.sees_surface(room, square, room.pieces[index]) {
+      return Tile { glyph: "░░", style: in_view }
+    }
+
+    picture.room_tile(room, square)
+  })
+}
