@@ -1,5 +1,7 @@
 // The state of the interface, and what a volunteer can do to it. It knows nothing of the screen.
-import ./grid { Direction, Square }
+import ./furniture { Piece }
+import ./grid { Direction, Square, clockwise }
+import ./hall { Tape }
 import ./plan { Change, Plan }
 import ./route
 import ./survey { Survey }
@@ -9,9 +11,18 @@ import ./wording
 
 const voter_names: List<Text> = ["Ada", "Bea", "Cleo", "Dina", "Esme", "Fay", "Gita", "Hana"]
 
+// What the arrow keys move.
+pub type Mode = voter | furniture | line
+
 // What the volunteer is looking at. `step` is how far along her walk the voter was last put, which
 // may be past where the furniture now lets her get.
-pub data Focus { walk: Size = 0, step: Size = 0 }
+pub data Focus {
+  mode: Mode = :voter,
+  walk: Size = 0,
+  step: Size = 0,
+  piece: Size = 0,
+  cursor: Square = Square { column: 1, row: 1 },
+}
 
 type Undo { change: Change, focus: Focus }
 
@@ -31,13 +42,16 @@ pub fn App.new(take plan: Plan) -> App {
 
 // Every change to the plan comes through here or through `undo`.
 fn App.change(edit self, take change: Change) {
-  reverse = @apply(change)
+  reverse = @apply(change) catch obstacle {
+    return @tell("There's no room: {obstacle} is in the way.")
+  }
+
   @history.push(Frozen.of(Undo { change: reverse, focus: @focus }))
 }
 
 pub fn App.undo(edit self) {
   last = @history.pop() else return @tell("There's nothing to undo.")
-  _ = @apply(last.change)
+  _ = @apply(last.change) catch _ { panic("what was there before still fits") }
   @focus = last.focus
 }
 
@@ -162,9 +176,52 @@ pub fn App.replay_by(edit self, steps: Int) {
   @focus.step = (walk.steps.size - 1 + steps).clamp(0, @last_good_step())
 }
 
+// The piece or the square that's selected is the one nearest to what was being moved before.
+pub fn App.set_mode(edit self, mode: Mode) {
+  center = @center()
+  if mode == @focus.mode { return }
+  @focus.mode = mode
+  @focus.cursor = center
+  @focus.piece = @survey.plan.room.pieces.find_min_by(piece => piece.at.steps_to(center))
+    else panic("every stop has a piece")
+}
+
+pub fn App.selected_piece(self) -> read Piece { @survey.plan.room.pieces[@focus.piece] }
+
+pub fn App.select_piece_by(edit self, offset: Int) {
+  @focus.piece = (@focus.piece + offset).floor_mod(@survey.plan.room.pieces.size)
+}
+
+pub fn App.nudge(edit self, direction: Direction) {
+  piece = @selected_piece()
+  @change(:place(@focus.piece, Piece { ..piece, at: piece.at.toward(direction) }))
+}
+
+// A long piece turns about its top or left end.
+pub fn App.turn(edit self) {
+  piece = @selected_piece()
+  if not piece.kind.has_front { return @tell("There's no front or back to {piece.label()}.") }
+  @change(:place(@focus.piece, Piece { ..piece, facing: clockwise(piece.facing) }))
+}
+
+pub fn App.move_cursor(edit self, direction: Direction) {
+  next = @focus.cursor.toward(direction)
+  if @survey.plan.room.hall.has(next) { @focus.cursor = next }
+}
+
+// Lays this tape at the cursor, or lifts it if it's already there.
+pub fn App.toggle_tape(edit self, tape: Tape) {
+  is_there = @survey.plan.room.hall.ground(@focus.cursor) == tape
+  @change(:tape(@focus.cursor, if is_there { :floor } else { tape }))
+}
+
 // Returns the square that the map should keep in sight.
 pub fn App.center(self) -> Square {
-  @walk_so_far()?.end() else @survey.plan.room.hall.entrances()[0]
+  match @focus.mode {
+    :voter => @walk_so_far()?.end() else @survey.plan.room.hall.entrances()[0]
+    :furniture => @selected_piece().at
+    :line => @focus.cursor
+  }
 }
 
 // Returns the booth where the selected voter marks her ballot, if her walk has got to one.
@@ -175,9 +232,9 @@ pub fn App.her_booth(self) -> Size? {
   })
 }
 
-// Returns the booth whose view is shown, which is the nearest one until she has chosen.
+// Returns the booth whose view is shown: hers while she's walking, or else the nearest.
 pub fn App.booth_in_focus(self) -> Size? {
-  if @her_booth() is some(booth) { return booth }
+  if @focus.mode is :voter and @her_booth() is some(booth) { return booth }
   pieces = @survey.plan.room.pieces
   center = @center()
   nearest = try pieces.find_min_by(piece => (piece.kind is not :booth, piece.at.steps_to(center)))

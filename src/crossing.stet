@@ -10,11 +10,17 @@ spec fn comes_in_by(steps: [Step], square: Square) -> Bool {
   }
 }
 
-// Whether she steps onto the square after her last stop.
 spec fn leaves_by(steps: [Step], stop_count: Int, square: Square) -> Bool {
   any index in 0..steps.size {
-    steps[index].at == square and steps[..index].count(step => step.is_stop) >= stop_count
+    steps[index].at == square and is_leaving(steps, stop_count, index)
   }
+}
+
+// The way out begins where she makes her last stop. If that's also her first, it's the head of the
+// line, and the way out begins a step later.
+spec fn is_leaving(steps: [Step], stop_count: Int, index: Int) -> Bool {
+  made = steps[..index].count(step => step.is_stop)
+  if steps[index].is_stop { made > 0 and made + 1 >= stop_count } else { made >= stop_count }
 }
 
 // The line backs up along each way in, even where it isn't marked on the floor.
@@ -66,13 +72,14 @@ fn ends_of(steps: [Step], stop_count: Size) -> (Set<Square>, Set<Square>) {
 
     invariant every square: Square {
       way_out.has(square) == any earlier in 0..index {
-        steps[earlier].at == square and steps[..earlier].count(each => each.is_stop) >= stop_count
+        steps[earlier].at == square and is_leaving(steps, stop_count, earlier)
       }
     }
 
     if made == 0 { way_in.add(step.at) }
-    if made >= stop_count { way_out.add(step.at) }
     if step.is_stop { made += 1 }
+    is_head_of_line = step.is_stop and made == 1
+    if made >= stop_count and not is_head_of_line { way_out.add(step.at) }
   }
 
   (way_in, way_out)

@@ -12,6 +12,9 @@ pub table Ground | symbol: Char {
   aisle          | ':'
 }
 
+// The ground that volunteers can change in an evening.
+pub type Tape = Ground where it is :floor | :waiting | :aisle
+
 pub fn Ground.is_entrance(self) -> Bool { self is :entrance | :two_way_door }
 pub fn Ground.is_exit(self) -> Bool { self is :exit | :two_way_door }
 pub fn Ground.is_door(self) -> Bool { @is_entrance() or @is_exit() }

@@ -5,7 +5,6 @@ import ./app { App }
 import ./furniture { Piece }
 import ./sight
 import ./survey { Problem }
-import ./watching { Onlooker }
 import ./wording
 
 const good = Style { color: :green, bold: true }
@@ -23,8 +22,17 @@ pub fn heading(app: App, problems: [Problem]) {
   })
 }
 
+// Says what the arrow keys are moving.
+pub fn status(app: App) {
+  match app.focus.mode {
+    :voter => progress(app)
+    :furniture => ui.label("Moving {wording.placement(app.selected_piece())}", style: strong)
+    :line => ui.label("Marking the floor at {app.focus.cursor}", style: strong)
+  }
+}
+
 // Shows where the voter is, and which stop is next.
-pub fn progress(app: App) {
+fn progress(app: App) {
   walk = app.walk_so_far() else return ui.label("Press n to bring in a voter.")
   plan = app.survey.plan
   last = plan.walks[app.focus.walk].steps.size - 1
@@ -56,10 +64,8 @@ pub fn views(app: App) {
     if audience is :box(guards) { box_verdict(app, pieces[index], guards) }
   }
 
-  if app.booth_in_focus() is some(index) and app.survey.audiences[index] is :booth(onlookers) {
-    ui.label("")
-    booth_verdict(app, index, onlookers)
-  }
+  if app.her_booth() is some(index) { booth_verdict(app, index) }
+  if app.booth_in_focus() is some(index) and app.her_booth() != index { booth_verdict(app, index) }
 
   glimpsed = app.booths_she_overlooks()
   if not glimpsed.is_empty() {
@@ -81,9 +87,11 @@ fn box_verdict(app: App, box: Piece, guards: [Piece]) {
   }
 }
 
-fn booth_verdict(app: App, index: Size, onlookers: [Onlooker]) {
+fn booth_verdict(app: App, index: Size) {
+  :booth(onlookers) = app.survey.audiences[index] else panic("it's a booth")
   booth = app.survey.plan.room.pieces[index]
   name = if app.her_booth() == index { "Her booth, {booth.name}," } else { "Booth {booth.name}" }
+  ui.label("")
   if onlookers.is_empty() { return ui.text("{name} is private", style: good) }
   ui.text("{name} is overlooked by", style: bad)
   for who in wording.who_sees(onlookers, booth) { ui.text("- {who}") }

@@ -1,4 +1,7 @@
 // Everything that a plan's file holds.
+import ./furniture { Piece }
+import ./grid { Square }
+import ./hall { Tape }
 import ./room { Room }
 import ./route { Stop }
 import ./walk { Walk }
@@ -12,11 +15,21 @@ pub data Plan {
   walks: List<Frozen<Walk>>,
 }
 
-pub type Change = | walks(List<Frozen<Walk>>)
+pub type Change = walks(List<Frozen<Walk>>) | place(index: Size, Piece) | tape(Square, Tape)
 
-// Returns the change that undoes this one.
+// Returns the change that undoes this one. It fails if something is in the way.
 pub fn Plan.apply(edit self, take change: Change) -> Change {
   match take change {
     :walks(walks) => :walks(replace(edit @walks, walks))
+    :place(index, piece) => {
+      before = copy @room.pieces[index]
+      @room.replace(index, piece)
+      :place(index, before)
+    }
+    :tape(square, tape) => {
+      before = @room.hall.ground(square)
+      @room.lay_tape(square, tape)
+      :tape(square, Tape.of(before) else panic("tape is laid only on the floor"))
+    }
   }
 }

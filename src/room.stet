@@ -1,7 +1,7 @@
 // The hall with its furniture in it.
 import ./furniture { Piece, occupies }
 import ./grid { Square }
-import ./hall { Hall }
+import ./hall { Hall, Tape }
 
 pub type Room { pub readonly hall: Hall, pub readonly pieces: List<Piece> }
   // No furniture is in a wall, in a doorway or on other furniture.
@@ -57,6 +57,13 @@ pub fn Room.replace(edit self, index: Size, take piece: Piece) {
 
   @check_space(index, piece)
   @pieces[index] = piece
+}
+
+pub fn Room.lay_tape(edit self, square: Square, tape: Tape) {
+  ground = @hall.ground(square)
+  if ground is :wall { fail Obstacle.wall }
+  if ground.is_door() { fail Obstacle.doorway }
+  @hall.set_ground(square, tape)
 }
 
 // Fails with the first obstacle under the piece, other than the piece at `index`.

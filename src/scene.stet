@@ -3,12 +3,14 @@ import extra/tui { Frame, Style }
 import ./app { App }
 import ./grid { Square }
 import ./picture { Tile }
+import ./room { Room }
 import ./sight
 import ./survey { Problem }
 import ./walk { Step }
 
 const alarm = Style { color: :red, bold: true, reverse: true }
 const in_view = Style { color: :red }
+const selected = Style { color: :yellow, bold: true, reverse: true }
 const voter_style = Style { color: :green, bold: true, reverse: true }
 
 // What's drawn over the room, by square.
@@ -32,14 +34,21 @@ fn overlay(app: App, problems: [Problem]) -> Map<Square, Tile> {
     alarming.append(onlookers.map(person => person.at))
   }
 
-  for square in alarming {
-    glyph = tiles.get(square)?.glyph else picture.room_tile(room, square).glyph
-    tiles[square] = Tile { glyph, style: alarm }
-  }
-
+  for square in alarming { restyle(edit tiles, room, square, alarm) }
   for square in survey.crossings { tiles[square] = Tile { glyph: "><", style: alarm } }
   if walked is some(walk) { tiles[walk.end()] = Tile { glyph: "@ ", style: voter_style } }
+
+  if app.focus.mode is :line { restyle(edit tiles, room, app.focus.cursor, selected) }
+  if app.focus.mode is :furniture {
+    piece = app.selected_piece()
+    for offset in 0..piece.length { restyle(edit tiles, room, piece.square(offset), selected) }
+  }
+
   tiles
+}
+
+fn restyle(edit tiles: Map<Square, Tile>, room: Room, square: Square, style: Style) {
+  tiles.get_or_insert_by(square, () => picture.room_tile(room, square)).style = style
 }
 
 fn add_trail(edit tiles: Map<Square, Tile>, app: App, steps: [Step], style: Style) {

@@ -21,11 +21,7 @@ pub fn text(survey: Survey) -> Text {
 
   lines += ["", "FURNITURE (at column,row)"]
   for index, piece in plan.room.pieces {
-    far_end = if piece.length > 1 { " to {piece.square(piece.length - 1)}" } else { "" }
-    facing = if piece.kind is :desk | :booth { ", facing {piece.facing.name}" } else { "" }
-    lines.push(
-      "[ ] {piece.label()} at {piece.at}{far_end}{facing}{verdict(survey.audiences[index])}"
-    )
+    lines.push("[ ] {wording.placement(piece)}{verdict(survey.audiences[index])}")
   }
 
   lines += ["", "WALKS (to {plan.stops.map(stop => stop.label(plan.room)).join(", then ")})"]

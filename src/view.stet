@@ -1,7 +1,7 @@
 // How the screen is laid out, and what each key does.
 import extra/term_ui as ui
-import extra/tui { Key, Style }
-import ./app { App }
+import extra/tui { Key, Run, Style }
+import ./app { App, Mode }
 import ./grid { Direction }
 import ./panels
 import ./picture
@@ -14,15 +14,16 @@ const problem_rows = 3
 // This runs again after every key or timer, so the state changes only inside a handler.
 pub fn show(edit app: App) {
   ui.intercept_keys(event => {
+    if event is :key(:tab, :shift) and app.focus.mode is :furniture { app.select_piece_by(-1) }
     :key(key, :plain) = event else return false
     app.notice.clear()
-    if key is :char('q') { ui.quit() } else { press(edit app, key) }
+    press(edit app, key)
     true
   })
 
   problems = app.survey.problems()
   panels.heading(app, problems)
-  panels.progress(app)
+  panels.status(app)
   ui.with_size((columns, rows) => {
     (full_columns, full_rows) = picture.full_size(app.survey.plan.room.hall)
     width = min(full_columns, max(columns - side_columns, columns / 2))
@@ -36,8 +37,26 @@ pub fn show(edit app: App) {
   })
 
   ui.label(app.notice, style: Style { color: :yellow, bold: true })
-  ui.label("arrows walk  space make a stop  , . replay  tab next voter  n new  x delete")
-  ui.label("u undo  q quit")
+  key_line(mode_keys(app.focus.mode))
+  key_line("w walk|f furniture|l line|u undo|q quit")
+}
+
+table mode_keys(mode: Mode) -> Str {
+  :voter     => "arrows step|space make a stop|,/. replay|tab next voter|n new|x delete"
+  :furniture => "arrows nudge|r turn|tab next piece|shift-tab previous piece"
+  :line      => "arrows move|space lay or lift the line|a lay or lift an aisle"
+}
+
+// `hints` has a | between hints, each of which begins with its key.
+fn key_line(hints: Str) {
+  var runs = List<Run>()
+  for hint in hints.split('|') {
+    (key, some(action)) = hint.cut(' ') else panic("a hint says what its key does")
+    runs.push(Run { text: key, style: Style { bold: true } })
+    runs.push(Run { text: " {action}  ", style: Style { dim: true } })
+  }
+
+  ui.styled_text(runs)
 }
 
 table direction_of(key: Key) -> Direction? {
@@ -49,6 +68,21 @@ table direction_of(key: Key) -> Direction? {
 }
 
 fn press(edit app: App, key: Key) {
+  match key {
+    :char('w') => app.set_mode(:voter)
+    :char('f') => app.set_mode(:furniture)
+    :char('l') => app.set_mode(:line)
+    :char('u') => app.undo()
+    :char('q') => ui.quit()
+    else => match app.focus.mode {
+      :voter => press_for_voter(edit app, key)
+      :furniture => press_for_furniture(edit app, key)
+      :line => press_for_line(edit app, key)
+    }
+  }
+}
+
+fn press_for_voter(edit app: App, key: Key) {
   if direction_of(key) is some(direction) { return app.go(direction) }
   match key {
     :char(' ') | :enter => app.make_stop()
@@ -57,7 +91,18 @@ fn press(edit app: App, key: Key) {
     :tab => app.next_walk()
     :char('n') => app.new_walk()
     :char('x') => app.delete_walk()
-    :char('u') => app.undo()
     else => {}
   }
+}
+
+fn press_for_furniture(edit app: App, key: Key) {
+  if direction_of(key) is some(direction) { return app.nudge(direction) }
+  if key is :char('r') { app.turn() }
+  if key is :tab { app.select_piece_by(1) }
+}
+
+fn press_for_line(edit app: App, key: Key) {
+  if direction_of(key) is some(direction) { return app.move_cursor(direction) }
+  if key is :char(' ') | :enter { app.toggle_tape(:waiting) }
+  if key is :char('a') { app.toggle_tape(:aisle) }
 }

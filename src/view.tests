@@ -61,3 +61,40 @@ test "a map that doesn't fit follows the voter" {
   screen = screen_after(">".repeat(97), wide)
   expect screen.contains("• @ · []") and screen.contains("95  97  99")
 }
+
+test "the furniture that's selected first is the nearest" {
+  expect screen_after("f").contains("Moving desk Register at 3,3, facing west")
+  expect screen_after("f\t").contains("Moving staff Jo at 4,4")
+  expect screen_after("f\x1b[Z").contains("Moving box Main at 7,4")
+}
+
+test "a nudge rechecks every saved walk, and so does the nudge back" {
+  plan = tidy + "walk Bea from 2,5 ^^*^>>>>*>v*>vv"
+  screen = screen_after("f\t\t^", plan)
+  expect screen.contains("Ada is blocked by booth 1 at 6,2.")
+  expect screen.contains("Bea is blocked by booth 1 at 6,2.")
+  expect screen_after("f\t\t^v", tidy).contains("No problems remain")
+}
+
+test "a voter who is cut off by furniture waits in front of it, and goes on when it's moved" {
+  expect screen_after("{".".repeat(9)}f^w").contains("Ada at 5,2, step 7/15")
+  expect screen_after("{".".repeat(9)}f^vw").contains("Ada at 6,2, step 9/15")
+}
+
+test "furniture is turned, and isn't pushed into a wall" {
+  expect screen_after("fr").contains("Moving desk Register at 3,3, facing north")
+  expect screen_after("f^^").contains("There's no room: a wall is in the way.")
+}
+
+test "the line can be laid across the way out, and lifted again" {
+  screen = screen_after("l^>>>>>> ")
+  expect screen.contains("[]><██") and screen.contains("The line crosses the way out at (8,4).")
+  expect screen_after("l^>>>>>>  ").contains("No problems remain")
+  expect screen_after("l^^^>>>>a").contains("- an aisle at 6,2")
+  expect screen_after("l ").contains("a doorway is in the way.")
+}
+
+test "her booth stays on the screen while another is moved" {
+  screen = screen_after("f", tidy + "booth 2 at 3,4 facing west")
+  expect screen.contains("Her booth, 1, is private") and screen.contains("Booth 2 is overlooked by")
+}

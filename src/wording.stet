@@ -19,6 +19,12 @@ pub fn problem_count(count: Size) -> Text {
   }
 }
 
+pub fn placement(piece: Piece) -> Text {
+  far_end = if piece.length > 1 { " to {piece.square(piece.length - 1)}" } else { "" }
+  facing = if piece.kind is :desk | :booth { ", facing {piece.facing.name}" } else { "" }
+  "{piece.label()} at {piece.at}{far_end}{facing}"
+}
+
 fn role_name(role: Role) -> Text {
   match role {
     :staff(name) => "{name} (staff)"
