@@ -20,3 +20,5 @@
 - Furniture may be moved across the line or an aisle, but it's a problem if it stays there.
 - Stepping the way that a saved walk already goes leaves it alone. Any other step replaces the rest of it.
 - The screen says when the voter herself stands between the staff and a box. That passes, so it isn't on the sheet.
+- Saving rewrites the plan's file in a standard order and spacing. A plan that isn't changed isn't rewritten.
+- Undo goes back as far as when the program was started.

@@ -31,6 +31,7 @@ pub type App {
   pub readonly survey: Frozen<Survey>,
   pub readonly focus: Focus = Focus {},
   pub notice: Text = "",
+  pub save_failure: Text? = none,
   history: List<Frozen<Undo>> = [],
 }
 

@@ -1,6 +1,7 @@
 // voterwalk PLAN [--sheet]
 //
-// Walks a voter through a planned polling place.
+// Walks a voter through a planned polling place. Changes are saved in PLAN as they're made, and the
+// setup sheet is printed at the end.
 import cli
 import io
 import screen_io { ScreenIo }
@@ -10,6 +11,7 @@ import extra/term_ui as ui
 import ./app { App }
 import ./plan_file
 import ./sheet
+import ./storage { Stored }
 import ./survey { Survey }
 import ./view
 
@@ -21,14 +23,27 @@ data Options {
 
 Options is cli.Cli { plan as "PLAN" }
 
+const save_interval = 250ms
+
 // How long the program has to finish after a signal such as SIGTERM.
 const time_to_stop = 5s
 
+type State { app: App, stored: Stored }
+
+// Work goes on after a failure, and the save is tried again.
+fn autosave(path: Path, edit state: State) {
+  if not ui.every("save", save_interval) { return }
+  state.app.save_failure = none
+  state.stored.save(path, state.app.survey.plan) catch e { state.app.save_failure = "{e}" }
+}
+
 // Takes over the terminal, runs the view until it ends, and then puts the terminal back.
-fn run_on_screen(edit app: App) -> ui.Ending {
+fn run_on_screen(path: Path, edit state: State) -> ui.Ending {
+  options = ui.Options { uses_mouse: false, uses_alt: false }
   (ending, received) = terminal.full_screen(time_to_stop, screen => with ScreenIo = screen.io() {
-    ui.run(edit app, (edit draft, edit provider) => with ui.View = edit provider {
-      view.show(edit draft)
+    ui.run(edit state, options, (edit draft, edit provider) => with ui.View = edit provider {
+      view.show(edit draft.app)
+      autosave(path, edit draft)
     })
   })
 
@@ -37,25 +52,25 @@ fn run_on_screen(edit app: App) -> ui.Ending {
   ending
 }
 
-fn main() -> u8 {
-  options = cli.read<Options>("voterwalk") catch e { return cli.report(e) }
-  text = io.read_text(options.plan.path()) catch e { return io.report(1, "voterwalk: {e}") }
-  plan = plan_file.parse(text) catch mistake {
-    return io.report(1, "voterwalk: {system.unquoted_line(mistake.text())}")
-  }
+fn report(message: Str) -> u8 { io.report(1, "voterwalk: {system.unquoted_line(message)}") }
 
+pub fn main() -> u8 {
+  options = cli.read<Options>("voterwalk") catch e { return cli.report(e) }
+  path = options.plan.path()
+  stored = storage.load(path) catch e { return report("{e}") }
   if options.sheet {
-    Console.print(sheet.text(Survey.new(plan)))
+    Console.print(sheet.text(Survey.new(stored.plan.value)))
     return 0
   }
 
-  var app = App.new(plan)
-  ending = run_on_screen(edit app) catch e {
-    return io.report(1, "voterwalk: can't use the terminal: {e}")
+  var state = State { app: App.new(stored.plan.value), stored }
+  ending = run_on_screen(path, edit state) catch e { return report("can't use the terminal: {e}") }
+  state.stored.save(path, state.app.survey.plan) catch e {
+    Console.print(plan_file.format(state.app.survey.plan))
+    return report("the plan wasn't saved, so it's printed above: {e}")
   }
 
-  match ending {
-    :quit => 0
-    :interrupted => 130  // as a shell reports Ctrl-C
-  }
+  if ending is :interrupted { return 130 }  // as a shell reports Ctrl-C
+  Console.print(sheet.text(state.app.survey.value))
+  0
 }

@@ -2,10 +2,13 @@
 import sockets { FakeSignals }
 import system { FakeDisk, FakeEnv, FakeLog, FakeStdin, FakeStdout }
 import unix { FakeTerminal }
+import ./halls { tidy }
+
+const with_bea = tidy + "walk Bea from 2,5\n"
 
 fn disk_with_plan() -> FakeDisk {
   var disk = FakeDisk.new()
-  disk.files["hall.plan"] = copy "title Room 4\nmap\n#E#\nXw.\nend\nbox A at 3,2\nstops A".bytes
+  disk.files["hall.plan"] = copy tidy.bytes
   disk
 }
 
@@ -17,12 +20,12 @@ with Env = FakeEnv { vars: Map(), arguments: ["hall.plan"] },
   Stdout, Console = FakeStdout.new(),
   Terminal = FakeTerminal.new()
 
-test "q quits, and the terminal is put back" {
+test "q puts the terminal back, and prints the sheet" {
   // If the q were lost, the program would rightly keep running.
   run_as_written()
   Stdin.after(2s, "q")
   expect main() == 0 and Terminal.mode is :normal
-  expect Stdout.out.contains("Room")
+  expect Stdout.out.contains("SETUP SHEET: Room 4")
 }
 
 test "Ctrl-C isn't a success" {
@@ -31,10 +34,12 @@ test "Ctrl-C isn't a success" {
   expect main() == 130
 }
 
-test "the terminal is put back after SIGTERM" {
+test "the last key is saved and the terminal is put back after SIGTERM" {
   run_as_written()  // If the signal were lost, the program would rightly keep running.
-  Signals.after(1s, :term)
+  Stdin.after(1010ms, "n")
+  Signals.after(1020ms, :term)
   _ = main()
+  expect Fs.files["hall.plan"] == with_bea
   expect Terminal.mode is :normal and Signals.exit_signal == :term
 }
 
@@ -55,4 +60,20 @@ test "--sheet prints the sheet, and needs no terminal"
   run_as_written()
   Terminal.attached = false
   expect main() == 0 and Stdout.out.starts_with("SETUP SHEET: Room 4\n")
+}
+
+test "looking at a plan doesn't rewrite it" {
+  run_as_written()
+  Fs.files["hall.plan"] = copy "\n\n{tidy}".bytes
+  Stdin.after(1s, "...f\tq")
+  expect main() == 0 and Fs.files["hall.plan"] == "\n\n{tidy}"
+}
+
+test "a plan that can't be saved is printed at the end" {
+  run_as_written()
+  Fs.free_bytes = 0
+  Stdin.after(1s, "n")
+  Stdin.after(2s, "q")
+  expect main() == 1 and Fs.files["hall.plan"] == tidy
+  expect Stdout.out.contains("NOT SAVED") and Stdout.out.contains(with_bea)
 }

@@ -176,3 +176,46 @@ fn parse_walk(line: Line, hall: Hall, earlier: [Frozen<Walk>]) -> Walk {
 
   walk
 }
+
+// Returns text that `parse` reads as the same plan.
+pub fn format(plan: Plan) -> Text {
+  hall = plan.room.hall
+  var text = "title {plan.title}\n"
+  for note in plan.notes { text.add("note {note}\n") }
+
+  text.add("\nmap\n")
+  for row in 1..=hall.rows {
+    for column in 1..=hall.columns { text.push_char(hall.ground(Square { column, row }).symbol) }
+    text.add("\n")
+  }
+
+  text.add("end\n\n")
+  for piece in plan.room.pieces { text.add("{format_piece(piece)}\n") }
+  text.add("\nstops {plan.stops.map(stop => format_stop(stop)).join(" ")}\n\n")
+  for walk in plan.walks { text.add("{format_walk(walk.value)}\n") }
+  text
+}
+
+fn format_piece(piece: Piece) -> Text {
+  facing = if piece.kind.has_front { " facing {piece.facing.name}" } else { "" }
+  length = if piece.kind.is_long { " length {piece.length}" } else { "" }
+  "{piece.kind.name} {piece.name} at {piece.at}{facing}{length}"
+}
+
+fn format_stop(stop: Stop) -> Text {
+  match stop {
+    :any_of(kind) => kind.name
+    :named(name) => name
+  }
+}
+
+fn format_walk(walk: Walk) -> Text {
+  var moves = ""
+  for index in 1..walk.steps.size {
+    from = walk.steps[index - 1].at
+    direction = Direction.all.first_where(each => from.toward(each) == walk.steps[index].at)
+    moves.push_char(direction?.arrow else stop_symbol)
+  }
+
+  "walk {walk.name} from {walk.steps[0].at} {moves}".trim_end()
+}

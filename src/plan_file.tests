@@ -1,3 +1,5 @@
+import ./halls { tidy }
+
 const small =
   "title Room 4\nnote Mind the step.\nmap\n#E##\nXw..\n....\nend\nbox Main at 1,3\nstops box\n"
 
@@ -73,6 +75,11 @@ test "a plan needs its doors and its stops, and each walk a name of its own" {
   expect mistake_in(small.replace("stops box", "stops Jo\nstaff Jo at 3,2"))
     == "line 9: Jo isn't a desk, a booth or a box in this plan"
   expect mistake_in(small + "walk Ada from 2,1\n".repeat(2)) == "line 11: the name Ada is taken"
+}
+
+test "a plan is written as it was read" {
+  expect format(parse(tidy)) == tidy
+  expect parse(format(parse(small))) == parse(small)
 }
 
 test "no text makes the reader panic" (before: Text, after: Text) {

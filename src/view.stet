@@ -36,6 +36,10 @@ pub fn show(edit app: App) {
     ui.column(height: :fill, () => panels.problem_list(app, problems))
   })
 
+  if app.save_failure is some(reason) {
+    ui.label("NOT SAVED: {reason}", style: Style { color: :red, bold: true, reverse: true })
+  }
+
   ui.label(app.notice, style: Style { color: :yellow, bold: true })
   key_line(mode_keys(app.focus.mode))
   key_line("w walk|f furniture|l line|u undo|q quit")
