@@ -14,6 +14,9 @@ const voter_names: List<Text> = ["Ada", "Bea", "Cleo", "Dina", "Esme", "Fay", "G
 // What the arrow keys move.
 pub type Mode = voter | furniture | line
 
+// A page to read, which covers the map while it's open.
+pub type Page = sheet(first_column: Size) | help
+
 // What the volunteer is looking at. `step` is how far along her walk the voter was last put, which
 // may be past where the furniture now lets her get.
 pub data Focus {
@@ -30,6 +33,7 @@ type Undo { change: Change, focus: Focus }
 pub type App {
   pub readonly survey: Frozen<Survey>,
   pub readonly focus: Focus = Focus {},
+  pub page: Page? = none,
   pub notice: Text = "",
   pub save_failure: Text? = none,
   history: List<Frozen<Undo>> = [],

@@ -12,7 +12,7 @@ pub data Window { corner: Square, columns: Int, rows: Int }
 
 pub const legend = """
   IN entrance   EX exit   IO both   w line   :: aisle   S staff   [] ballot box
-  D^ desk   1^ booth 1   ▒▒ screen   (an arrow points to where the voter stands)
+  D^ desk   1^ booth 1   == screen   (an arrow points to where the voter stands)
   """
 
 table ground_tile(ground: Ground) -> Tile {
@@ -33,7 +33,10 @@ fn piece_tile(piece: Piece) -> Tile {
       style: Style { color: :cyan, bold: true },
     }
     :box => Tile { glyph: "[]", style: Style { color: :magenta, bold: true } }
-    :screen => Tile { glyph: "▒▒", style: Style { color: :cyan } }
+    :screen => Tile {
+      glyph: if piece.runs_east() { "==" } else { "||" },
+      style: Style { color: :cyan },
+    }
     :staff => Tile { glyph: "S ", style: Style { color: :blue, bold: true } }
   }
 }

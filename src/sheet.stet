@@ -5,15 +5,27 @@ import ./picture { Tile }
 import ./survey { Audience, Problem, Survey }
 import ./wording
 
-pub fn text(survey: Survey) -> Text {
-  plan = survey.plan
-  problems = survey.problems()
-  var lines = ["SETUP SHEET: {plan.title}", "{wording.problem_count(problems.size)}."] + plan.notes
-  lines += [""]
-    + marked_map(survey, problems)
-    + [""]
-    + picture.legend.lines().map(line => copy line)
+// It's in parts because prose can be wrapped to fit a screen, and a map can't.
+pub data Sheet { heading: Text, map: List<Text>, details: Text }
 
+pub fn of(survey: Survey) -> Sheet {
+  problems = survey.problems()
+  top: List<Text> = ["SETUP SHEET: {survey.plan.title}", "{wording.problem_count(problems.size)}."]
+  Sheet {
+    heading: (top + survey.plan.notes).join("\n"),
+    map: marked_map(survey, problems),
+    details: details(survey, problems),
+  }
+}
+
+pub fn text(survey: Survey) -> Text {
+  sheet = of(survey)
+  "{sheet.heading}\n\n{sheet.map.join("\n")}\n\n{sheet.details}"
+}
+
+fn details(survey: Survey, problems: [Problem]) -> Text {
+  plan = survey.plan
+  var lines: List<Text> = [picture.legend]
   if not problems.is_empty() { lines += ["", "PROBLEMS (marked ! above)"] }
   for index, problem in problems {
     lines.push("{index + 1}. {wording.problem(survey, problem)}")

@@ -35,7 +35,7 @@ test "each problem is marked on the map, and explained below it" {
   expect sheet.contains("""
     2 ██· · · · ! · · ██ ! 3
     3 ██w D<· · !<· · ██ ! 1, 4
-    4 ██w · S ▒▒▒▒!]· ██ ! 2
+    4 ██w · S ====!]· ██ ! 2
     """)
   expect sheet.contains("""
     PROBLEMS (marked ! above)

@@ -6,13 +6,73 @@ import ./grid { Direction }
 import ./panels
 import ./picture
 import ./scene
+import ./sheet
 
 // The map scrolls sooner than leave less than this for what's beside and below it.
 const side_columns = 30
 const problem_rows = 3
 
+const sideways_step = 10
+
+const help = """
+  Walk a voter to each stop in turn, press space there, and then take her out by
+  an exit. Give each booth a voter of its own. Every walk is saved as you go, and
+  is checked again whenever the furniture or the line is moved.
+
+  {picture.legend}
+  @ the voter   • a walked square   ░░ floor with a view into the booth
+  >< the line crosses the way out   Anything else in red is a problem's cause.
+
+  A booth is private if nobody who is waiting, working or walking could see into
+  it. Walls, screens and booths block a view. Desks and boxes are too low.
+  Try turning a booth to face a wall, and coming to it from the side.
+
+  A box is watched if someone on the staff can see it, past those and the line.
+
+  When you quit, the setup sheet is printed.
+  """
+
 // This runs again after every key or timer, so the state changes only inside a handler.
 pub fn show(edit app: App) {
+  match app.page {
+    none => show_hall(edit app)
+    some(:sheet(first_column)) => show_sheet(edit app, first_column)
+    some(:help) => {
+      ui.scroll("help", () => ui.text(help))
+      page_keys(edit app)
+    }
+  }
+}
+
+fn show_sheet(edit app: App, first_column: Size) {
+  page = sheet.of(app.survey.value)
+  ui.scroll("sheet", () => {
+    ui.text(page.heading)
+    ui.label("")
+    for line in page.map { ui.label(line, first_column: first_column) }
+    ui.label("")
+    ui.text(page.details)
+  })
+
+  if ui.is_pressed(:left) { app.page = :sheet(max(first_column - sideways_step, 0)) }
+  if ui.is_pressed(:right)
+      and first_column + sideways_step < 2 * app.survey.plan.room.hall.columns {
+    app.page = :sheet(first_column + sideways_step)
+  }
+
+  page_keys(edit app)
+}
+
+fn page_keys(edit app: App) {
+  key_line("arrows scroll|esc back to the hall|q quit")
+  if ui.is_pressed(:escape) or ui.is_pressed(:char('p')) or ui.is_pressed(:char('?')) {
+    app.page = none
+  }
+
+  if ui.is_pressed(:char('q')) { ui.quit() }
+}
+
+fn show_hall(edit app: App) {
   ui.intercept_keys(event => {
     if event is :key(:tab, :shift) and app.focus.mode is :furniture { app.select_piece_by(-1) }
     :key(key, :plain) = event else return false
@@ -42,7 +102,7 @@ pub fn show(edit app: App) {
 
   ui.label(app.notice, style: Style { color: :yellow, bold: true })
   key_line(mode_keys(app.focus.mode))
-  key_line("w walk|f furniture|l line|u undo|q quit")
+  key_line("w walk|f furniture|l line|u undo|p setup sheet|? help|q quit")
 }
 
 table mode_keys(mode: Mode) -> Str {
@@ -77,6 +137,8 @@ fn press(edit app: App, key: Key) {
     :char('f') => app.set_mode(:furniture)
     :char('l') => app.set_mode(:line)
     :char('u') => app.undo()
+    :char('p') => app.page = :sheet(0)
+    :char('?') => app.page = :help
     :char('q') => ui.quit()
     else => match app.focus.mode {
       :voter => press_for_voter(edit app, key)

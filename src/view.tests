@@ -98,3 +98,21 @@ test "her booth stays on the screen while another is moved" {
   screen = screen_after("f", tidy + "booth 2 at 3,4 facing west")
   expect screen.contains("Her booth, 1, is private") and screen.contains("Booth 2 is overlooked by")
 }
+
+test "p shows the sheet, which scrolls, and Esc goes back" {
+  expect screen_after("frp").contains("3 ██! D^· · !^· · ██ ! 1, 2")
+  expect not screen_after("p", size: (80, 10)).contains("WALKS")
+  expect screen_after("p{"v".repeat(20)}", size: (80, 10)).contains("WALKS")
+  expect screen_after("p\x1b").contains("Ada at 2,5")
+}
+
+test "? explains the map, and keys don't move anything meanwhile" {
+  expect screen_after("?").contains("a walked square")
+  expect screen_after("?^x?").contains("Ada at 2,5, step 0/15")
+}
+
+test "a sheet's map that's too wide scrolls sideways" {
+  wide = "title Wide\nmap\nD{".".repeat(99)}\nend\nbox A at 100,1\nstops A"
+  expect not screen_after("p", wide).contains("!]")
+  expect screen_after("p{">".repeat(30)}", wide).contains("· !] ! 1")
+}
