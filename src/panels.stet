@@ -2,7 +2,6 @@
 import extra/term_ui as ui
 import extra/tui { Run, Style }
 import ./app { App }
-import ./furniture { Piece }
 import ./sight
 import ./survey { Problem }
 import ./wording
@@ -60,10 +59,14 @@ fn progress(app: App) {
 // Shows who could see her marking surface, and whether staff can see each box.
 pub fn views(app: App) {
   pieces = app.survey.plan.room.pieces
-  for index, audience in app.survey.audiences {
-    if audience is :box(guards) { box_verdict(app, pieces[index], guards) }
-  }
+  center = app.center()
+  boxes = List
+    .filled_by(pieces.size, index => Size(index))
+    .filter(index => pieces[index].kind is :box)
+    .sorted_by(index => pieces[index].at.steps_to(center))
 
+  // Only the nearest box comes first, so that many boxes can't push her booth off the screen.
+  if boxes.first() is some(nearest) { box_verdict(app, nearest) }
   if app.her_booth() is some(index) { booth_verdict(app, index) }
   if app.booth_in_focus() is some(index) and app.her_booth() != index { booth_verdict(app, index) }
 
@@ -72,9 +75,16 @@ pub fn views(app: App) {
     ui.label("")
     ui.text("From here she can see into {wording.listed(glimpsed)}.", style: bad)
   }
+
+  if boxes.size > 1 {
+    ui.label("")
+    for index in boxes[1..] { box_verdict(app, index) }
+  }
 }
 
-fn box_verdict(app: App, box: Piece, guards: [Piece]) {
+fn box_verdict(app: App, index: Size) {
+  :box(guards) = app.survey.audiences[index] else panic("it's a box")
+  box = app.survey.plan.room.pieces[index]
   voter = app.walk_so_far()?.end()
   clear =
     guards.filter(guard => not (voter is some(at) and sight.contact(guard.at, box.at, at) is :cuts))

@@ -116,3 +116,13 @@ test "a sheet's map that's too wide scrolls sideways" {
   expect not screen_after("p", wide).contains("!]")
   expect screen_after("p{">".repeat(30)}", wide).contains("· !] ! 1")
 }
+
+test "many boxes don't push her booth off the screen" {
+  boxes = List.filled_by(30, i => "box B{i} at {i + 2},1\n").join("")
+  row = ".".repeat(30)
+  screen = screen_after(
+    "",
+    "title Many\nmap\nD{row}\n.{row}\nend\n{boxes}booth 1 at 5,2 facing south\nstops booth",
+  )
+  expect screen.contains("No staff can see box B0") and screen.contains("Booth 1 is private")
+}
