@@ -126,3 +126,28 @@ test "many boxes don't push her booth off the screen" {
   )
   expect screen.contains("No staff can see box B0") and screen.contains("Booth 1 is private")
 }
+
+// Choosing among a few keys often gets further than typing at random.
+const all_keys = "^>v<^>v<^>v<   ,.\t\tnxuwwfflrap?"
+
+type KeyChoice = Size where it < all_keys.size
+type Columns = Int where 0 <= it <= 100
+type Rows = Int where 0 <= it <= 30
+
+test "whatever is typed, the plan can be saved and read back, and undo restores it" (
+  choices: List<KeyChoice>,
+  columns: Columns,
+  rows: Rows,
+) {
+  original = plan_file.parse(tidy + "screen A at 5,4 facing north length 2\nwalk Bea from 8,5 vv*")
+  var app = App.new(original)
+  for choice in choices {
+    _ = type_keys(edit app, all_keys[choice..choice + 1], (columns, rows))
+    reopened = App.new(plan_file.parse(plan_file.format(app.survey.plan)))
+    expect reopened.survey.plan == app.survey.plan
+    expect reopened.survey.problems() == app.survey.problems()
+  }
+
+  for _ in choices { app.undo() }
+  expect app.survey.plan == original
+}

@@ -1,0 +1,94 @@
+#!/usr/bin/env python3
+"""Types into the built program, $PROGRAM, on a pseudo-terminal.
+
+It mends every problem in the example hall, and then works in a hall the size of an arena.
+"""
+import fcntl
+import os
+import pathlib
+import pty
+import select
+import shutil
+import struct
+import subprocess
+import termios
+import time
+
+PROGRAM = os.environ["PROGRAM"]
+ARROWS = {"^": "\x1b[A", "v": "\x1b[B", ">": "\x1b[C", "<": "\x1b[D"}
+
+
+def play(plan, keys):
+    """Types the keys, with ^ > v < for the arrows, and quits. Returns all that was shown."""
+    keyboard, terminal = pty.openpty()
+    fcntl.ioctl(terminal, termios.TIOCSWINSZ, struct.pack("4H", 24, 80, 0, 0))
+    program = subprocess.Popen([PROGRAM, plan], stdin=terminal, stdout=terminal)
+    os.close(terminal)
+
+    def read():
+        assert select.select([keyboard], [], [], 60)[0], "it stopped drawing"
+        try:
+            return os.read(keyboard, 65536)
+        except OSError:
+            return b""  # On Linux, this is how a read says that the program has closed the terminal.
+
+    try:
+        shown = b""
+        while b"quit" not in shown:
+            output = read()
+            assert output, shown
+            shown += output
+        os.write(keyboard, "".join(ARROWS.get(key, key) for key in keys + "q").encode())
+        while output := read():
+            shown += output
+        assert program.wait(60) == 0
+    finally:
+        program.kill()
+        os.close(keyboard)
+    return shown.decode()
+
+
+def sheet(plan):
+    return subprocess.run([PROGRAM, plan, "--sheet"], check=True, capture_output=True).stdout.decode()
+
+
+def mend_the_school():
+    shutil.copy(pathlib.Path(__file__).parent.parent / "examples/school.plan", "school.plan")
+    assert "4 problems remain" in sheet("school.plan")
+
+    to_desk = "^<<<^^^^ "
+    around_the_desk = "^^^^" + "<" * 17 + "vvvvv<"
+    keys = "fv>>>>>"  # Move Tom, who is nearest, past the screen.
+    keys += "\t" * 6 + "rr"  # Turn booth 2 to the wall.
+    keys += "w" + "." * 37 + around_the_desk  # Take Ada out another way.
+    keys += "n" + to_desk + ">>^^^^^>>> " + ">" + "v" * 3 + ">" * 9 + "vvv " + around_the_desk
+    assert "SETUP SHEET" in play("school.plan", keys)
+    assert "No problems remain" in sheet("school.plan"), sheet("school.plan")
+
+
+def work_in_an_arena():
+    columns, rows, booths = 200, 100, 60
+    grid = [["#" if x in (0, columns - 1) or y in (0, rows - 1) else "." for x in range(columns)]
+            for y in range(rows)]
+    for y in range(60, 98, 4):
+        grid[y][10:60] = "w" * 50
+    grid[49][0], grid[49][-1] = "E", "X"
+    lines = ["title Arena", "map", *map("".join, grid), "end", "stops desk booth box"]
+    lines += ["desk Register at 2,49 facing south length 3", "box Main at 199,49"]
+    lines += [f"staff S{i} at {100 + 4 * i},80" for i in range(20)]
+    for i in range(booths):
+        column = 10 + 3 * i
+        lines.append(f"booth {i} at {column},10 facing south")  # These face the whole hall.
+        moves = ">*" + ">" * (column - 2) + "^" * 39 + "*" + "v" * 39 + ">" * (199 - column) + "*>"
+        lines.append(f"walk W{i} from 1,50 {moves}")
+    pathlib.Path("arena.plan").write_text("\n".join(lines))
+
+    started = time.monotonic()
+    play("arena.plan", "n>>>>" + "fv")
+    print(f"7 keys in the arena took {time.monotonic() - started:.1f} s")
+    walks = sheet("arena.plan").split("WALKS")[1]
+    assert walks.count("is blocked by desk Register") == booths + 1
+
+
+mend_the_school()
+work_in_an_arena()
