@@ -3,6 +3,7 @@ import ./furniture { Piece }
 import ./grid { Square }
 import ./hall { Ground, Hall }
 import ./plan { Plan }
+import ./room { Room }
 import ./route { Stop }
 import ./sight { has_view_of_box, has_view_of_surface, sees_box, sees_surface }
 import ./walk { Walk }
@@ -46,7 +47,25 @@ pub spec fn is_private(plan: Plan, booth: Piece) -> Bool {
 pub fn onlookers(plan: Plan, booth: Piece) -> List<Onlooker> {
   claim result.is_empty() == is_private(plan, booth)
 
-  crowd(plan, booth).filter(person => sees_surface(plan.room, person.at, booth))
+  those_who_see(crowd(plan, booth), plan.room, booth)
+}
+
+// Walks share most of their squares, so each sight line is traced just once.
+fn those_who_see(people: [Onlooker], room: Room, booth: Piece) -> List<Onlooker> {
+  claim result.is_empty()
+    == every person in people { not has_view_of_surface(room, person.at, booth) }
+
+  var has_view = Map<Square, Bool>(), seeing = List<Onlooker>()
+  for index, person in people {
+    invariant every square, known in has_view { known == has_view_of_surface(room, square, booth) }
+    invariant seeing.is_empty()
+      == every earlier in people[..index] { not has_view_of_surface(room, earlier.at, booth) }
+
+    if not has_view.has(person.at) { has_view[person.at] = sees_surface(room, person.at, booth) }
+    if has_view[person.at] { seeing.push(person) }
+  }
+
+  seeing
 }
 
 fn crowd(plan: Plan, booth: Piece) -> List<Onlooker> {
