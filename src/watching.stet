@@ -1,5 +1,5 @@
 // Who is placed to see each booth and each ballot box.
-import ./furniture { Piece }
+import ./furniture { Piece, occupies }
 import ./grid { Square }
 import ./hall { Ground, Hall }
 import ./plan { Plan }
@@ -40,6 +40,14 @@ pub spec fn is_private(plan: Plan, booth: Piece) -> Bool {
   every square: Square {
     if is_peopled(plan, booth, square) { not has_view_of_surface(plan.room, square, booth) }
   }
+}
+
+// However sight lines are worked out, a line that runs right past a booth's opening spoils it.
+pub proof fn nobody_waits_at_a_private_booth(plan: Plan, booth: Piece, square: Square) {
+  require square == booth.at.toward(booth.facing) and plan.room.hall.ground(square) is :waiting
+  require every piece in plan.room.pieces { not occupies(piece, square) }
+
+  claim not is_private(plan, booth)
 }
 
 // Returns everyone who could see the booth's marking surface. A walk that's broken or unfinished
@@ -140,6 +148,15 @@ pub spec fn is_watched(plan: Plan, box: Piece) -> Bool {
   any piece in plan.room.pieces {
     piece.kind is :staff and has_view_of_box(plan.room, piece.at, box.at)
   }
+}
+
+// However sight lines are worked out, staff can't see a box through a wall.
+pub proof fn nobody_watches_through_a_wall(room: Room, eye: Square, wall: Square, box: Square) {
+  require room.hall.marks.get(wall) == some(:wall)
+  require (eye.row == wall.row == box.row and eye.column < wall.column < box.column)
+    or (eye.column == wall.column == box.column and eye.row < wall.row < box.row)
+
+  claim not has_view_of_box(room, eye, box) and not has_view_of_box(room, box, eye)
 }
 
 // Returns the staff who can see the box.
