@@ -134,13 +134,6 @@ fn piece_hides(piece: Piece, eye: Square, target: Square, subject: Subject) -> B
   }
 
   for offset in 0..piece.length {
-    invariant every square: Square {
-      if occupies(piece, square)
-          and square.column - piece.at.column + square.row - piece.at.row < offset {
-        not is_in_way(square, eye, target, subject)
-      }
-    }
-
     if hides(piece.square(offset), eye, target, subject) { return true }
   }
 

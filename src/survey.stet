@@ -93,25 +93,11 @@ fn possible_problems(pieces: Size, walks: Size) -> List<Problem> {
   failed = List.filled_by(walks, index => Problem.failed_walk(index))
   in_the_way = List.filled_by(pieces, index => Problem.in_the_way(index))
   untried = List.filled_by(pieces, index => Problem.untried(index))
-  prove every index in 0..pieces { overlooked.has(:overlooked(index)) } by {
-    prove overlooked[index] == :overlooked(index)
-  }
-
-  prove every index in 0..pieces { unwatched.has(:unwatched(index)) } by {
-    prove unwatched[index] == :unwatched(index)
-  }
-
-  prove every index in 0..walks { failed.has(:failed_walk(index)) } by {
-    prove failed[index] == :failed_walk(index)
-  }
-
-  prove every index in 0..pieces { in_the_way.has(:in_the_way(index)) } by {
-    prove in_the_way[index] == :in_the_way(index)
-  }
-
-  prove every index in 0..pieces { untried.has(:untried(index)) } by {
-    prove untried[index] == :untried(index)
-  }
+  prove every index in 0..pieces { overlooked.has(:overlooked(index)) }
+  prove every index in 0..pieces { unwatched.has(:unwatched(index)) }
+  prove every index in 0..walks { failed.has(:failed_walk(index)) }
+  prove every index in 0..pieces { in_the_way.has(:in_the_way(index)) }
+  prove every index in 0..pieces { untried.has(:untried(index)) }
 
   overlooked + unwatched + [Problem.crossing, Problem.no_walk] + failed + in_the_way + untried
 }
