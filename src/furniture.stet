@@ -20,7 +20,7 @@ pub data Piece {
   at: Square,
   facing: Direction = :south,
   length: Length = 1,
-}
+} where kind.is_long or length == 1
 
 pub fn Piece.label(self) -> Text { "{@kind.name} {@name}" }
 
@@ -40,6 +40,20 @@ pub spec fn occupies(piece: Piece, square: Square) -> Bool {
     square.row == piece.at.row and 0 <= square.column - piece.at.column < piece.length
   } else {
     square.column == piece.at.column and 0 <= square.row - piece.at.row < piece.length
+  }
+}
+
+// Whether the square touches that side of the piece. One that only touches a corner doesn't.
+pub spec fn is_beside(piece: Piece, side: Direction, square: Square) -> Bool {
+  across = square.column - piece.at.column
+  down = square.row - piece.at.row
+  width = if piece.facing is :north | :south { piece.length } else { 1 }
+  height = if piece.facing is :north | :south { 1 } else { piece.length }
+  match side {
+    :north => down == -1 and 0 <= across < width
+    :east => across == width and 0 <= down < height
+    :south => down == height and 0 <= across < width
+    :west => across == -1 and 0 <= down < height
   }
 }
 

@@ -1,5 +1,5 @@
 // The stops that a voter has to make, and whether a walk makes them.
-import ./furniture { Kind, Piece }
+import ./furniture { Kind, Piece, is_beside, occupies }
 import ./grid { Direction, Square }
 import ./room { Room }
 import ./walk { Step, Walk }
@@ -22,7 +22,22 @@ pub fn Stop.label(self, room: Room) -> Text {
 
 // Whether she can make the stop at this piece, from this square. She uses a desk or a booth from
 // the front, and a box from any side.
+pub spec fn serves(stop: Stop, piece: Piece, square: Square) -> Bool {
+  is_wanted = match stop {
+    :any_of(kind) => kind == piece.kind
+    :named(name) => name == piece.name
+  }
+
+  is_wanted and match piece.kind {
+    :desk | :booth => is_beside(piece, piece.facing, square)
+    :box => any side: Direction { is_beside(piece, side, square) }
+    :screen | :staff => false
+  }
+}
+
 pub fn Stop.is_served(self, piece: Piece, square: Square) -> Bool {
+  claim result == serves(self, piece, square)
+
   @accepts(piece)
     and if piece.kind.has_front {
       piece.covers(square.away_from(piece.facing))
@@ -31,7 +46,23 @@ pub fn Stop.is_served(self, piece: Piece, square: Square) -> Bool {
     }
 }
 
+// However the sides are worked out, nobody votes from across the room, or from on top of a piece.
+pub proof fn a_stop_is_within_reach(stop: Stop, piece: Piece, square: Square) {
+  require serves(stop, piece, square)
+
+  claim not occupies(piece, square)
+  claim if piece.kind is :booth | :box {
+    (square.column - piece.at.column).abs() + (square.row - piece.at.row).abs() == 1
+  }
+}
+
+spec fn is_in_reach(room: Room, stop: Stop, square: Square) -> Bool {
+  any piece in room.pieces { serves(stop, piece, square) }
+}
+
 pub fn Stop.can_be_made(self, room: Room, square: Square) -> Bool {
+  claim result == is_in_reach(room, self, square)
+
   room.pieces.any(piece => @is_served(piece, square))
 }
 
@@ -44,9 +75,9 @@ spec fn is_allowed(room: Room, stops: [Stop], steps: [Step], index: Int) -> Bool
   step = steps[index]
   made = steps[..index].count(earlier => earlier.is_stop)
   room.hall.ground(step.at) is not :wall
-    and not room.pieces.any(piece => piece.covers(step.at))
+    and (every piece in room.pieces { not occupies(piece, step.at) })
     and (index > 0 or room.hall.ground(step.at) is :entrance | :two_way_door)
-    and (not step.is_stop or (made < stops.size and stops[made].can_be_made(room, step.at)))
+    and (not step.is_stop or (made < stops.size and is_in_reach(room, stops[made], step.at)))
 }
 
 // Whether she comes in by an entrance, keeps out of the walls and the furniture, makes every stop

@@ -54,3 +54,33 @@ test "she can't go through a wall or furniture, leave the map or start inside" {
   expect outcome("<") == :broken(1, :blocked)
   expect outcome("", from: "8,2") == :broken(0, :not_an_entrance)
 }
+
+// Returns five rows of a hall, with a * on each square from which the stop can be made.
+fn places_for(stop: Stop, furniture: Str) -> Text {
+  map = ".....\n".repeat(6)
+  room = plan_file.parse("title T\nmap\n{map}D....\nend\n{furniture}\nbox Z at 5,7\nstops Z").room
+  var drawing = ""
+  for row in 1..=5 {
+    for column in 1..=5 {
+      drawing.add(if stop.can_be_made(room, Square { column, row }) { "*" } else { "." })
+    }
+
+    drawing.add(" ")
+  }
+
+  drawing.trim_end()
+}
+
+test places_for {
+  :any_of(:box), "box A at 3,3"                         => "..... ..*.. .*.*. ..*.. ....."
+  :named("A"), "box A at 2,2\nbox B at 4,4"             => ".*... *.*.. .*... ..... ....."
+  :any_of(:booth), "booth A at 3,3 facing north"        => "..... ..*.. ..... ..... ....."
+  :any_of(:booth), "booth A at 3,3 facing east"         => "..... ..... ...*. ..... ....."
+  :any_of(:booth), "booth A at 3,3 facing south"        => "..... ..... ..... ..*.. ....."
+  :any_of(:booth), "booth A at 3,3 facing west"         => "..... ..... .*... ..... ....."
+  :any_of(:desk), "desk A at 2,3 facing north length 3" => "..... .***. ..... ..... ....."
+  :any_of(:desk), "desk A at 3,2 facing east length 3"  => "..... ...*. ...*. ...*. ....."
+  :any_of(:desk), "booth A at 3,3 facing north"         => "..... ..... ..... ..... ....."
+  :named("A"), "screen A at 3,3 facing north length 1"  => "..... ..... ..... ..... ....."
+  :named("A"), "staff A at 3,3"                         => "..... ..... ..... ..... ....."
+}
