@@ -60,7 +60,7 @@ pub spec fn is_facing(booth: Piece, eye: Square) -> Bool {
   }
 }
 
-spec fn is_opaque(room: Room, square: Square) -> Bool {
+pub spec fn is_opaque(room: Room, square: Square) -> Bool {
   room.hall.marks.get(square) == some(:wall)
     or any piece in room.pieces { piece.kind is :booth | :screen and occupies(piece, square) }
 }

@@ -1,12 +1,12 @@
 // Who is placed to see each booth and each ballot box.
-import ./furniture { Piece, occupies }
+import ./furniture { Piece, is_beside, occupies }
 import ./grid { Square }
 import ./hall { Ground, Hall }
 import ./plan { Plan }
 import ./room { Room }
-import ./route { Stop }
-import ./sight { has_view_of_box, has_view_of_surface, sees_box, sees_surface }
-import ./walk { Walk }
+import ./route { Stop, serves }
+import ./sight { has_view_of_box, has_view_of_surface, is_opaque, sees_box, sees_surface }
+import ./walk { Step, Walk }
 
 pub type Role = staff(Text) | waiting | aisle | doorway | voter(Text)
 
@@ -14,13 +14,36 @@ pub data Onlooker { at: Square, role: Role }
 
 // Whether this is where she marks her ballot. If her walk has just reached the booth, and that's
 // her next stop, she's taken to be about to.
+pub spec fn marks_at(walk: Walk, stops: [Stop], booth: Piece) -> Bool {
+  (any index in 0..walk.steps.size { stops_at(walk.steps, index, stops, booth) })
+    or (walk.steps.last() is some(last)
+      and is_due(stops, walk.steps.count(step => step.is_stop), booth, last.at))
+}
+
+spec fn stops_at(steps: [Step], index: Int, stops: [Stop], booth: Piece) -> Bool {
+  steps[index].is_stop
+    and is_due(stops, steps[..index].count(step => step.is_stop), booth, steps[index].at)
+}
+
+// Whether someone on this square, who has made that many stops, can make her next at the booth.
+spec fn is_due(stops: [Stop], made: Int, booth: Piece, square: Square) -> Bool {
+  0 <= made < stops.size and serves(stops[made], booth, square)
+}
+
 pub fn uses_booth(walk: Walk, stops: [Stop], booth: Piece) -> Bool {
-  halts = walk.steps.filter(step => step.is_stop).map(step => step.at) + [walk.end()]
-  for made, square in halts {
-    if stops.get(made) is some(stop) and stop.is_served(booth, square) { return true }
+  claim result == marks_at(walk, stops, booth)
+
+  var made: Size = 0
+  for index, step in walk.steps {
+    invariant made == walk.steps[..index].count(earlier => earlier.is_stop)
+    invariant every earlier in 0..index { not stops_at(walk.steps, earlier, stops, booth) }
+
+    if not step.is_stop { continue }
+    if stops.get(made) is some(stop) and stop.is_served(booth, step.at) { return true }
+    made += 1
   }
 
-  false
+  stops.get(made) is some(next) and next.is_served(booth, walk.end())
 }
 
 // Whether this is a waiting, staff or walking square. The square in front of the booth is left out
@@ -33,7 +56,7 @@ pub spec fn is_peopled(plan: Plan, booth: Piece, square: Square) -> Bool {
 
 spec fn passes_by(walk: Walk, stops: [Stop], booth: Piece, square: Square) -> Bool {
   (any step in walk.steps { step.at == square })
-    and not (square == booth.at.toward(booth.facing) and uses_booth(walk, stops, booth))
+    and not (is_beside(booth, booth.facing, square) and marks_at(walk, stops, booth))
 }
 
 pub spec fn is_private(plan: Plan, booth: Piece) -> Bool {
@@ -44,8 +67,23 @@ pub spec fn is_private(plan: Plan, booth: Piece) -> Bool {
 
 // However sight lines are worked out, a line that runs right past a booth's opening spoils it.
 pub proof fn nobody_waits_at_a_private_booth(plan: Plan, booth: Piece, square: Square) {
-  require square == booth.at.toward(booth.facing) and plan.room.hall.ground(square) is :waiting
+  require booth.kind is :booth
+  require is_beside(booth, booth.facing, square) and plan.room.hall.ground(square) is :waiting
   require every piece in plan.room.pieces { not occupies(piece, square) }
+
+  claim not is_private(plan, booth)
+}
+
+// However her booth is worked out, a voter who goes past one's opening without a pause spoils it.
+pub proof fn nobody_walks_past_a_private_booth(plan: Plan, booth: Piece, walker: Size, at: Size) {
+  require booth.kind is :booth and walker < plan.walks.size
+
+  spec steps = plan.walks[walker].steps
+
+  require at < steps.size and is_beside(booth, booth.facing, steps[at].at)
+  require every step in steps { not step.is_stop or step.at != steps[at].at }
+  require steps[steps.size - 1].at != steps[at].at
+  require not is_opaque(plan.room, steps[at].at)
 
   claim not is_private(plan, booth)
 }
@@ -53,6 +91,8 @@ pub proof fn nobody_waits_at_a_private_booth(plan: Plan, booth: Piece, square: S
 // Returns everyone who could see the booth's marking surface. A walk that's broken or unfinished
 // still counts, or blocking one would make a booth look private.
 pub fn onlookers(plan: Plan, booth: Piece) -> List<Onlooker> {
+  require booth.kind is :booth
+
   claim result.is_empty() == is_private(plan, booth)
 
   those_who_see(crowd(plan, booth), plan.room, booth)
@@ -77,6 +117,8 @@ fn those_who_see(people: [Onlooker], room: Room, booth: Piece) -> List<Onlooker>
 }
 
 fn crowd(plan: Plan, booth: Piece) -> List<Onlooker> {
+  require booth.kind is :booth
+
   claim every square: Square {
     result.any(person => person.at == square) == is_peopled(plan, booth, square)
   }
@@ -113,6 +155,8 @@ fn on_marked_ground(hall: Hall) -> List<Onlooker> {
 }
 
 fn voters(plan: Plan, booth: Piece) -> List<Onlooker> {
+  require booth.kind is :booth
+
   claim every square: Square {
     result.any(person => person.at == square)
       == any walk in plan.walks { passes_by(walk.value, plan.stops, booth, square) }
@@ -133,6 +177,8 @@ fn voters(plan: Plan, booth: Piece) -> List<Onlooker> {
 }
 
 fn passers(walk: Walk, stops: [Stop], booth: Piece) -> List<Onlooker> {
+  require booth.kind is :booth
+
   claim every square: Square {
     result.any(person => person.at == square) == passes_by(walk, stops, booth, square)
   }

@@ -57,3 +57,8 @@ test "a box is guarded by the staff who have a clear view" {
   plan = hall(".......", "staff Jo at 7,1\nstaff Kit at 3,2")
   expect guards(plan, plan.room.pieces[2]).map(piece => piece.name) == ["Jo"]
 }
+
+test "she's about to use a booth only if it's her next stop" {
+  // She's in front of booth 1 twice: on her way to booth 2, and after she has marked there.
+  expect roles_at_booth_1(more: "walk Ada from 1,4 ^^>>>>*<<") == [:voter("Ada"), :voter("Ada")]
+}
