@@ -233,7 +233,7 @@ pub fn App.center(self) -> Square {
 pub fn App.her_booth(self) -> Size? {
   walk = try @survey.plan.walks.get(@focus.walk)
   @survey.plan.room.pieces.find_where(piece => {
-    piece.kind is :booth and watching.uses_booth(walk.value, @survey.plan.stops, piece)
+    piece.kind is :booth and watching.uses_booth(@survey.plan, walk.value, piece)
   })
 }
 

@@ -132,7 +132,7 @@ fn Survey.is_in_the_way(self, piece: Piece) -> Bool {
 // Until someone has walked to a booth and out again, the squares that its voters need aren't known.
 fn Survey.is_tried(self, booth: Piece) -> Bool {
   for index, walk in @plan.walks {
-    if @outcomes[index] is :finished and watching.uses_booth(walk.value, @plan.stops, booth) {
+    if @outcomes[index] is :finished and watching.uses_booth(@plan, walk.value, booth) {
       return true
     }
   }

@@ -4,7 +4,7 @@ import ./grid { Square }
 import ./hall { Ground, Hall }
 import ./plan { Plan }
 import ./room { Room }
-import ./route { Stop, serves }
+import ./route { serves }
 import ./sight { has_view_of_box, has_view_of_surface, is_opaque, sees_box, sees_surface }
 import ./walk { Step, Walk }
 
@@ -14,36 +14,49 @@ pub data Onlooker { at: Square, role: Role }
 
 // Whether this is where she marks her ballot. If her walk has just reached the booth, and that's
 // her next stop, she's taken to be about to.
-pub spec fn marks_at(walk: Walk, stops: [Stop], booth: Piece) -> Bool {
-  (any index in 0..walk.steps.size { stops_at(walk.steps, index, stops, booth) })
+pub spec fn marks_at(plan: Plan, walk: Walk, booth: Piece) -> Bool {
+  (any index in 0..walk.steps.size { stops_at(plan, walk.steps, index, booth) })
     or (walk.steps.last() is some(last)
-      and is_due(stops, walk.steps.count(step => step.is_stop), booth, last.at))
+      and is_due(plan, walk.steps.count(step => step.is_stop), booth, last.at))
 }
 
-spec fn stops_at(steps: [Step], index: Int, stops: [Stop], booth: Piece) -> Bool {
+spec fn stops_at(plan: Plan, steps: [Step], index: Int, booth: Piece) -> Bool {
   steps[index].is_stop
-    and is_due(stops, steps[..index].count(step => step.is_stop), booth, steps[index].at)
+    and is_due(plan, steps[..index].count(step => step.is_stop), booth, steps[index].at)
 }
 
-// Whether someone on this square, who has made that many stops, can make her next at the booth.
-spec fn is_due(stops: [Stop], made: Int, booth: Piece, square: Square) -> Bool {
-  0 <= made < stops.size and serves(stops[made], booth, square)
+// Whether someone on this square, who has made that many stops, can make her next at this booth and
+// at no other. If two would do, nobody knows which she uses, and she can see into the other.
+spec fn is_due(plan: Plan, made: Int, booth: Piece, square: Square) -> Bool {
+  0 <= made < plan.stops.size
+    and serves(plan.stops[made], booth, square)
+    and every other in plan.room.pieces {
+      other.at == booth.at or not serves(plan.stops[made], other, square)
+    }
 }
 
-pub fn uses_booth(walk: Walk, stops: [Stop], booth: Piece) -> Bool {
-  claim result == marks_at(walk, stops, booth)
+pub fn uses_booth(plan: Plan, walk: Walk, booth: Piece) -> Bool {
+  claim result == marks_at(plan, walk, booth)
 
   var made: Size = 0
   for index, step in walk.steps {
     invariant made == walk.steps[..index].count(earlier => earlier.is_stop)
-    invariant every earlier in 0..index { not stops_at(walk.steps, earlier, stops, booth) }
+    invariant every earlier in 0..index { not stops_at(plan, walk.steps, earlier, booth) }
 
     if not step.is_stop { continue }
-    if stops.get(made) is some(stop) and stop.is_served(booth, step.at) { return true }
+    if is_her_only_choice(plan, made, booth, step.at) { return true }
     made += 1
   }
 
-  stops.get(made) is some(next) and next.is_served(booth, walk.end())
+  is_her_only_choice(plan, made, booth, walk.end())
+}
+
+fn is_her_only_choice(plan: Plan, made: Size, booth: Piece, square: Square) -> Bool {
+  claim result == is_due(plan, made, booth, square)
+
+  stop = plan.stops.get(made) else return false
+  stop.is_served(booth, square)
+    and not plan.room.pieces.any(other => other.at != booth.at and stop.is_served(other, square))
 }
 
 // Whether this is a waiting, staff or walking square. The square in front of the booth is left out
@@ -51,12 +64,12 @@ pub fn uses_booth(walk: Walk, stops: [Stop], booth: Piece) -> Bool {
 pub spec fn is_peopled(plan: Plan, booth: Piece, square: Square) -> Bool {
   plan.room.hall.ground(square) is :waiting | :aisle | :entrance | :exit | :two_way_door
     or (any piece in plan.room.pieces { piece.kind is :staff and piece.at == square })
-    or any walk in plan.walks { passes_by(walk.value, plan.stops, booth, square) }
+    or any walk in plan.walks { passes_by(plan, walk.value, booth, square) }
 }
 
-spec fn passes_by(walk: Walk, stops: [Stop], booth: Piece, square: Square) -> Bool {
+spec fn passes_by(plan: Plan, walk: Walk, booth: Piece, square: Square) -> Bool {
   (any step in walk.steps { step.at == square })
-    and not (is_beside(booth, booth.facing, square) and marks_at(walk, stops, booth))
+    and not (is_beside(booth, booth.facing, square) and marks_at(plan, walk, booth))
 }
 
 pub spec fn is_private(plan: Plan, booth: Piece) -> Bool {
@@ -159,32 +172,31 @@ fn voters(plan: Plan, booth: Piece) -> List<Onlooker> {
 
   claim every square: Square {
     result.any(person => person.at == square)
-      == any walk in plan.walks { passes_by(walk.value, plan.stops, booth, square) }
+      == any walk in plan.walks { passes_by(plan, walk.value, booth, square) }
   }
 
   var people = List<Onlooker>()
   for index, walk in plan.walks {
     invariant every square: Square {
-      people.any(person => person.at == square) == any earlier in 0..index {
-        passes_by(plan.walks[earlier].value, plan.stops, booth, square)
-      }
+      people.any(person => person.at == square)
+        == any earlier in 0..index { passes_by(plan, plan.walks[earlier].value, booth, square) }
     }
 
-    people.append(passers(walk.value, plan.stops, booth))
+    people.append(passers(plan, walk.value, booth))
   }
 
   people
 }
 
-fn passers(walk: Walk, stops: [Stop], booth: Piece) -> List<Onlooker> {
+fn passers(plan: Plan, walk: Walk, booth: Piece) -> List<Onlooker> {
   require booth.kind is :booth
 
   claim every square: Square {
-    result.any(person => person.at == square) == passes_by(walk, stops, booth, square)
+    result.any(person => person.at == square) == passes_by(plan, walk, booth, square)
   }
 
   own_square = booth.at.toward(booth.facing)
-  is_hers = uses_booth(walk, stops, booth)
+  is_hers = uses_booth(plan, walk, booth)
   walk.steps
     .filter(step => not (is_hers and step.at == own_square))
     .map(step => Onlooker { at: step.at, role: :voter(walk.name) })

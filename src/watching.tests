@@ -62,3 +62,25 @@ test "she's about to use a booth only if it's her next stop" {
   // She's in front of booth 1 twice: on her way to booth 2, and after she has marked there.
   expect roles_at_booth_1(more: "walk Ada from 1,4 ^^>>>>*<<") == [:voter("Ada"), :voter("Ada")]
 }
+
+// Returns the first who sees each of two booths that face each other across a corridor.
+fn roles_across_a_corridor(stops: Str) -> List<Role?> {
+  plan = plan_file.parse("""
+    title Test
+    map
+    #X#
+    ...
+    #E#
+    end
+    booth 1 at 1,2 facing east
+    booth 2 at 3,2 facing west
+    stops {stops}
+    walk Ada from 2,3 ^*^
+    """)
+  plan.room.pieces.map(booth => onlookers(plan, booth).first()?.role)
+}
+
+test "one stop isn't taken for marking at two booths" {
+  expect roles_across_a_corridor("booth") == [:voter("Ada"), :voter("Ada")]
+  expect roles_across_a_corridor("2") == [:voter("Ada"), none]
+}
