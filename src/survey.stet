@@ -5,7 +5,7 @@ import ./furniture { Piece }
 import ./grid { Square }
 import ./plan { Plan }
 import ./route { Outcome, passes }
-import ./watching { Onlooker, is_private, is_watched }
+import ./watching { Onlooker, are_guards, are_onlookers, is_private, is_watched }
 
 // A number is a position among the plan's pieces, or for `failed_walk` among its walks.
 pub type Problem =
@@ -37,8 +37,12 @@ pub type Survey {
 
 spec fn is_true_of(audience: Audience, plan: Plan, piece: Piece) -> Bool {
   match audience {
-    :booth(onlookers) => piece.kind is :booth and onlookers.is_empty() == is_private(plan, piece)
-    :box(guards) => piece.kind is :box and guards.is_empty() != is_watched(plan, piece)
+    :booth(onlookers) => piece.kind is :booth
+      and onlookers.is_empty() == is_private(plan, piece)
+      and are_onlookers(onlookers, plan, piece)
+    :box(guards) => piece.kind is :box
+      and guards.is_empty() != is_watched(plan, piece)
+      and are_guards(guards, plan, piece)
     :not_needed => piece.kind is not :booth | :box
   }
 }

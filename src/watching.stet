@@ -78,6 +78,41 @@ pub spec fn is_private(plan: Plan, booth: Piece) -> Bool {
   }
 }
 
+// Whether someone in that role really is on that square.
+spec fn is_there(plan: Plan, booth: Piece, person: Onlooker) -> Bool {
+  is_staff(plan.room, person)
+    or is_on_marked_ground(plan.room.hall, person)
+    or any walk in plan.walks { is_passer(plan, walk.value, booth, person) }
+}
+
+spec fn is_staff(room: Room, person: Onlooker) -> Bool {
+  person.role is :staff(name) and any piece in room.pieces {
+    piece.kind is :staff and piece.name == name and piece.at == person.at
+  }
+}
+
+spec fn is_on_marked_ground(hall: Hall, person: Onlooker) -> Bool {
+  match person.role {
+    :waiting => hall.ground(person.at) is :waiting
+    :aisle => hall.ground(person.at) is :aisle
+    :doorway => hall.ground(person.at) is :entrance | :exit | :two_way_door
+    :staff(_) | :voter(_) => false
+  }
+}
+
+spec fn is_passer(plan: Plan, walk: Walk, booth: Piece, person: Onlooker) -> Bool {
+  person.role is :voter(name) and name == walk.name and passes_by(plan, walk, booth, person.at)
+}
+
+// Whether the list has everyone who could see the booth's marking surface, on each square that they
+// could see it from, and nobody else.
+pub spec fn are_onlookers(people: [Onlooker], plan: Plan, booth: Piece) -> Bool {
+  every person: Onlooker {
+    people.has(person)
+      == (is_there(plan, booth, person) and has_view_of_surface(plan.room, person.at, booth))
+  }
+}
+
 // However sight lines are worked out, a line that runs right past a booth's opening spoils it.
 pub proof fn nobody_waits_at_a_private_booth(plan: Plan, booth: Piece, square: Square) {
   require booth.kind is :booth
@@ -107,6 +142,7 @@ pub fn onlookers(plan: Plan, booth: Piece) -> List<Onlooker> {
   require booth.kind is :booth
 
   claim result.is_empty() == is_private(plan, booth)
+  claim are_onlookers(result, plan, booth)
 
   those_who_see(crowd(plan, booth), plan.room, booth)
 }
@@ -115,12 +151,19 @@ pub fn onlookers(plan: Plan, booth: Piece) -> List<Onlooker> {
 fn those_who_see(people: [Onlooker], room: Room, booth: Piece) -> List<Onlooker> {
   claim result.is_empty()
     == every person in people { not has_view_of_surface(room, person.at, booth) }
+  claim every person: Onlooker {
+    result.has(person) == (people.has(person) and has_view_of_surface(room, person.at, booth))
+  }
 
   var has_view = Map<Square, Bool>(), seeing = List<Onlooker>()
   for index, person in people {
     invariant every square, known in has_view { known == has_view_of_surface(room, square, booth) }
     invariant seeing.is_empty()
       == every earlier in people[..index] { not has_view_of_surface(room, earlier.at, booth) }
+    invariant every earlier: Onlooker {
+      seeing.has(earlier)
+        == (people[..index].has(earlier) and has_view_of_surface(room, earlier.at, booth))
+    }
 
     if not has_view.has(person.at) { has_view[person.at] = sees_surface(room, person.at, booth) }
     if has_view[person.at] { seeing.push(person) }
@@ -135,6 +178,8 @@ fn crowd(plan: Plan, booth: Piece) -> List<Onlooker> {
   claim every square: Square {
     result.any(person => person.at == square) == is_peopled(plan, booth, square)
   }
+
+  claim every person: Onlooker { result.has(person) == is_there(plan, booth, person) }
 
   staff = plan.room.pieces
     .filter(piece => piece.kind is :staff)
@@ -154,8 +199,14 @@ fn on_marked_ground(hall: Hall) -> List<Onlooker> {
     result.any(person => person.at == square) == (role_on(hall.ground(square)) is not none)
   }
 
+  claim every person: Onlooker { result.has(person) == is_on_marked_ground(hall, person) }
+
   var people = List<Onlooker>()
   for at, ground in hall.marks {
+    invariant every person: Onlooker {
+      people.has(person) == (is_on_marked_ground(hall, person) and not _rest.has(person.at))
+    }
+
     invariant every square: Square {
       people.any(person => person.at == square)
         == (role_on(hall.ground(square)) is not none and not _rest.has(square))
@@ -175,8 +226,17 @@ fn voters(plan: Plan, booth: Piece) -> List<Onlooker> {
       == any walk in plan.walks { passes_by(plan, walk.value, booth, square) }
   }
 
+  claim every person: Onlooker {
+    result.has(person) == any walk in plan.walks { is_passer(plan, walk.value, booth, person) }
+  }
+
   var people = List<Onlooker>()
   for index, walk in plan.walks {
+    invariant every person: Onlooker {
+      people.has(person)
+        == any earlier in 0..index { is_passer(plan, plan.walks[earlier].value, booth, person) }
+    }
+
     invariant every square: Square {
       people.any(person => person.at == square)
         == any earlier in 0..index { passes_by(plan, plan.walks[earlier].value, booth, square) }
@@ -195,6 +255,8 @@ fn passers(plan: Plan, walk: Walk, booth: Piece) -> List<Onlooker> {
     result.any(person => person.at == square) == passes_by(plan, walk, booth, square)
   }
 
+  claim every person: Onlooker { result.has(person) == is_passer(plan, walk, booth, person) }
+
   own_square = booth.at.toward(booth.facing)
   is_hers = uses_booth(plan, walk, booth)
   walk.steps
@@ -205,6 +267,16 @@ fn passers(plan: Plan, walk: Walk, booth: Piece) -> List<Onlooker> {
 pub spec fn is_watched(plan: Plan, box: Piece) -> Bool {
   any piece in plan.room.pieces {
     piece.kind is :staff and has_view_of_box(plan.room, piece.at, box.at)
+  }
+}
+
+// Whether the list has every member of staff who can see the box, and nobody else.
+pub spec fn are_guards(staff: [Piece], plan: Plan, box: Piece) -> Bool {
+  every piece: Piece {
+    staff.has(piece)
+      == (plan.room.pieces.has(piece)
+        and piece.kind is :staff
+        and has_view_of_box(plan.room, piece.at, box.at))
   }
 }
 
@@ -220,6 +292,7 @@ pub proof fn nobody_watches_through_a_wall(room: Room, eye: Square, wall: Square
 // Returns the staff who can see the box.
 pub fn guards(plan: Plan, box: Piece) -> List<Piece> {
   claim result.is_empty() != is_watched(plan, box)
+  claim are_guards(result, plan, box)
 
   plan.room.pieces.filter(piece => piece.kind is :staff and sees_box(plan.room, piece.at, box.at))
 }
