@@ -1,11 +1,11 @@
 // A plan together with every verdict on it. The only way to change its plan is to survey a new one,
 // so no verdict can be out of date.
 import ./crossing { is_crossing }
-import ./furniture { Piece }
+import ./furniture { Piece, occupies }
 import ./grid { Square }
 import ./plan { Plan }
 import ./route { Outcome, passes }
-import ./watching { Onlooker, are_guards, are_onlookers, is_private, is_watched }
+import ./watching { Onlooker, are_guards, are_onlookers, is_private, is_watched, marks_at }
 
 // A number is a position among the plan's pieces, or for `failed_walk` among its walks.
 pub type Problem =
@@ -68,25 +68,61 @@ fn audience_of(plan: Plan, piece: Piece) -> Audience {
   }
 }
 
+// Whether the plan has this problem.
+pub spec fn remains(plan: Plan, problem: Problem) -> Bool {
+  pieces = plan.room.pieces
+  is_possible(problem, pieces.size, plan.walks.size) and match problem {
+    :overlooked(index) => pieces[index].kind is :booth and not is_private(plan, pieces[index])
+    :unwatched(index) => pieces[index].kind is :box and not is_watched(plan, pieces[index])
+    :untried(index) => pieces[index].kind is :booth and not has_a_voter(plan, pieces[index])
+    :in_the_way(index) => covers_tape(plan, pieces[index])
+    :crossing => any square: Square { is_crossing(plan, square) }
+    :failed_walk(index) => not passes(plan.room, plan.stops, plan.walks[index].steps)
+    :no_walk => plan.walks.size == 0
+  }
+}
+
+spec fn has_a_voter(plan: Plan, booth: Piece) -> Bool {
+  any walk in plan.walks {
+    passes(plan.room, plan.stops, walk.steps) and marks_at(plan, walk.value, booth)
+  }
+}
+
+spec fn covers_tape(plan: Plan, piece: Piece) -> Bool {
+  any square: Square {
+    occupies(piece, square) and plan.room.hall.ground(square) is :waiting | :aisle
+  }
+}
+
 // Returns what's still wrong, with what could harm a ballot first.
 pub fn Survey.problems(self) -> List<Problem> {
-  claim every index, piece in @plan.room.pieces {
-    result.has(:overlooked(index)) == (piece.kind is :booth and not is_private(@plan, piece))
-  }
+  claim every problem: Problem { result.has(problem) == remains(@plan, problem) }
 
-  claim every index, piece in @plan.room.pieces {
-    result.has(:unwatched(index)) == (piece.kind is :box and not is_watched(@plan, piece))
-  }
-
-  claim every index, walk in @plan.walks {
-    result.has(:failed_walk(index)) != passes(@plan.room, @plan.stops, walk.steps)
-  }
-
-  claim every square: Square {
-    if is_crossing(@plan, square) { result.has(:crossing) }
-  }
+  // Volunteers who are told that no problems remain can open the doors.
+  claim if result.is_empty() { is_ready(@plan) } by { no_problem_means_ready(@plan) }
 
   possible_problems(@plan.room.pieces.size, @plan.walks.size).filter(problem => @has(problem))
+}
+
+spec fn is_ready(plan: Plan) -> Bool {
+  plan.walks.size > 0
+    and (every walk in plan.walks { passes(plan.room, plan.stops, walk.steps) })
+    and (every piece in plan.room.pieces { piece.kind is not :booth or is_private(plan, piece) })
+    and (every piece in plan.room.pieces { piece.kind is not :box or is_watched(plan, piece) })
+    and every square: Square { not is_crossing(plan, square) }
+}
+
+proof fn no_problem_means_ready(plan: Plan) {
+  claim if (every problem: Problem { not remains(plan, problem) }) { is_ready(plan) }
+
+  // The prover tries only the problems that are mentioned.
+  if (every problem: Problem { not remains(plan, problem) }) {
+    prove not remains(plan, :no_walk) and not remains(plan, :crossing)
+    prove every index in 0..plan.walks.size { not remains(plan, :failed_walk(index)) }
+    prove every index in 0..plan.room.pieces.size {
+      not remains(plan, :overlooked(index)) and not remains(plan, :unwatched(index))
+    }
+  }
 }
 
 fn possible_problems(pieces: Size, walks: Size) -> List<Problem> {
@@ -115,6 +151,10 @@ spec fn is_possible(problem: Problem, pieces: Int, walks: Int) -> Bool {
 }
 
 fn Survey.has(self, problem: Problem) -> Bool {
+  claim if is_possible(problem, @plan.room.pieces.size, @plan.walks.size) {
+    result == remains(@plan, problem)
+  }
+
   match problem {
     :overlooked(index) => @audiences[index] is :booth(onlookers) and not onlookers.is_empty()
     :unwatched(index) => @audiences[index] is :box(guards) and guards.is_empty()
@@ -128,6 +168,8 @@ fn Survey.has(self, problem: Problem) -> Bool {
 }
 
 fn Survey.is_in_the_way(self, piece: Piece) -> Bool {
+  claim result == covers_tape(@plan, piece)
+
   @plan.room.hall.marks.any(
     (square, ground) => ground is :waiting | :aisle and piece.covers(square)
   )
@@ -135,6 +177,8 @@ fn Survey.is_in_the_way(self, piece: Piece) -> Bool {
 
 // Until someone has walked to a booth and out again, the squares that its voters need aren't known.
 fn Survey.is_tried(self, booth: Piece) -> Bool {
+  claim result == has_a_voter(@plan, booth)
+
   for index, walk in @plan.walks {
     if @outcomes[index] is :finished and watching.uses_booth(@plan, walk.value, booth) {
       return true

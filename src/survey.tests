@@ -22,6 +22,14 @@ test "furniture may not stay on the line" {
   expect problems_in(tidy + "box B at 2,4").has(:in_the_way(4))
 }
 
+test "no part of a long piece may stay on the line or an aisle" {
+  tape = each("w", ":")
+  top_row = each("{tape}..", ".{tape}.", "..{tape}")
+  plan = tidy.replace("#.......#", "#{top_row}....#")
+  expect problems_in(plan + "desk B at 2,2 facing north length 3").has(:in_the_way(4))
+  expect not problems_in(plan + "desk B at 5,2 facing north length 3").has(:in_the_way(4))
+}
+
 test "a hall isn't ready until a finished walk has used each booth" {
   expect problems_in(tidy.replace("walk Ada", "note")) == [:no_walk, :untried(2)]
   expect problems_in(tidy.replace("vv*v", "vv*")) == [:failed_walk(0), :untried(2)]
