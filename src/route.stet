@@ -89,22 +89,41 @@ pub spec fn passes(room: Room, stops: [Stop], steps: [Step]) -> Bool {
     and room.hall.ground(last.at) is :exit | :two_way_door
 }
 
+// A broken walk is blamed on its first wrong step, for something that's really wrong with it.
+pub spec fn is_outcome_of(outcome: Outcome, room: Room, stops: [Stop], steps: [Step]) -> Bool {
+  if outcome is :broken(first, fault) {
+    first < steps.size
+      and not is_allowed(room, stops, steps, first)
+      and is_at_fault(room, stops, steps, first, fault)
+      and every index in 0..first { is_allowed(room, stops, steps, index) }
+  } else {
+    every index in 0..steps.size { is_allowed(room, stops, steps, index) }
+  }
+}
+
+spec fn is_at_fault(room: Room, stops: [Stop], steps: [Step], index: Int, fault: Fault) -> Bool {
+  step = steps[index]
+  made = steps[..index].count(earlier => earlier.is_stop)
+  match fault {
+    :not_an_entrance => index == 0 and room.hall.ground(step.at) is not :entrance | :two_way_door
+    :blocked => room.hall.ground(step.at) is :wall
+      or any piece in room.pieces { occupies(piece, step.at) }
+    :misses(stop) =>
+      step.is_stop and stop == made < stops.size and not is_in_reach(room, stops[stop], step.at)
+    :extra_stop => step.is_stop and made == stops.size
+  }
+}
+
 // Replays the walk in the room as it's now arranged.
 pub fn replay(room: Room, stops: [Stop], walk: Walk) -> Outcome {
   claim (result is :finished) == passes(room, stops, walk.steps)
-  claim if result is :broken(first, _) {
-    first < walk.steps.size
-      and not is_allowed(room, stops, walk.steps, first)
-      and every index in 0..first { is_allowed(room, stops, walk.steps, index) }
-  } else {
-    every index in 0..walk.steps.size { is_allowed(room, stops, walk.steps, index) }
-  }
+  claim is_outcome_of(result, room, stops, walk.steps)
 
   if not room.hall.ground(walk.steps[0].at).is_entrance() { return :broken(0, :not_an_entrance) }
 
   var made: Size = 0
   for index, step in walk.steps {
-    invariant made == walk.steps[..index].count(earlier => earlier.is_stop)
+    invariant made == walk.steps[..index].count(earlier => earlier.is_stop) <= stops.size
     invariant every earlier in 0..index { is_allowed(room, stops, walk.steps, earlier) }
 
     if room.hall.ground(step.at) is :wall or room.piece_at(step.at) is not none {

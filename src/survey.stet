@@ -4,7 +4,7 @@ import ./crossing { is_crossing }
 import ./furniture { Piece, occupies }
 import ./grid { Square }
 import ./plan { Plan }
-import ./route { Outcome, passes }
+import ./route { Outcome, is_outcome_of, passes }
 import ./watching { Onlooker, are_guards, are_onlookers, is_private, is_watched, marks_at }
 
 // A number is a position among the plan's pieces, or for `failed_walk` among its walks.
@@ -32,6 +32,9 @@ pub type Survey {
   }
   claim every index in 0..@outcomes.size {
     (@outcomes[index] is :finished) == passes(@plan.room, @plan.stops, @plan.walks[index].steps)
+  }
+  claim every index in 0..@outcomes.size {
+    is_outcome_of(@outcomes[index], @plan.room, @plan.stops, @plan.walks[index].steps)
   }
   claim every square: Square { @crossings.has(square) == is_crossing(@plan, square) }
 
@@ -190,6 +193,16 @@ fn Survey.is_tried(self, booth: Piece) -> Bool {
 
 // Returns the squares of the map that should be marked for the problem.
 pub fn Survey.squares_of(self, problem: Problem) -> List<Square> {
+  claim match problem {
+    :overlooked(index) | :unwatched(index) | :untried(index) | :in_the_way(index) =>
+      result.size == 1 and occupies(@plan.room.pieces[index], result[0])
+    :crossing => every square: Square { result.has(square) == is_crossing(@plan, square) }
+    :failed_walk(index) => result.size == 1
+      and @plan.room.hall.has(result[0])
+      and any step in @plan.walks[index].steps { step.at == result[0] }
+    :no_walk => result.is_empty()
+  }
+
   match problem {
     :overlooked(index) | :unwatched(index) | :untried(index) | :in_the_way(index) => {
       [@plan.room.pieces[index].at]
