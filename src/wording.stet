@@ -37,13 +37,32 @@ fn role_name(role: Role) -> Text {
 
 // Names each kind of onlooker once, with the square that's nearest to the booth.
 pub fn who_sees(onlookers: [Onlooker], booth: Piece) -> List<Text> {
+  nearest_by_role(onlookers, booth.at).map((role, square) => "{role_name(role)} at {square}")
+}
+
+fn nearest_by_role(onlookers: [Onlooker], booth: Square) -> Map<Role, Square> {
+  // Nobody is named who can't see from that square, and nobody who can see is left out.
+  claim every role, square in result { onlookers.has(Onlooker { at: square, role }) }
+  claim every person in onlookers { is_as_near(result.get(person.role), person.at, booth) }
+
   var nearest = Map<Role, Square>()
-  for person in onlookers {
+  for index, person in onlookers {
+    invariant every role, square in nearest { onlookers.has(Onlooker { at: square, role }) }
+    invariant every earlier in onlookers[..index] {
+      is_as_near(nearest.get(earlier.role), earlier.at, booth)
+    }
+
     edit square = nearest.get_or_insert(person.role, person.at)
-    if person.at.steps_to(booth.at) < square.steps_to(booth.at) { square = person.at }
+    if person.at.steps_to(booth) < square.steps_to(booth) { square = person.at }
   }
 
-  nearest.map((role, square) => "{role_name(role)} at {square}")
+  nearest
+}
+
+spec fn is_as_near(named: Square?, other: Square, booth: Square) -> Bool {
+  named is some(square)
+    and (square.column - booth.column).abs() + (square.row - booth.row).abs()
+      <= (other.column - booth.column).abs() + (other.row - booth.row).abs()
 }
 
 // Says what's wrong with a step, as in "is blocked by box Main at 3,4".

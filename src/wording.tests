@@ -1,0 +1,59 @@
+import ./halls { tidy }
+import ./plan_file
+
+fn problems_in(text: Str) -> List<Text> {
+  surveyed = Survey.new(plan_file.parse(text))
+  surveyed.problems().map(found => problem(surveyed, found))
+}
+
+test "each onlooker is named for what they are, at their square nearest to the booth" {
+  problems = problems_in("""
+    title Test
+    map
+    w.....X
+    .w...:.
+    ...w:..
+    .......
+    E......
+    end
+    booth 1 at 4,5 facing north
+    staff Jo at 3,1
+    staff Kit at 3,3
+    staff Lou at 1,4
+    stops booth
+    walk Ada from 1,5 >^^^>>
+    walk Bea from 1,5 >^>>>
+    walk Cleo from 1,5 >>
+    """)
+  expect problems[0]
+    == "Booth 1 is overlooked by Jo (staff) at 3,1, Kit (staff) at 3,3, "
+      + "the line at 4,3, a doorway at 7,1, an aisle at 5,3, Ada's walk at 4,2 and Bea's walk at 4,4."
+}
+
+test "each way that a walk can fail has its own words" {
+  for (walk, words) in [
+    ("3,2", "starts at 3,2, which isn't an entrance"),
+    ("2,5 >", "is blocked by a wall at 3,5"),
+    ("2,5 ^>>", "is blocked by staff Jo at 4,4"),
+    ("2,5 ^*", "can't use desk Register from 2,4"),
+    ("2,5 ^^*^>>>>*>*", "can't use a box from 7,2"),
+    ("2,5 ^^*^>>>>*>v**", "makes a stop too many at 7,3"),
+    ("2,5 ^^*", "ends at 2,3, unfinished"),
+  ] {
+    expect problems_in("{tidy}walk Bea from {walk}") == ["Bea {words}."]
+  }
+}
+
+test "a blocked line and a hall with no walk are named" {
+  expect problems_in(tidy.replace("walk Ada", "note") + "box B at 2,4") == [
+    "Nobody has walked through yet.",
+    "The line or an aisle is blocked by box B.",
+    "No finished walk uses booth 1.",
+  ]
+}
+
+test problem_count {
+  0 => "No problems remain"
+  1 => "1 problem remains"
+  2 => "2 problems remain"
+}
