@@ -1,4 +1,4 @@
-import ./halls { tidy }
+import ./halls { rearranged, tidy }
 
 const small =
   "title Room 4\nnote Mind the step.\nmap\n#E##\nXw..\n....\nend\nbox Main at 1,3\nstops box\n"
@@ -80,6 +80,11 @@ test "a plan needs its doors and its stops, and each walk a name of its own" {
 test "a plan is written as it was read" {
   expect format(parse(tidy)) == tidy
   expect parse(format(parse(small))) == parse(small)
+}
+
+test "any plan is read back as it was written" (seed: u64) {
+  plan = rearranged(seed)
+  expect parse(format(plan)) == plan
 }
 
 test "no text makes the reader panic" (before: Text, after: Text) {

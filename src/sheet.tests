@@ -1,4 +1,4 @@
-import ./halls { tidy }
+import ./halls { rearranged, tidy }
 import ./plan_file
 
 fn sheet_for(plan: Str) -> Text { text(Survey.new(plan_file.parse(plan))) }
@@ -58,4 +58,64 @@ test "a walk that leaves the map is marked where it does" {
   sheet = sheet_for(tidy + "walk Bea from 2,5 vv")
   expect sheet.contains("5 ██!N██████████EX██ ! 1")
   expect sheet.contains("1. Bea is blocked by a wall at 2,6.")
+}
+
+test "in any hall, the sheet marks and numbers each problem once, and nothing else" (seed: u64) {
+  surveyed = Survey.new(rearranged(seed))
+  hall = surveyed.plan.room.hall
+  problems = surveyed.problems()
+  sheet = of(surveyed)
+  expect Set.of(problems).size == problems.size
+  expect sheet.heading.lines()[1] == "{wording.problem_count(problems.size)}."
+
+  numbered = sheet.details.lines().filter(line => line.cut('.').0.to_int() is not none)
+  expect numbered.size == problems.size
+  for index, problem in problems {
+    expect numbered[index] == "{index + 1}. {wording.problem(surveyed, problem)}"
+  }
+
+  expect sheet.map.size == hall.rows + 1
+  for row in 1..=hall.rows {
+    drawn = sheet.map[row].trim_start().strip_prefix("{row} ") else panic("a row has its number")
+    chars = drawn.char_list()
+    for column in 1..=hall.columns {
+      expect (chars[2 * column - 2] == '!')
+        == problems.any(problem => surveyed.squares_of(problem).has(Square { column, row }))
+    }
+
+    var numbers = List<Text>()
+    for index, problem in problems {
+      if surveyed.squares_of(problem).any(square => square.row == row) {
+        numbers.push("{index + 1}")
+      }
+    }
+
+    margin = chars[min(2 * hall.columns, chars.size)..].map(char => "{char}").join("")
+    expect margin == if numbers.is_empty() { "" } else { " ! {numbers.join(", ")}" }
+  }
+}
+
+test "in any hall, the checklist agrees with the problems, and names a box's staff" (seed: u64) {
+  surveyed = Survey.new(rearranged(seed))
+  problems = surveyed.problems()
+  lines = of(surveyed).details.lines()
+  checklist = lines.filter(line => line.starts_with("[ ] "))
+  expect checklist.size == surveyed.plan.room.pieces.size
+  for index, piece in surveyed.plan.room.pieces {
+    line = checklist[index]
+    expect line.starts_with(
+      "[ ] {piece.kind.name} {piece.name} at {piece.at.column},{piece.at.row}"
+    )
+    expect line.ends_with(": private")
+      == (piece.kind is :booth and not problems.has(:overlooked(index)))
+    expect line.ends_with(": OVERLOOKED") == problems.has(:overlooked(index))
+    expect line.ends_with(": OUT OF SIGHT") == problems.has(:unwatched(index))
+    if surveyed.audiences[index] is :box(guards) and not guards.is_empty() {
+      expect line.ends_with(": watched by {guards.map(guard => guard.name).join(" and ")}")
+    }
+  }
+
+  for index, walk in surveyed.plan.walks {
+    expect lines.has("{walk.name} makes every stop in order.") != problems.has(:failed_walk(index))
+  }
 }
