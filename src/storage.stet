@@ -3,8 +3,13 @@ import io
 import ./plan { Plan }
 import ./plan_file
 
-// `text` is what the file held when it was last read or written, and `plan` is what that says.
-pub type Stored { text: Frozen<Text>, pub readonly plan: Frozen<Plan> }
+// `text` is what the file held when it was last read or saved, and `plan` is what that says. A save
+// that fails may still have replaced the file, so `in_doubt` is what else it may hold since then.
+pub type Stored {
+  text: Frozen<Text>,
+  pub readonly plan: Frozen<Plan>,
+  in_doubt: List<Frozen<Text>> = [],
+}
 
 pub data ChangedElsewhere {}
 
@@ -19,15 +24,19 @@ pub fn load(path: Path) -> Stored {
 
 // Does nothing if the file already has this plan. It won't write over someone else's edit.
 pub fn Stored.save(edit self, path: Path, plan: Plan) {
-  if plan == @plan.value { return }
-  text = plan_file.format(plan)
+  is_unchanged = plan == @plan.value
+  if is_unchanged and @in_doubt.is_empty() { return }
+  text = if is_unchanged { copy @text } else { Frozen.of(plan_file.format(plan)) }
   io.update(path, wait: 1s, current => {
-    if current is some(bytes) and bytes != @text.value.bytes and bytes != text.bytes {
+    @in_doubt.retain(attempt => current == some(attempt.value.bytes))
+    is_ours = not @in_doubt.is_empty() or current == some(@text.value.bytes)
+    if current is some(bytes) and not is_ours and bytes != text.value.bytes {
       fail ChangedElsewhere {}
     }
 
-    copy text.bytes
+    @in_doubt.push_unique(text)
+    copy text.value.bytes
   })
 
-  self = Stored { text: Frozen.of(text), plan: Frozen.of(copy plan) }
+  self = Stored { text, plan: Frozen.of(copy plan) }
 }

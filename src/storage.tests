@@ -1,4 +1,5 @@
-// These tests run copies of the real main on a simulated machine.
+// These tests save on a fake disk, or run copies of the real main on a simulated machine.
+import system { FakeDisk, FakeLog }
 import extra/tui
 import server/scenarios { HostProcess, becomes_true, read_file, start_command, write_file }
 import ./halls { tidy }
@@ -39,4 +40,80 @@ test "of two copies that change one plan at once, one saves and the other says t
     expect codes == if adder_won { (0, 1) } else { (1, 0) }
     expect read_file("hall.plan") == some(saved)
   })
+}
+
+const with_bea = tidy + "walk Bea from 2,5\n"
+const with_cleo = with_bea + "walk Cleo from 2,5\n"
+
+// This is more than a save makes, as the test of a power cut checks.
+const disk_changes = 12
+
+fn disk_with_plan() -> FakeDisk {
+  var disk = FakeDisk.new()
+  disk.files["hall.plan"] = copy tidy.bytes
+  disk
+}
+
+// Returns whether it was saved.
+fn Stored.save_text(edit self, text: Str) -> Bool {
+  @save("hall.plan", plan_file.parse(text)) catch _ { return false }
+  true
+}
+
+test "a power cut during a save leaves the old plan or the new one"
+    with Fs, Disk = disk_with_plan(), Log = FakeLog.new() {
+  var stored = load("hall.plan")
+  change = each(0..=disk_changes)
+  Disk.power_loss_after = change
+  is_saved = stored.save_text(with_bea)
+  if change == disk_changes { expect is_saved }
+  Disk.restart(each(0..10))
+  expect Fs.files["hall.plan"] == with_bea or (not is_saved and Fs.files["hall.plan"] == tidy)
+}
+
+test "after two saves fail at any point, the next one saves a retry, a later change or an undo"
+    with Fs, Disk = disk_with_plan(), Log = FakeLog.new() {
+  var stored = load("hall.plan")
+  for text in [with_bea, with_cleo] {
+    Fs.failing_changes = [each(0..=disk_changes)]
+    _ = stored.save_text(text)
+  }
+
+  Fs.failing_changes = []
+  next = each(with_cleo, with_cleo + "walk Dina from 2,5\n", tidy)
+  expect stored.save_text(next)
+  Disk.restart(0)
+  expect Fs.files["hall.plan"] == next
+}
+
+test "someone else's edit is kept, even after a save that failed"
+    with Fs, Disk = disk_with_plan(), Log = FakeLog.new() {
+  var stored = load("hall.plan")
+  Fs.failing_changes = [each(0..=disk_changes)]
+  _ = stored.save_text(with_bea)
+  Fs.failing_changes = []
+  theirs = tidy + "note Bring tape.\n"
+  Fs.files["hall.plan"] = copy theirs.bytes
+  for _ in 0..2 {
+    expect stored.save("hall.plan", plan_file.parse(with_cleo)) fails ChangedElsewhere {}
+  }
+
+  _ = stored.save_text(tidy)
+  expect Fs.files["hall.plan"] == theirs
+}
+
+test "a change that failed to save and was undone leaves the file as it was typed"
+    with Fs, Disk = disk_with_plan(), Log = FakeLog.new() {
+  Fs.files["hall.plan"] = copy "\n\n{tidy}".bytes
+  var stored = load("hall.plan")
+  Fs.free_bytes = 0
+  expect not stored.save_text(with_bea)
+  expect stored.save_text(tidy) and Fs.files["hall.plan"] == "\n\n{tidy}"
+}
+
+test "a plan whose file was removed is saved again"
+    with Fs, Disk = disk_with_plan(), Log = FakeLog.new() {
+  var stored = load("hall.plan")
+  io.remove("hall.plan")
+  expect stored.save_text(with_bea) and Fs.files["hall.plan"] == with_bea
 }
