@@ -1,6 +1,7 @@
 // These tests run the real main on a fake terminal. Time is simulated, so waiting takes no time.
 import sockets { FakeSignals }
 import system { FakeDisk, FakeEnv, FakeLog, FakeStdin, FakeStdout }
+import tasks
 import unix { FakeTerminal }
 import ./halls { tidy }
 
@@ -76,4 +77,27 @@ test "a plan that can't be saved is printed at the end" {
   Stdin.after(2s, "q")
   expect main() == 1 and Fs.files["hall.plan"] == tidy
   expect Stdout.out.contains("NOT SAVED") and Stdout.out.contains(with_bea)
+}
+
+test "the last key is saved if the terminal can't be put back" {
+  run_as_written()
+  Terminal.set_input_mode.answer_next(:done(:normal))
+  Terminal.set_input_mode.answer_next(:failed(:other))
+  Stdin.after(1010ms, "nq")
+  expect main() == 0 and Fs.files["hall.plan"] == with_bea
+}
+
+test "the last key is saved if the terminal is closed" {
+  run_as_written()
+  Stdin.after(1010ms, "n")
+  (code, _) = tasks.all(
+    () => main(),
+    () => {
+      _ = tasks.sleep(1015ms)
+      Stdout.lost = true
+      Terminal.attached = false
+      Signals.after(1ms, :hup)
+    },
+  )
+  expect code == 130 and Fs.files["hall.plan"] == with_bea
 }

@@ -42,6 +42,26 @@ test "of two copies that change one plan at once, one saves and the other says t
   })
 }
 
+test "an edit made while it runs is kept, and so is the change that couldn't be saved"
+    with scenarios {
+  scenarios.run(main.main, autostart: false, () => {
+    write_file("hall.plan", tidy)
+    program = start_command("hall.plan", has_terminal: true)
+    expect shows(program, "Room 4")
+    write_file("hall.plan", tidy + "note Bring tape.\n")
+    program.type_text("n")
+    expect shows(program, "NOT SAVED: something else has changed the plan's file")
+
+    // Unlike a notice, the warning outlasts the next key.
+    program.type_text("f")
+    expect shows(program, "Moving desk Register") and shows(program, "NOT SAVED")
+    program.type_text("q")
+    expect program.wait_for_exit(5s) == 1
+    expect program.terminal_output().contains("walk Bea from 2,5")
+    expect read_file("hall.plan") == some(tidy + "note Bring tape.\n")
+  })
+}
+
 const with_bea = tidy + "walk Bea from 2,5\n"
 const with_cleo = with_bea + "walk Cleo from 2,5\n"
 
