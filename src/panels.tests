@@ -1,0 +1,110 @@
+import ./halls { rearranged, tidy }
+import ./plan_file
+
+// Returns each line that a panel shows, after the name of its color if it has one.
+fn shown(panel: fn(edit ui.ViewProvider)) -> List<Text> {
+  var session = ui.Session.new((400, 60)), lines = List<Text>()
+  for runs in session.render(panel).runs() {
+    line = runs.map(run => "{color_name(run.style)}{run.text}").join("").words().list().join(" ")
+    if not line.is_empty() { lines.push(line) }
+  }
+
+  lines
+}
+
+fn color_name(style: Style) -> Str {
+  match style.color {
+    :red => "RED "
+    :green => "GREEN "
+    :yellow => "YELLOW "
+    else => ""
+  }
+}
+
+fn views_of(app: App) -> List<Text> {
+  shown((edit provider) => with ui.View = edit provider { views(app) })
+}
+
+// Booth 1 faces the whole hall, and Jo is just outside the wedge that can see into it.
+const hall = """
+  title Test
+  map
+  .......
+  .......
+  .......
+  .......
+  D.....X
+  end
+  booth 1 at 1,1 facing east
+  staff Jo at 2,2
+  staff Kit at 5,2
+  box A at 2,4
+  box B at 6,4
+  stops booth box
+  """
+
+// Returns the app with Bea at the end of these moves.
+fn after(moves: Str, more: Str = "") -> App {
+  App.new(plan_file.parse("{hall}\nwalk Bea from 1,5 {moves}\n{more}"))
+}
+
+test "every box and every onlooker is shown, with the nearest box first" {
+  expect views_of(after(">>>>>>^^^^")) == [
+    "GREEN Jo and Kit can see box B",
+    "RED Booth 1 is overlooked by",
+    "- Kit (staff) at 5,2",
+    "- a doorway at 7,5",
+    "- Bea's walk at 7,1",
+    "RED From here she can see into booth 1.",
+    "GREEN Jo and Kit can see box A",
+  ]
+}
+
+test "staff are named for a box only while she's out of their way" {
+  expect views_of(after("^^"))[0] == "GREEN Jo and Kit can see box A"
+  expect views_of(after("^^>"))[0] == "GREEN Kit can see box A"
+  expect views_of(after("^^>>"))[0] == "GREEN Jo can see box A"
+
+  screened = "screen S at 4,3 facing east length 1"
+  expect views_of(after("^^>", screened))[0] == "YELLOW She hides box A from staff"
+  expect views_of(after("", "screen S at 2,3 facing north length 3"))[0]
+    == "RED No staff can see box A"
+}
+
+test "she doesn't hide a box by a corner" {
+  expect views_of(after("^^", "staff Lou at 1,2\nbox C at 2,3"))[0]
+    == "GREEN Jo, Kit and Lou can see box C"
+}
+
+test "she's said to see into a booth only from a square that has a view of it" {
+  var app = after(">>>>>>^^^^")
+  app.replay_by(-7)
+  expect not views_of(app).any(line => line.contains("From here"))
+
+  // Cleo passes through the square where Ada marks.
+  app = App.new(plan_file.parse(tidy + "walk Cleo from 2,5 ^^^>>>>>"))
+  app.replay_by(9)
+  expect views_of(app)[1..] == ["RED Her booth, 1, is overlooked by", "- Cleo's walk at 6,2"]
+}
+
+test "in any hall, the screen counts and lists every problem" (seed: u64) {
+  app = App.new(rearranged(seed))
+  problems = app.survey.problems()
+  lines = shown((edit provider) => with ui.View = edit provider {
+    heading(app, problems)
+    problem_list(app, problems)
+  })
+
+  color = if problems.is_empty() { "GREEN" } else { "RED" }
+  expect lines[0] == "{app.survey.plan.title} {color} {wording.problem_count(problems.size)}"
+  expect lines.size == 1 + problems.size
+  for index, problem in problems {
+    expect lines[1 + index] == "{index + 1}. {wording.problem(app.survey.value, problem)}"
+  }
+}
+
+test "a stop isn't ticked because she has reached the exit" {
+  app = App.new(plan_file.parse(tidy.replace("^^*^>>>>*>>vv*v", "^^*^>>>>>>vvv")))
+  expect shown((edit provider) => with ui.View = edit provider { status(app) })
+    == ["Ada at 8,5, step 13/13 GREEN ✓ desk Register next: a booth a box out"]
+}
