@@ -19,6 +19,26 @@ pub type Change = walks(List<Frozen<Walk>>) | place(index: Size, Piece) | tape(S
 
 // Returns the change that undoes this one. It fails if something is in the way.
 pub fn Plan.apply(edit self, take change: Change) -> Change {
+  // It alters only what it names, and never a wall or a door.
+  claim every square: Square {
+    ((old change) is :tape(taped, _) and taped == square)
+      or @room.hall.ground(square) == (old @room).hall.ground(square)
+  }
+
+  claim every square: Square {
+    if (old @room).hall.ground(square) is not :floor | :waiting | :aisle {
+      @room.hall.ground(square) == (old @room).hall.ground(square)
+    }
+  }
+
+  claim @title == old @title and @notes == old @notes and @stops == old @stops
+  claim (old change) is :walks(_) or identical(@walks, old @walks)
+  claim @room.pieces.size == (old @room).pieces.size
+  claim every index in 0..@room.pieces.size {
+    ((old change) is :place(moved, _) and moved == index)
+      or @room.pieces[index] == (old @room).pieces[index]
+  }
+
   match take change {
     :walks(walks) => :walks(replace(edit @walks, walks))
     :place(index, piece) => {

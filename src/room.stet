@@ -54,12 +54,21 @@ pub fn Room.replace(edit self, index: Size, take piece: Piece) {
 
   claim succeeds == fits(old @hall, old @pieces, index, piece)
   claim if succeeds { @pieces[index] == piece } else { identical(self, old self) }
+  claim identical(@hall, old @hall) and @pieces.size == old @pieces.size
+  claim every other in 0..@pieces.size { other == index or @pieces[other] == (old @pieces)[other] }
 
   @check_space(index, piece)
   @pieces[index] = piece
 }
 
 pub fn Room.lay_tape(edit self, square: Square, tape: Tape) {
+  claim succeeds == ((old @hall).ground(square) is :floor | :waiting | :aisle)
+  claim @pieces == old @pieces
+  claim every other: Square {
+    @hall.ground(other)
+      == if succeeds and other == square { tape } else { (old @hall).ground(other) }
+  }
+
   ground = @hall.ground(square)
   if ground is :wall { fail Obstacle.wall }
   if ground.is_door() { fail Obstacle.doorway }

@@ -34,3 +34,11 @@ test "a move that's refused names what's in the way" {
   expect room.replace(0, desk_at(3, 2)) fails :piece("box B")
   expect room == furnished()
 }
+
+test "tape isn't laid on a wall, in a doorway or off the map" {
+  var room = furnished()
+  expect room.lay_tape(Square { column: 2, row: 1 }, :waiting) fails :wall
+  expect room.lay_tape(Square { column: 1, row: 2 }, :aisle) fails :doorway
+  expect room.lay_tape(Square { column: 9, row: 2 }, :floor) fails :wall
+  expect room == furnished()
+}
