@@ -62,6 +62,37 @@ test "a map that doesn't fit follows the voter" {
   expect screen.contains("• @ · []") and screen.contains("95  97  99")
 }
 
+test "so does one that's too tall" {
+  tall = "title Tall\nmap\nD\n{".\n".repeat(59)}end\nbox A at 1,60\nstops A\nwalk Ada from 1,1"
+  expect screen_after("v".repeat(57), tall).contains("58 @\n59 ·\n60 []")
+}
+
+const two_voters = tidy + "booth 2 at 5,4 facing north\nwalk Bea from 2,5 ^^*^>>>v*\n"
+
+test "the keys replay her walk both ways, and pick or delete one voter of several" {
+  expect screen_after("...,").contains("Ada at 2,3, step 2/15")
+  expect screen_after("\t", two_voters).contains("Bea at 5,3, step 9/9")
+  expect screen_after("\t\t", two_voters).contains("Ada at 2,5, step 0/15")
+
+  var app = App.new(plan_file.parse(two_voters))
+  expect type_keys(edit app, "\tx").contains("Bea's walk was deleted.")
+  expect app.survey.plan.walks == plan_file.parse(tidy).walks
+}
+
+test "the booth that's shown is the selected voter's, and every walk is on the map" {
+  // Ada starts nearer to booth 2 than to her own.
+  screen = screen_after("", two_voters)
+  expect screen.contains("Her booth, 1, is private")
+    and not screen.contains("Booth 2 is overlooked by\n")
+  expect screen.contains("3 ██w D<· • 1^· • ██")
+  expect screen_after("\t", two_voters).contains("Her booth, 2, is overlooked by")
+}
+
+test "a voter who has no booth yet is shown the nearest" {
+  expect screen_after("n^", two_voters).contains("Booth 2 is overlooked by\n")
+  expect screen_after("n^^^>>>>>", two_voters).contains("Booth 1 is overlooked by\n")
+}
+
 test "the furniture that's selected first is the nearest" {
   expect screen_after("f").contains("Moving desk Register at 3,3, facing west")
   expect screen_after("f\t").contains("Moving staff Jo at 4,4")
@@ -84,6 +115,18 @@ test "a voter who is cut off by furniture waits in front of it, and goes on when
 test "furniture is turned, and isn't pushed into a wall" {
   expect screen_after("fr").contains("Moving desk Register at 3,3, facing north")
   expect screen_after("f^^").contains("There's no room: a wall is in the way.")
+}
+
+test "a piece turns clockwise, all the way around" {
+  for turns, facing in ["west", "north", "east", "south", "west"] {
+    expect screen_after("f{"r".repeat(turns)}").contains("desk Register at 3,3, facing {facing}")
+  }
+}
+
+test "one kind of tape replaces the other, and the cursor stays on the map" {
+  expect screen_after("xl^a").contains("4 ██::")
+  expect screen_after("xl^a ").contains("4 ██w ")
+  expect screen_after("lvv<<<").contains("Marking the floor at 1,5")
 }
 
 test "the line can be laid across the way out, and lifted again" {
