@@ -29,6 +29,13 @@ test "q puts the terminal back, and prints the sheet" {
   expect Stdout.out.contains("SETUP SHEET: Room 4")
 }
 
+test "the sheet that's printed has the evening's changes" {
+  run_as_written()
+  Stdin.after(1s, "nq")
+  expect main() == 0
+  expect Stdout.out.ends_with("{sheet.text(Survey.new(plan_file.parse(with_bea)))}\n")
+}
+
 test "Ctrl-C isn't a success" {
   run_as_written()
   Stdin.after(1s, "\x03")

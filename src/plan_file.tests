@@ -80,6 +80,7 @@ test "a plan needs its doors and its stops, and each walk a name of its own" {
 test "a plan is written as it was read" {
   expect format(parse(tidy)) == tidy
   expect parse(format(parse(small))) == parse(small)
+  expect parse(format(parse(small + "note\nnote end"))).notes == ["Mind the step.", "", "end"]
 }
 
 test "any plan is read back as it was written" (seed: u64) {

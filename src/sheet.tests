@@ -48,6 +48,29 @@ test "each problem is marked on the map, and explained below it" {
   expect sheet.contains("[ ] screen A at 5,4 to 6,4\n")
 }
 
+test "each kind of ground and furniture has its own picture, and a long piece both its ends" {
+  sheet = sheet_for("""
+    title Test
+    map
+    D.......
+    w:......
+    E......X
+    end
+    screen A at 3,1 facing east length 3
+    screen B at 4,1 facing south length 2
+    desk C at 4,2 facing south length 3
+    booth É at 7,1 facing east
+    stops desk
+    """)
+  expect sheet.contains("""
+    1 IO· ||====· !>·  ! 2
+    2 w ::||DvDvDv· ·
+    3 IN· ||· · · · EX
+    """)
+  expect sheet.contains("[ ] screen A at 3,1 to 3,3\n")
+  expect sheet.contains("[ ] desk C at 4,2 to 6,2, facing south\n")
+}
+
 test "every square of a crossing is marked" {
   sheet = sheet_for(tidy.replace("#E#", "#D#").replace(">>vv*v", ">v*^<<<<<vvv"))
   expect sheet.contains("3 ██! D<· · 1^· · ██ ! 1\n4 ██! · S · · []· ██ ! 1\n5 ██!O")

@@ -5,12 +5,17 @@ import server/scenarios { HostProcess, becomes_true, read_file, start_command, w
 import ./halls { tidy }
 import ./main
 
+const with_bea = tidy + "walk Bea from 2,5\n"
+const with_cleo = with_bea + "walk Cleo from 2,5\n"
+
+fn screen_of(program: HostProcess) -> Text {
+  var pane = tui.Pane.new(80, 24, 0)
+  _ = pane.push(program.terminal_output().bytes)
+  pane.frame(0).text()
+}
+
 fn shows(program: HostProcess, text: Str) -> Bool {
-  becomes_true(2s, () => {
-    var pane = tui.Pane.new(80, 24, 0)
-    _ = pane.push(program.terminal_output().bytes)
-    pane.frame(0).text().contains(text)
-  })
+  becomes_true(2s, () => screen_of(program).contains(text))
 }
 
 test "a change is still there after the program is killed" with scenarios {
@@ -42,6 +47,20 @@ test "of two copies that change one plan at once, one saves and the other says t
   })
 }
 
+test "the warning goes once the change has been saved after all" with scenarios {
+  scenarios.run(main.main, autostart: false, () => {
+    write_file("hall.plan", tidy)
+    program = start_command("hall.plan", has_terminal: true)
+    expect shows(program, "Room 4")
+    write_file("hall.plan", "")
+    program.type_text("n")
+    expect shows(program, "NOT SAVED")
+    write_file("hall.plan", tidy)
+    expect becomes_true(1s, () => not screen_of(program).contains("NOT SAVED"))
+    expect read_file("hall.plan") == some(with_bea)
+  })
+}
+
 test "an edit made while it runs is kept, and so is the change that couldn't be saved"
     with scenarios {
   scenarios.run(main.main, autostart: false, () => {
@@ -61,9 +80,6 @@ test "an edit made while it runs is kept, and so is the change that couldn't be 
     expect read_file("hall.plan") == some(tidy + "note Bring tape.\n")
   })
 }
-
-const with_bea = tidy + "walk Bea from 2,5\n"
-const with_cleo = with_bea + "walk Cleo from 2,5\n"
 
 // This is more than a save makes, as the test of a power cut checks.
 const disk_changes = 12
