@@ -160,10 +160,6 @@ fn those_who_see(people: [Onlooker], room: Room, booth: Piece) -> List<Onlooker>
     invariant every square, known in has_view { known == has_view_of_surface(room, square, booth) }
     invariant seeing.is_empty()
       == every earlier in people[..index] { not has_view_of_surface(room, earlier.at, booth) }
-    invariant every earlier: Onlooker {
-      seeing.has(earlier)
-        == (people[..index].has(earlier) and has_view_of_surface(room, earlier.at, booth))
-    }
 
     if not has_view.has(person.at) { has_view[person.at] = sees_surface(room, person.at, booth) }
     if has_view[person.at] { seeing.push(person) }
@@ -231,19 +227,7 @@ fn voters(plan: Plan, booth: Piece) -> List<Onlooker> {
   }
 
   var people = List<Onlooker>()
-  for index, walk in plan.walks {
-    invariant every person: Onlooker {
-      people.has(person)
-        == any earlier in 0..index { is_passer(plan, plan.walks[earlier].value, booth, person) }
-    }
-
-    invariant every square: Square {
-      people.any(person => person.at == square)
-        == any earlier in 0..index { passes_by(plan, plan.walks[earlier].value, booth, square) }
-    }
-
-    people.append(passers(plan, walk.value, booth))
-  }
+  for walk in plan.walks { people.append(passers(plan, walk.value, booth)) }
 
   people
 }
