@@ -50,13 +50,23 @@ Sight lines run between the centers of squares. Walls, screens and booths block 
 
 ## What's proved
 For the plan as it stands after any change:
-- A booth is listed as overlooked exactly when a waiting, staff or walking square has a clear view of its surface. The square in front of it is left out of the walk of a voter who marks there. Deciding that she does is only tested.
-- A box is listed as unwatched exactly when no member of staff has a clear view of it.
-- A saved walk passes exactly when it starts at an entrance, keeps out of walls and furniture, makes each stop in order and ends at an exit. Which squares a stop can be made from is only tested.
-- The crossings that are found are exactly the squares where a way out meets the line, and any of them is listed as a problem.
-- No furniture is in a wall, in a doorway or on other furniture.
+- A booth is listed as overlooked exactly when a waiting, staff or walking square has a clear view of its surface. The square in front of it is left out only of the walk of a voter who marks there, or is about to.
+- A booth's onlookers are exactly those who have such a view, each with the right role, name and square. The square that's picked to name one by is their nearest to the booth.
+- A box is listed as unwatched exactly when no member of staff has a clear view of it, and the staff who are found for it are exactly those who have one.
+- A saved walk passes exactly when it starts at an entrance, keeps out of walls and furniture, makes each stop in order and ends at an exit. A stop is made from the front of a desk or a booth, or from any side of a box. A broken walk is blamed on its first wrong step, for a true reason.
+- The crossings that are found are exactly the squares where a way out meets the line.
+- Each other problem is listed exactly when it's there too: a crossing, a failed walk, no walk at all, a booth that no finished walk uses, and any part of a piece on the line or an aisle.
+- The squares that are picked to mark a problem are every square of a crossing, one of the piece at fault, or one of the failed walk.
+- No furniture is in a wall, in a doorway or on other furniture. Moving a piece or laying tape alters no other piece or square, no walk, and never a wall or a door.
 
-The rest is only tested: reading and saving plans, the keys, undo, the problems of an unused booth or a blocked line, and how the findings are put on the screen and the sheet. The geometry of a sight line is also compared with a plain model. test/evening.py mends the example hall in the built program, and works in one of 200 by 100 squares with 60 booths and 60 walks, where a change takes about a quarter of a second.
+The proofs begin with a plan that has been read, and end with those findings. They're about calls that return, so they don't rule out a panic. That only a desk or a screen is longer than one square is checked at run time. The compiler checks that only src/storage.stet uses files.
+
+These are only tested:
+- The words, colors and marks that put the findings on the screen and the sheet, including that each problem is counted once, and that the voter hides a box or sees into a booth from where she now stands.
+- The keys, undo, and reading and writing a plan's text.
+- Saving, which is tried with a power cut or a disk failure at each point, a lost terminal, an edit by someone else and two copies at once. A kill or a power cut can lose changes since the last save, which comes every quarter of a second. An editor's save can be lost if it lands in the instant before this program's does.
+
+The geometry of a sight line is also compared with a plain model. test/evening.py mends the example hall in the built program, and works in one of 200 by 100 squares with 60 booths and 60 walks, where a change takes about a quarter of a second.
 
 ## The code
 | In src/ | What it has |
