@@ -84,3 +84,28 @@ test "one stop isn't taken for marking at two booths" {
   expect roles_across_a_corridor("booth") == [:voter("Ada"), :voter("Ada")]
   expect roles_across_a_corridor("2") == [:voter("Ada"), none]
 }
+
+// Ada's way to the desk, where the line backs up, runs right past the booth that she then uses.
+const corridor = """
+  title Test
+  map
+  #########
+  E.......#
+  #.......#
+  X.......#
+  #########
+  end
+  booth 1 at 4,3 facing north
+  desk Register at 8,2 facing west length 1
+  stops Register booth
+  walk Ada from 1,2 >>>>>>*<<<*<vv<<
+  """
+
+test "a voter who marks at a booth overlooks it when she passes it at another time" {
+  plan = plan_file.parse(corridor)
+  expect onlookers(plan, plan.room.pieces[0])
+    .has(Onlooker { at: Square { column: 4, row: 2 }, role: :voter("Ada") })
+
+  // She goes on to the box, and comes back the same way.
+  expect roles_at_booth_1(more: "walk Ada from 1,4 ^^>>*>>>>v*^<<<<<<vv").has(:voter("Ada"))
+}
