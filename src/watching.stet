@@ -122,15 +122,15 @@ pub proof fn nobody_waits_at_a_private_booth(plan: Plan, booth: Piece, square: S
   claim not is_private(plan, booth)
 }
 
-// However her booth is worked out, a voter who goes past one's opening without a pause spoils it.
+// However her booth is worked out, a voter who goes past one's opening without a pause spoils it,
+// whatever she does in the rest of her walk.
 pub proof fn nobody_walks_past_a_private_booth(plan: Plan, booth: Piece, walker: Size, at: Size) {
   require booth.kind is :booth and walker < plan.walks.size
 
   spec steps = plan.walks[walker].steps
 
-  require at < steps.size and is_beside(booth, booth.facing, steps[at].at)
-  require every step in steps { not step.is_stop or step.at != steps[at].at }
-  require steps[steps.size - 1].at != steps[at].at
+  require at + 1 < steps.size and is_beside(booth, booth.facing, steps[at].at)
+  require not steps[at].is_stop and not steps[at + 1].is_stop
   require not is_opaque(plan.room, steps[at].at)
 
   claim not is_private(plan, booth)
