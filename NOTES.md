@@ -2,7 +2,7 @@
 
 ## Open questions about the spec
 - **Which squares are "walking squares"?** Taken as doorways, marked aisles, and every square of every saved walk. Other floor counts as empty, so the sheet also complains of a booth that no finished walk uses.
-- **Does a voter overlook her own booth?** The square where she stands to mark doesn't count against that booth. It does count against other booths, and so does the rest of her walk against all of them. Someone who only passes through that square counts too. If two booths open onto it and her stop could be at either, nobody knows which she uses, so it counts against both, and she's taken to have used neither.
+- **Does a voter overlook her own booth?** The square where she stands to mark doesn't count against that booth. It does count against other booths, and so does the rest of her walk against all of them. Anyone who comes onto that square and leaves it without marking counts too, even if she marks there at another time. If two booths open onto it and her stop could be at either, nobody knows which she uses, so it counts against both, and she's taken to have used neither.
 - **What is "the line", and what is its "exit"?** The line is the waiting squares, and each walk's way in as far as its first stop, since a queue backs up along that. The exit is each walk's way out, from its last stop to the door. They cross on any square that's in both.
 - **Do people block a view?** Each doubt is settled on the cautious side. Nobody's body ever hides a marking surface, but a waiting square does hide a box from staff.
 

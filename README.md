@@ -50,7 +50,7 @@ Sight lines run between the centers of squares. Walls, screens and booths block 
 
 ## What's proved
 For the plan as it stands after any change:
-- A booth is listed as overlooked exactly when a waiting, staff or walking square has a clear view of its surface. The square in front of it is left out only of the walk of a voter who marks there, or is about to.
+- A booth is listed as overlooked exactly when a waiting, staff or walking square has a clear view of its surface. The square in front of it is left out only of the walk of a voter who marks there, or is about to, each time that she comes onto it.
 - A booth's onlookers are exactly those who have such a view, each with the right role, name and square. The square that's picked to name one by is their nearest to the booth.
 - A box is listed as unwatched exactly when no member of staff has a clear view of it, and the staff who are found for it are exactly those who have one.
 - A saved walk passes exactly when it starts at an entrance, keeps out of walls and furniture, makes each stop in order and ends at an exit. A stop is made from the front of a desk or a booth, or from any side of a box. A broken walk is blamed on its first wrong step, for a true reason.

@@ -82,8 +82,8 @@ test "each square of a crossing is red" {
   app.replay_by(5)
   expect colors_of(app) == """
     .........
-    .gG......
-    .R.......
+    .gG..R...
+    .R...R...
     .R.......
     .R.....g.
     """

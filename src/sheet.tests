@@ -73,8 +73,8 @@ test "each kind of ground and furniture has its own picture, and a long piece bo
 
 test "every square of a crossing is marked" {
   sheet = sheet_for(tidy.replace("#E#", "#D#").replace(">>vv*v", ">v*^<<<<<vvv"))
-  expect sheet.contains("3 ██! D<· · 1^· · ██ ! 1\n4 ██! · S · · []· ██ ! 1\n5 ██!O")
-  expect sheet.contains("1. The line crosses the way out at (2,3), (2,4) and (2,5).")
+  expect sheet.contains("3 ██! D<· · !^· · ██ ! 1, 2\n4 ██! · S · · []· ██ ! 2\n5 ██!O")
+  expect sheet.contains("2. The line crosses the way out at (2,3), (2,4) and (2,5).")
 }
 
 test "a walk that leaves the map is marked where it does" {

@@ -15,7 +15,9 @@ test "a screen can hide the box" {
 }
 
 test "leaving by the entrance crosses the line" {
-  expect problems_in(tidy.replace("#E#", "#D#").replace(">>vv*v", ">v*^<<<<<vvv")) == [:crossing]
+  // On her way back she also passes the booth's opening.
+  expect problems_in(tidy.replace("#E#", "#D#").replace(">>vv*v", ">v*^<<<<<vvv"))
+    == [:overlooked(2), :crossing]
 }
 
 test "furniture may not stay on the line" {

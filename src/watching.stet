@@ -59,8 +59,67 @@ fn is_her_only_choice(plan: Plan, made: Size, booth: Piece, square: Square) -> B
     and not plan.room.pieces.any(other => other.at != booth.at and stop.is_served(other, square))
 }
 
+// Whether she marks, or is about to, each time that she comes onto the square in front of the
+// booth. At any other time the ballot that's being marked there is someone else's.
+spec fn comes_only_to_mark(plan: Plan, steps: [Step], booth: Piece) -> Bool {
+  every index in 0..steps.size {
+    if not steps[index].is_stop and is_beside(booth, booth.facing, steps[index].at) {
+      stays_to_mark(plan, steps, index, booth)
+    }
+  }
+}
+
+spec fn stays_to_mark(plan: Plan, steps: [Step], arrival: Int, booth: Piece) -> Bool {
+  (any index in arrival + 1..steps.size {
+    stays(steps, arrival, index) and stops_at(plan, steps, index, booth)
+  })
+    or (stays(steps, arrival, steps.size - 1)
+      and is_due(plan, steps.count(step => step.is_stop), booth, steps[steps.size - 1].at))
+}
+
+spec fn stays(steps: [Step], arrival: Int, until: Int) -> Bool {
+  every index in arrival + 1..until + 1 { steps[index].is_stop }
+}
+
+fn visits_only_to_mark(plan: Plan, walk: Walk, booth: Piece) -> Bool {
+  require booth.kind is :booth
+
+  claim result == comes_only_to_mark(plan, walk.steps, booth)
+
+  front = booth.at.toward(booth.facing)
+  for index, step in walk.steps {
+    if not step.is_stop
+        and step.at == front
+        and not marks_before_leaving(plan, walk, index, booth) {
+      return false
+    }
+  }
+
+  true
+}
+
+fn marks_before_leaving(plan: Plan, walk: Walk, arrival: Size, booth: Piece) -> Bool {
+  require arrival < walk.steps.size
+
+  claim result == stays_to_mark(plan, walk.steps, arrival, booth)
+
+  var made: Size = walk.steps[..arrival + 1].count(step => step.is_stop)
+  for index in arrival + 1..walk.steps.size {
+    invariant made == walk.steps[..index].count(earlier => earlier.is_stop)
+    invariant stays(walk.steps, arrival, index - 1)
+    invariant every earlier in arrival + 1..index { not stops_at(plan, walk.steps, earlier, booth) }
+
+    step = walk.steps[index]
+    if not step.is_stop { return false }
+    if is_her_only_choice(plan, made, booth, step.at) { return true }
+    made += 1
+  }
+
+  is_her_only_choice(plan, made, booth, walk.end())
+}
+
 // Whether this is a waiting, staff or walking square. The square in front of the booth is left out
-// of the walk of a voter who marks there.
+// of the walk of a voter who comes there only to mark.
 pub spec fn is_peopled(plan: Plan, booth: Piece, square: Square) -> Bool {
   plan.room.hall.ground(square) is :waiting | :aisle | :entrance | :exit | :two_way_door
     or (any piece in plan.room.pieces { piece.kind is :staff and piece.at == square })
@@ -69,7 +128,7 @@ pub spec fn is_peopled(plan: Plan, booth: Piece, square: Square) -> Bool {
 
 spec fn passes_by(plan: Plan, walk: Walk, booth: Piece, square: Square) -> Bool {
   (any step in walk.steps { step.at == square })
-    and not (is_beside(booth, booth.facing, square) and marks_at(plan, walk, booth))
+    and not (is_beside(booth, booth.facing, square) and comes_only_to_mark(plan, walk.steps, booth))
 }
 
 pub spec fn is_private(plan: Plan, booth: Piece) -> Bool {
@@ -242,7 +301,7 @@ fn passers(plan: Plan, walk: Walk, booth: Piece) -> List<Onlooker> {
   claim every person: Onlooker { result.has(person) == is_passer(plan, walk, booth, person) }
 
   own_square = booth.at.toward(booth.facing)
-  is_hers = uses_booth(plan, walk, booth)
+  is_hers = visits_only_to_mark(plan, walk, booth)
   walk.steps
     .filter(step => not (is_hers and step.at == own_square))
     .map(step => Onlooker { at: step.at, role: :voter(walk.name) })

@@ -109,3 +109,28 @@ test "a voter who marks at a booth overlooks it when she passes it at another ti
   // She goes on to the box, and comes back the same way.
   expect roles_at_booth_1(more: "walk Ada from 1,4 ^^>>*>>>>v*^<<<<<<vv").has(:voter("Ada"))
 }
+
+test "she may make another stop while she's at her booth, or come back to mark again" {
+  for (stops, moves, is_excused) in [
+    ("box booth", "**>", true),
+    ("booth box", "**>", true),
+    ("booth booth", "*><*>", true),
+    ("box booth", "*><*>", false),
+    ("booth box", "*><*>", false),
+    ("booth booth", "**><>", false),
+  ] {
+    plan = plan_file.parse("""
+      title Test
+      map
+      ...
+      E.X
+      ...
+      end
+      booth 1 at 2,3 facing north
+      box A at 2,1
+      stops {stops}
+      walk Ada from 1,2 >{moves}
+      """)
+    expect onlookers(plan, plan.room.pieces[0]).is_empty() == is_excused
+  }
+}
