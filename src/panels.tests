@@ -108,3 +108,22 @@ test "a stop isn't ticked because she has reached the exit" {
   expect shown((edit provider) => with ui.View = edit provider { status(app) })
     == ["Ada at 8,5, step 13/13 GREEN ✓ desk Register next: a booth a box out"]
 }
+
+test "at her second booth, the screen says who can see into that one" {
+  var app = App.new(plan_file.parse("""
+    title Two ballots
+    map
+    #######
+    D......
+    .......
+    .......
+    end
+    booth 1 at 3,3 facing north
+    booth 2 at 5,2 facing south
+    staff Jo at 5,4
+    stops 1 2
+    walk Ada from 1,2 >>*>v>*
+    """))
+  app.replay_by(99)
+  expect views_of(app) == ["RED Her booth, 2, is overlooked by", "- Jo (staff) at 5,4"]
+}
