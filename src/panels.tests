@@ -127,3 +127,36 @@ test "at her second booth, the screen says who can see into that one" {
   app.replay_by(99)
   expect views_of(app) == ["RED Her booth, 2, is overlooked by", "- Jo (staff) at 5,4"]
 }
+
+test "at every step, her booth is where she's marking or will mark next, or else marked last" {
+  order: List<Int> = [each(1..=3), each(1..=3), each(1..=3)]
+  stops = order.map(booth => each("booth", "{booth}"))
+
+  // Booth n is used from column n + 1. `hers` has the booth that should be shown at each step.
+  var moves = "", column = 1, hers: List<Int> = [order[0]]
+  for booth in order {
+    way = (if column <= booth { ">" } else { "<" }).repeat((booth + 1 - column).abs()) + "*"
+    moves.add(way)
+    hers.grow_by(way.size, booth)
+    column = booth + 1
+  }
+
+  hers.push(order[2])
+  var app = App.new(plan_file.parse("""
+    title Three ballots
+    map
+    D....
+    .....
+    end
+    booth 1 at 2,2 facing north
+    booth 2 at 3,2 facing north
+    booth 3 at 4,2 facing north
+    stops {stops.join(" ")}
+    walk Ada from 1,1 {moves}>
+    """))
+  app.replay_by(-99)
+  for booth in hers {
+    expect views_of(app)[0].contains("Her booth, {booth},")
+    app.replay_by(1)
+  }
+}
