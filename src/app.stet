@@ -231,10 +231,8 @@ pub fn App.center(self) -> Square {
 
 // Returns the booth where the selected voter marks her ballot, if her walk has got to one.
 pub fn App.her_booth(self) -> Size? {
-  walk = try @survey.plan.walks.get(@focus.walk)
-  @survey.plan.room.pieces.find_where(piece => {
-    piece.kind is :booth and watching.uses_booth(@survey.plan, walk.value, piece)
-  })
+  so_far = try @walk_so_far()
+  watching.booth_at_step(@survey.plan, @survey.plan.walks[@focus.walk].value, so_far.steps.size - 1)
 }
 
 // Returns the booth whose view is shown: hers while she's walking, or else the nearest.

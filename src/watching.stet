@@ -51,6 +51,29 @@ pub fn uses_booth(plan: Plan, walk: Walk, booth: Piece) -> Bool {
   is_her_only_choice(plan, made, booth, walk.end())
 }
 
+// Returns the booth where she marks next, as seen from the step `now`, or else where she marked
+// last.
+pub fn booth_at_step(plan: Plan, walk: Walk, now: Size) -> Size? {
+  var made: Size = 0, latest: Size? = none
+  for index, step in walk.steps {
+    if not step.is_stop { continue }
+    if booth_for_stop(plan, made, step.at) is some(booth) {
+      if index >= now { return booth }
+      latest = booth
+    }
+
+    made += 1
+  }
+
+  booth_for_stop(plan, made, walk.end()) else latest
+}
+
+fn booth_for_stop(plan: Plan, made: Size, square: Square) -> Size? {
+  plan.room.pieces.find_where(piece => {
+    piece.kind is :booth and is_her_only_choice(plan, made, piece, square)
+  })
+}
+
 fn is_her_only_choice(plan: Plan, made: Size, booth: Piece, square: Square) -> Bool {
   claim result == is_due(plan, made, booth, square)
 
