@@ -1,7 +1,9 @@
 // These tests save on a fake disk, or run copies of the real main on a simulated machine.
 import system { FakeDisk, FakeLog }
 import extra/tui
-import server/scenarios { HostProcess, becomes_true, read_file, start_command, write_file }
+import server/scenarios {
+  HostProcess, becomes_true, read_file, remove_file, start_command, write_file,
+}
 import ./halls { tidy }
 import ./main
 
@@ -152,4 +154,26 @@ test "a plan whose file was removed is saved again"
   var stored = load("hall.plan")
   io.remove("hall.plan")
   expect stored.save_text(with_bea) and Fs.files["hall.plan"] == with_bea
+}
+
+test "work that was saved and then written over or removed isn't lost without a word"
+    with scenarios {
+  is_removed = each(false, true)
+  scenarios.run(main.main, autostart: false, () => {
+    write_file("hall.plan", tidy)
+    program = start_command("hall.plan", has_terminal: true)
+    expect shows(program, "Room 4")
+    program.type_text("n")
+    expect becomes_true(1s, () => read_file("hall.plan") == some(with_bea))
+
+    // An editor that had the plan open all along saves its own copy.
+    theirs: Text? = if is_removed { none } else { tidy + "note Bring tape.\n" }
+    if theirs is some(text) { write_file("hall.plan", text) } else { remove_file("hall.plan") }
+
+    expect shows(program, "NOT SAVED")
+    program.type_text("q")
+    expect program.wait_for_exit(5s) == 1
+    expect program.terminal_output().contains("walk Bea from 2,5")
+    expect read_file("hall.plan") == theirs
+  })
 }
