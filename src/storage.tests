@@ -177,3 +177,37 @@ test "work that was saved and then written over or removed isn't lost without a 
     expect read_file("hall.plan") == theirs
   })
 }
+
+const versions: List<Text> = [tidy, with_bea, with_cleo]
+
+type Version = Size where it < versions.size
+type Event = we_save(Version) | they_save(Version) | they_remove
+
+test "whatever others do, a save succeeds only if the file then has the plan" (events: List<Event>)
+    with Fs, Disk = disk_with_plan(), Log = FakeLog.new() {
+  var stored = load("hall.plan"), ours: Version = 0, on_disk: Version? = 0
+  for event in events {
+    match event {
+      :they_save(version) => {
+        Fs.files["hall.plan"] = copy versions[version].bytes
+        on_disk = version
+      }
+      :they_remove => {
+        io.remove("hall.plan")
+        on_disk = none
+      }
+      :we_save(version) => {
+        // It leaves others' text alone, and only a change brings back a file that was removed.
+        may_save = if on_disk is some(there) {
+          there == ours or there == version
+        } else {
+          version != ours
+        }
+
+        expect stored.save_text(versions[version]) == may_save
+        if may_save { (ours, on_disk) = (version, some(version)) }
+        expect Fs.files.get("hall.plan") == on_disk.map(there => copy versions[there].bytes)
+      }
+    }
+  }
+}
