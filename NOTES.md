@@ -23,5 +23,5 @@
 - If a voter marks at several booths, the screen calls hers the one where she's marking or will mark next, and after that the last.
 - The screen says when the voter herself stands between the staff and a box. That passes, so it isn't on the sheet.
 - Saving rewrites the plan's file in a standard order and spacing. A plan that isn't changed isn't rewritten.
-- A save that fails is tried again until it works. If the plan's file has been removed, the next save makes it again.
+- A save that fails is tried again until it works. The screen warns as soon as the plan's file is changed by something else or removed, even with nothing new to save. The next change makes a removed file again.
 - Undo goes back as far as when the program was started.

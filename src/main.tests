@@ -14,7 +14,7 @@ fn disk_with_plan() -> FakeDisk {
 }
 
 with Env = FakeEnv { vars: Map(), arguments: ["hall.plan"] },
-  Fs, Disk = disk_with_plan(),
+  Fs, Disk, FileInfo = disk_with_plan(),
   Log = FakeLog.new(),
   Signals = FakeSignals.new(),
   Stdin = FakeStdin { input: [], stays_open: true },

@@ -22,10 +22,10 @@ pub fn load(path: Path) -> Stored {
   Stored { plan: Frozen.of(plan_file.parse(text)), text: Frozen.of(text) }
 }
 
-// Does nothing if the file already has this plan. It won't write over someone else's edit.
+// Succeeds only if the file then has this plan. It won't write over someone else's edit.
 pub fn Stored.save(edit self, path: Path, plan: Plan) {
   is_unchanged = plan == @plan.value
-  if is_unchanged and @in_doubt.is_empty() { return }
+  if is_unchanged and @in_doubt.is_empty() { return @check_file(path) }
   text = if is_unchanged { copy @text } else { Frozen.of(plan_file.format(plan)) }
   io.update(path, wait: 1s, current => {
     @in_doubt.retain(attempt => current == some(attempt.value.bytes))
@@ -39,4 +39,11 @@ pub fn Stored.save(edit self, path: Path, plan: Plan) {
   })
 
   self = Stored { text, plan: Frozen.of(copy plan) }
+}
+
+// Fails if the file no longer holds what it did. A plan that came through a pipe can't be read
+// twice.
+fn Stored.check_file(self, path: Path) {
+  if io.stat(path) is some(found) and found.kind is :pipe { return }
+  if io.read(path) != @text.value.bytes { fail ChangedElsewhere {} }
 }

@@ -99,7 +99,7 @@ fn Stored.save_text(edit self, text: Str) -> Bool {
 }
 
 test "a power cut during a save leaves the old plan or the new one"
-    with Fs, Disk = disk_with_plan(), Log = FakeLog.new() {
+    with Fs, Disk, FileInfo = disk_with_plan(), Log = FakeLog.new() {
   var stored = load("hall.plan")
   change = each(0..=disk_changes)
   Disk.power_loss_after = change
@@ -110,7 +110,7 @@ test "a power cut during a save leaves the old plan or the new one"
 }
 
 test "after two saves fail at any point, the next one saves a retry, a later change or an undo"
-    with Fs, Disk = disk_with_plan(), Log = FakeLog.new() {
+    with Fs, Disk, FileInfo = disk_with_plan(), Log = FakeLog.new() {
   var stored = load("hall.plan")
   for text in [with_bea, with_cleo] {
     Fs.failing_changes = [each(0..=disk_changes)]
@@ -125,7 +125,7 @@ test "after two saves fail at any point, the next one saves a retry, a later cha
 }
 
 test "someone else's edit is kept, even after a save that failed"
-    with Fs, Disk = disk_with_plan(), Log = FakeLog.new() {
+    with Fs, Disk, FileInfo = disk_with_plan(), Log = FakeLog.new() {
   var stored = load("hall.plan")
   Fs.failing_changes = [each(0..=disk_changes)]
   _ = stored.save_text(with_bea)
@@ -141,7 +141,7 @@ test "someone else's edit is kept, even after a save that failed"
 }
 
 test "a change that failed to save and was undone leaves the file as it was typed"
-    with Fs, Disk = disk_with_plan(), Log = FakeLog.new() {
+    with Fs, Disk, FileInfo = disk_with_plan(), Log = FakeLog.new() {
   Fs.files["hall.plan"] = copy "\n\n{tidy}".bytes
   var stored = load("hall.plan")
   Fs.free_bytes = 0
@@ -150,7 +150,7 @@ test "a change that failed to save and was undone leaves the file as it was type
 }
 
 test "a plan whose file was removed is saved again"
-    with Fs, Disk = disk_with_plan(), Log = FakeLog.new() {
+    with Fs, Disk, FileInfo = disk_with_plan(), Log = FakeLog.new() {
   var stored = load("hall.plan")
   io.remove("hall.plan")
   expect stored.save_text(with_bea) and Fs.files["hall.plan"] == with_bea
@@ -184,7 +184,7 @@ type Version = Size where it < versions.size
 type Event = we_save(Version) | they_save(Version) | they_remove
 
 test "whatever others do, a save succeeds only if the file then has the plan" (events: List<Event>)
-    with Fs, Disk = disk_with_plan(), Log = FakeLog.new() {
+    with Fs, Disk, FileInfo = disk_with_plan(), Log = FakeLog.new() {
   var stored = load("hall.plan"), ours: Version = 0, on_disk: Version? = 0
   for event in events {
     match event {
