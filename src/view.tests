@@ -194,3 +194,14 @@ test "whatever is typed, the plan can be saved and read back, and undo restores 
   for _ in choices { app.undo() }
   expect app.survey.plan == original
 }
+
+fn unsaved_app() -> App {
+  var app = App.new(plan_file.parse(tidy))
+  app.save_failure = "the disk is full"
+  app
+}
+
+test "the warning that the plan isn't saved stays while the sheet is read" {
+  var app = unsaved_app()
+  expect type_keys(edit app, "p").contains("NOT SAVED: the disk is full")
+}
