@@ -205,3 +205,14 @@ test "the warning that the plan isn't saved stays while the sheet is read" {
   var app = unsaved_app()
   expect type_keys(edit app, "p").contains("NOT SAVED: the disk is full")
 }
+
+test "whatever is typed, on a screen of any height, the warning that it isn't saved is shown" (
+  choices: List<KeyChoice>,
+  rows: Rows,
+) {
+  var app = unsaved_app()
+  for choice in choices {
+    screen = type_keys(edit app, all_keys[choice..choice + 1], (80, rows))
+    expect rows == 0 or screen.contains("NOT SAVED")
+  }
+}
