@@ -34,6 +34,10 @@ const help = """
 
 // This runs again after every key or timer, so the state changes only inside a handler.
 pub fn show(edit app: App) {
+  if app.save_failure is some(reason) {
+    ui.label("NOT SAVED: {reason}", style: Style { color: :red, bold: true, reverse: true })
+  }
+
   match app.page {
     none => show_hall(edit app)
     some(:sheet(first_column)) => show_sheet(edit app, first_column)
@@ -95,10 +99,6 @@ fn show_hall(edit app: App) {
 
     ui.column(height: :fill, () => panels.problem_list(app, problems))
   })
-
-  if app.save_failure is some(reason) {
-    ui.label("NOT SAVED: {reason}", style: Style { color: :red, bold: true, reverse: true })
-  }
 
   ui.label(app.notice, style: Style { color: :yellow, bold: true })
   key_line(mode_keys(app.focus.mode))
