@@ -142,3 +142,9 @@ test "in any hall, the checklist agrees with the problems, and names a box's sta
     expect lines.has("{walk.name} makes every stop in order.") != problems.has(:failed_walk(index))
   }
 }
+
+test "walks that meet beyond the map's edge are blocked, and put no mark on the ruler" {
+  sheet = sheet_for(tidy + "walk Bea from 2,5 <^^^^^***>")
+  expect sheet.contains("\n  1   3   5   7   9\n")
+  expect sheet.contains("Bea is blocked by a wall at 1,5.") and not sheet.contains("crosses")
+}
