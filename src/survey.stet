@@ -193,12 +193,15 @@ fn Survey.is_tried(self, booth: Piece) -> Bool {
 
 // Returns the squares of the map that should be marked for the problem.
 pub fn Survey.squares_of(self, problem: Problem) -> List<Square> {
+  // Volunteers can find each problem on the map, unless it's that nobody has walked through.
+  claim every square in result { @plan.room.hall.has(square) }
+  claim if remains(@plan, problem) and problem is not :no_walk { not result.is_empty() }
+
   claim match problem {
     :overlooked(index) | :unwatched(index) | :untried(index) | :in_the_way(index) =>
       result.size == 1 and occupies(@plan.room.pieces[index], result[0])
     :crossing => every square: Square { result.has(square) == is_crossing(@plan, square) }
     :failed_walk(index) => result.size == 1
-      and @plan.room.hall.has(result[0])
       and any step in @plan.walks[index].steps { step.at == result[0] }
     :no_walk => result.is_empty()
   }
