@@ -18,7 +18,7 @@
 ## Other rules
 - A walk that's broken or unfinished still counts as walking squares, so blocking it can't make a booth look private.
 - Furniture may be moved across the line or an aisle, but it's a problem if it stays there.
-- The sheet marks a piece's problem at its top or left end, and a failed walk where it breaks or is left unfinished. If hand-written walks cross beyond the map's edge, that's listed but has no square to mark.
+- The sheet marks a piece's problem at its top or left end, and a failed walk where it breaks or is left unfinished. A hand-written walk that leaves the map is blocked at its edge, and crosses nothing beyond it.
 - Stepping the way that a saved walk already goes leaves it alone. Any other step replaces the rest of it.
 - If a voter marks at several booths, the screen calls hers the one where she's marking or will mark next, and after that the last.
 - The screen says when the voter herself stands between the staff and a box. That passes, so it isn't on the sheet.

@@ -23,9 +23,11 @@ spec fn is_leaving(steps: [Step], stop_count: Int, index: Int) -> Bool {
   if steps[index].is_stop { made > 0 and made + 1 >= stop_count } else { made >= stop_count }
 }
 
-// The line backs up along each way in, even where it isn't marked on the floor.
+// The line backs up along each way in, even where it isn't marked on the floor. A walk that
+// leaves the map is already a problem, where it does.
 pub spec fn is_crossing(plan: Plan, square: Square) -> Bool {
-  (any walk in plan.walks { leaves_by(walk.steps, plan.stops.size, square) })
+  plan.room.hall.has(square)
+    and (any walk in plan.walks { leaves_by(walk.steps, plan.stops.size, square) })
     and (plan.room.hall.ground(square) is :waiting
       or any walk in plan.walks { comes_in_by(walk.steps, square) })
 }
@@ -52,7 +54,11 @@ pub fn crossings(plan: Plan) -> Set<Square> {
     ways_out.add_all(way_out)
   }
 
-  ways_out.retain(square => ways_in.has(square) or plan.room.hall.ground(square) is :waiting)
+  hall = plan.room.hall
+  ways_out.retain(square => {
+    hall.has(square) and (ways_in.has(square) or hall.ground(square) is :waiting)
+  })
+
   ways_out
 }
 
