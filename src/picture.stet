@@ -73,9 +73,17 @@ pub fn window_around(hall: Hall, center: Square, frame: Frame) -> Window {
 pub fn draw(edit frame: Frame, hall: Hall, window: Window, tile_at: fn(Square) -> Tile) {
   left = margin(hall)
   ruler = Style { dim: true }
+
+  // A number that's cut off, or that runs into the one before, would read as another.
+  var free_from = left
   for across in 0..window.columns {
     column = window.corner.column + across
-    if column % 2 == 1 { frame.put(left + 2 * across, 0, "{column}", ruler) }
+    start = left + 2 * across
+    end = start + "{column}".size
+    if column % 2 == 1 and free_from <= start and end <= frame.columns {
+      frame.put(start, 0, "{column}", ruler)
+      free_from = end + 1
+    }
   }
 
   for down in 0..window.rows {
