@@ -12,6 +12,7 @@ import shutil
 import struct
 import subprocess
 import termios
+import threading
 import time
 
 PROGRAM = os.environ["PROGRAM"]
@@ -90,5 +91,32 @@ def work_in_an_arena():
     assert walks.count("is blocked by desk Register") == booths + 1
 
 
+def saves_while_typing(plan, keys):
+    """Types the keys all at once, as holding one down does. Returns how many saves were seen."""
+    path = pathlib.Path(plan)
+    versions = [path.read_text()]
+    is_over = threading.Event()
+
+    def watch():
+        while not is_over.wait(0.02):
+            if (text := path.read_text()) != versions[-1]:
+                versions.append(text)
+
+    watcher = threading.Thread(target=watch)
+    watcher.start()
+    try:
+        play(plan, keys)
+    finally:
+        is_over.set()
+        watcher.join()
+    return len(versions) - 1
+
+
+def type_ahead_in_the_arena():
+    saves = saves_while_typing("arena.plan", "l" + "> " * 8)
+    assert saves > 1, "nothing was saved until the last key had been handled"
+
+
 mend_the_school()
 work_in_an_arena()
+type_ahead_in_the_arena()
