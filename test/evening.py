@@ -67,8 +67,8 @@ def mend_the_school():
     assert "No problems remain" in sheet("school.plan"), sheet("school.plan")
 
 
-def work_in_an_arena():
-    columns, rows, booths = 200, 100, 60
+def write_arena(booths):
+    columns, rows = 200, 100
     grid = [["#" if x in (0, columns - 1) or y in (0, rows - 1) else "." for x in range(columns)]
             for y in range(rows)]
     for y in range(60, 98, 4):
@@ -84,6 +84,10 @@ def work_in_an_arena():
         lines.append(f"walk W{i} from 1,50 {moves}")
     pathlib.Path("arena.plan").write_text("\n".join(lines))
 
+
+def work_in_an_arena():
+    booths = 60
+    write_arena(booths)
     started = time.monotonic()
     play("arena.plan", "n>>>>" + "fv")
     print(f"7 keys in the arena took {time.monotonic() - started:.1f} s")
@@ -113,8 +117,9 @@ def saves_while_typing(plan, keys):
 
 
 def type_ahead_in_the_arena():
-    saves = saves_while_typing("arena.plan", "l" + "> " * 8)
-    assert saves > 1, "nothing was saved until the last key had been handled"
+    for keys in ["l" + "> " * 8, "f" + "^" * 8, "n" + ">" * 8]:
+        write_arena(60)
+        assert saves_while_typing("arena.plan", keys) > 1, f"no save until the end of {keys}"
 
 
 mend_the_school()
