@@ -28,13 +28,24 @@ const save_interval = 250ms
 // How long the program has to finish after a signal such as SIGTERM.
 const time_to_stop = 5s
 
-type State { app: App, stored: Stored }
+type State { app: App, stored: Stored, last_save: MonotonicTime }
+
+// This has to come before the view, which takes the keys.
+fn autosave(path: Path, edit state: State) {
+  if ui.every("save", save_interval) { state.save(path) }
+
+  // A timer waits behind all the keys that have been typed, which in a large hall can take seconds.
+  ui.intercept_keys(_ => {
+    if Clock.monotonic() - state.last_save >= save_interval { state.save(path) }
+    false
+  })
+}
 
 // Work goes on after a failure, and the save is tried again.
-fn autosave(path: Path, edit state: State) {
-  if not ui.every("save", save_interval) { return }
-  state.app.save_failure = none
-  state.stored.save(path, state.app.survey.plan) catch e { state.app.save_failure = "{e}" }
+fn State.save(edit self, path: Path) {
+  @app.save_failure = none
+  @stored.save(path, @app.survey.plan) catch e { @app.save_failure = "{e}" }
+  @last_save = Clock.monotonic()
 }
 
 // Takes over the terminal, runs the view until it ends, and then puts the terminal back.
@@ -42,8 +53,8 @@ fn run_on_screen(path: Path, edit state: State) -> ui.Ending {
   options = ui.Options { uses_mouse: false, uses_alt: false }
   (ending, received) = terminal.full_screen(time_to_stop, screen => with ScreenIo = screen.io() {
     ui.run(edit state, options, (edit draft, edit provider) => with ui.View = edit provider {
-      view.show(edit draft.app)
       autosave(path, edit draft)
+      view.show(edit draft.app)
     })
   })
 
@@ -63,7 +74,7 @@ pub fn main() -> u8 {
     return 0
   }
 
-  var state = State { app: App.new(stored.plan.value), stored }
+  var state = State { app: App.new(stored.plan.value), stored, last_save: Clock.monotonic() }
   ending = run_on_screen(path, edit state) catch e { return report("can't use the terminal: {e}") }
   state.stored.save(path, state.app.survey.plan) catch e {
     Console.print(plan_file.format(state.app.survey.plan))
