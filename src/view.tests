@@ -56,6 +56,8 @@ test "a notice lasts until the next key" {
   expect not screen_after("<.").contains("blocked")
 }
 
+test "Shift-Tab ends a notice too" { expect not screen_after("f^^\x1b[Z").contains("no room") }
+
 test "a map that doesn't fit follows the voter" {
   wide = "title Wide\nmap\nD{".".repeat(99)}\nend\nbox A at 100,1\nstops A\nwalk Ada from 1,1"
   screen = screen_after(">".repeat(97), wide)
