@@ -58,6 +58,15 @@ test "a notice lasts until the next key" {
 
 test "Shift-Tab ends a notice too" { expect not screen_after("f^^\x1b[Z").contains("no room") }
 
+test "no key, in any mode, leaves an old notice on the screen" {
+  var app = App.new(plan_file.parse(tidy))
+  app.set_mode(each(Mode.all))
+  app.notice = "An old notice"
+  key = each(all_keys.char_list().map(char => "{char}") + ["\r", "\x1b[Z", "\x1b[1;2A"])
+  _ = type_keys(edit app, key)
+  expect app.notice != "An old notice"
+}
+
 test "a map that doesn't fit follows the voter" {
   wide = "title Wide\nmap\nD{".".repeat(99)}\nend\nbox A at 100,1\nstops A\nwalk Ada from 1,1"
   screen = screen_after(">".repeat(97), wide)
