@@ -78,9 +78,9 @@ fn page_keys(edit app: App) {
 
 fn show_hall(edit app: App) {
   ui.intercept_keys(event => {
+    if event is :key(_, _) { app.notice.clear() }
     if event is :key(:tab, :shift) and app.focus.mode is :furniture { app.select_piece_by(-1) }
     :key(key, :plain) = event else return false
-    app.notice.clear()
     press(edit app, key)
     true
   })
