@@ -57,7 +57,7 @@ For the plan as it stands after any change:
 - The crossings that are found are exactly the squares of the map where a way out meets the line.
 - Each other problem is listed exactly when it's there too: a crossing, a failed walk, no walk at all, a booth that no finished walk uses, and any part of a piece on the line or an aisle.
 - The squares that are picked to mark a problem are every square of a crossing, one of the piece at fault, or one of the failed walk. They're all on the map, and only "no walk at all" has none.
-- No furniture is in a wall, in a doorway or on other furniture. Moving a piece or laying tape alters no other piece or square, no walk, and never a wall or a door.
+- No furniture is in a wall, in a doorway or on other furniture. A piece is moved, or tape is laid, exactly when there's room for it. That alters no other piece or square, no walk, and never a wall or a door.
 
 The proofs begin with a plan that has been read, and end with those findings. They're about calls that return, so they don't rule out a panic. That only a desk or a screen is longer than one square is checked at run time. The compiler checks that only src/storage.stet uses files.
 

@@ -2,7 +2,7 @@
 import ./furniture { Piece }
 import ./grid { Square }
 import ./hall { Tape }
-import ./room { Room }
+import ./room { Room, fits }
 import ./route { Stop }
 import ./walk { Walk }
 
@@ -37,6 +37,23 @@ pub fn Plan.apply(edit self, take change: Change) -> Change {
   claim every index in 0..@room.pieces.size {
     ((old change) is :place(moved, _) and moved == index)
       or @room.pieces[index] == (old @room).pieces[index]
+  }
+
+  // It's made unless something is in the way, and what it returns names what was there before.
+  claim match old change {
+    :walks(walks) => succeeds and identical(@walks, walks) and result == :walks(old @walks)
+    :place(index, piece) => succeeds == fits((old @room).hall, (old @room).pieces, index, piece)
+      and if succeeds {
+        @room.pieces[index] == piece and result == :place(index, (old @room).pieces[index])
+      }
+    :tape(square, tape) => succeeds
+        == ((old @room).hall.ground(square) is :floor | :waiting | :aisle)
+      and if succeeds {
+        @room.hall.ground(square) == tape
+          and result is :tape(at, before)
+          and at == square
+          and before == (old @room).hall.ground(square)
+      }
   }
 
   match take change {
