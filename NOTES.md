@@ -3,8 +3,10 @@
 ## Open questions about the spec
 - **Which squares are "walking squares"?** Taken as doorways, marked aisles, and every square of every saved walk. Other floor counts as empty, so the sheet also complains of a booth that no finished walk uses.
 - **Does a voter overlook her own booth?** The square where she stands to mark doesn't count against that booth. It does count against other booths, and so does the rest of her walk against all of them. Anyone who comes onto that square and leaves it without marking counts too, even if she marks there at another time. If two booths open onto it and her stop could be at either, nobody knows which she uses, so it counts against both, and she's taken to have used neither.
-- **What is "the line", and what is its "exit"?** The line is the waiting squares, and each walk's way in as far as its first stop, since a queue backs up along that. The exit is each walk's way out, from its last stop to the door. They cross on any square that's in both.
-- **Do people block a view?** Each doubt is settled on the cautious side. Nobody's body ever hides a marking surface, but a waiting square does hide a box from staff.
+- **What is "the line", and what is its "exit"?** The line is the waiting squares, and each walk's way in as far as its first stop, since a queue backs up along that. The exit is each walk's way out, from its last stop to the door. They cross on any square that's in both. Her way between two stops may cut through the line, or go through any door, and that isn't a problem. A way in is part of the line only for crossings: it doesn't hide a box.
+- **Do people block a view?** Nobody's body ever hides a marking surface, but a waiting square does hide a box from staff, which is the cautious side of each.
+- **Which is "the box", if there are several?** The one nearest to what's being moved comes first beside the map, then her booth, then the other boxes. A long list of onlookers can push those off a small screen, and the sheet has them all. The other choice is to put first the box that she uses.
+- **May the program keep a second file?** It writes only the plan. So work that can't be saved there is lost if the terminal is closed too, since it can only be printed. An editor's save that lands in the instant before the program's is lost as well, which only saving somewhere else would prevent.
 
 ## Rules that must always hold
 1. A booth is called private only if no waiting, staff or walking square has a clear view of its marking surface.
@@ -16,9 +18,10 @@
 7. The evening's work isn't lost, and nor is an edit that someone else made to the plan.
 
 ## Other rules
-- A walk that's broken or unfinished still counts as walking squares, so blocking it can't make a booth look private.
+- A walk that's broken or unfinished still counts as walking squares, so blocking it can't make a booth look private. Only a square that's under a wall, a screen or a booth stops counting.
 - Furniture may be moved across the line or an aisle, but it's a problem if it stays there.
 - The sheet marks a piece's problem at its top or left end, and a failed walk where it breaks or is left unfinished. A hand-written walk that leaves the map is blocked at its edge, and crosses nothing beyond it.
+- If the selected voter is still in the doorway, `n` moves her to the next entrance in place of adding another.
 - Stepping the way that a saved walk already goes leaves it alone. Any other step replaces the rest of it.
 - If a voter marks at several booths, the screen calls hers the one where she's marking or will mark next, and after that the last.
 - The screen says when the voter herself stands between the staff and a box. That passes, so it isn't on the sheet.

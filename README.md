@@ -59,12 +59,12 @@ For the plan as it stands after any change:
 - The squares that are picked to mark a problem are every square of a crossing, one of the piece at fault, or one of the failed walk. They're all on the map, and only "no walk at all" has none.
 - No furniture is in a wall, in a doorway or on other furniture. A piece is moved, or tape is laid, exactly when there's room for it. That alters no other piece or square, no walk, and never a wall or a door.
 
-The proofs begin with a plan that has been read, and end with those findings. They're about calls that return, so they don't rule out a panic. That only a desk or a screen is longer than one square is checked at run time. The compiler checks that only src/storage.stet uses files.
+The proofs begin with a plan that has been read, and end with those findings. They share with the code its way of looking up what's on the floor at a square, which is only tested. They're about calls that return, so they don't rule out a panic. That only a desk or a screen is longer than one square is checked at run time. The compiler checks that only src/storage.stet uses files.
 
 These are only tested:
-- The words, colors and marks that put the findings on the screen and the sheet, including that each problem is counted once, and that the voter hides a box or sees into a booth from where she now stands.
+- The words, colors and marks that put the findings on the screen and the sheet, including that each problem is counted once, which booth is shown as hers, and that the voter hides a box or sees into a booth from where she now stands.
 - The keys, undo, and reading and writing a plan's text.
-- Saving, which is tried with a power cut or a disk failure at each point, a lost terminal, an edit by someone else and two copies at once. A kill or a power cut can lose changes since the last save, which comes every quarter of a second. An editor's save can be lost if it lands in the instant before this program's does.
+- Saving, which is tried with a power cut or a disk failure at each point, a lost terminal, an edit by someone else and two copies at once. A kill or a power cut can lose changes since the last save, which comes every quarter of a second, or after a change that takes longer. Keys that are still waiting to be handled then are lost too. An editor's save can be lost if it lands in the instant before this program's does.
 
 The geometry of a sight line is also compared with a plain model. test/evening.py mends the example hall in the built program, and works in one of 200 by 100 squares with 60 booths and 60 walks, where a change takes about a quarter of a second.
 
