@@ -30,14 +30,16 @@ pub const tidy = """
 
   """
 
-const school: [u8] = embed "../examples/school.plan"
+const school_file: [u8] = embed "../examples/school.plan"
+pub const school: Text = school_file.utf8_lossy()
+
 const tapes: List<Tape> = [:floor, :waiting, :aisle]
 
 // Returns one of two halls after a few careless changes. Its new walks may go anywhere, as a
 // hand-written one can.
 pub fn rearranged(seed: u64) -> Plan {
   var rng = random.new(seed)
-  var plan = plan_file.parse(if rng.below(2) == 0 { tidy } else { school.utf8_lossy() })
+  var plan = plan_file.parse(if rng.below(2) == 0 { tidy } else { school })
   for number in 0..rng.below(12) {
     hall = plan.room.hall
     at = Square { column: 1 + rng.below(hall.columns), row: 1 + rng.below(hall.rows) }

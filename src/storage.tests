@@ -2,9 +2,10 @@
 import system { FakeDisk, FakeLog }
 import extra/tui
 import server/scenarios {
-  HostProcess, becomes_true, read_file, remove_file, start_command, write_file,
+  HostProcess, becomes_true, main_host, read_file, remove_file, run_command, start_command,
+  write_file,
 }
-import ./halls { tidy }
+import ./halls { school, tidy }
 import ./main
 
 const with_bea = tidy + "walk Bea from 2,5\n"
@@ -210,4 +211,105 @@ test "whatever others do, a save succeeds only if the file then has the plan" (e
       }
     }
   }
+}
+
+const up = "\x1b[A"
+const edited_school = school + "note Bring tape.\n"
+
+fn top_row(program: HostProcess) -> Text { screen_of(program).cut('\n').0 }
+
+fn last_words(program: HostProcess) -> Text {
+  program.terminal_output().cut_text("voterwalk: ").1 else ""
+}
+
+fn warns_of_copy(program: HostProcess, name: Str) -> Bool {
+  becomes_true(1s, () => {
+    row = top_row(program)
+    row.starts_with("NOT SAVED") and row.words().has(name)
+  })
+}
+
+fn file_names() -> List<Text> { main_host().edit_disk(disk => disk.files.keys()).sorted() }
+
+fn school_with_tom_at(place: Str) -> Text { school.replace("Tom at 14,10", "Tom at {place}") }
+
+// Moves Tom and lets that be saved. Then an editor saves the hall as it was, with a note.
+fn nudge_and_lose_the_file() -> HostProcess {
+  write_file("hall.plan", school)
+  program = start_command("hall.plan", has_terminal: true)
+  expect shows(program, "Ashgrove")
+  program.type_text("f{up}")
+  expect becomes_true(1s, () => read_file("hall.plan") == some(school_with_tom_at("14,9")))
+  write_file("hall.plan", edited_school)
+  program
+}
+
+fn close_terminal(program: HostProcess) {
+  program.signal(:hup)
+  expect program.wait_for_exit(5s) is not none
+}
+
+test "work that can't be saved is in a rescue copy after the terminal is closed" with scenarios {
+  scenarios.run(main.main, autostart: false, () => {
+    program = nudge_and_lose_the_file()
+    expect warns_of_copy(program, "hall.plan.rescue")
+    expect read_file("hall.plan.rescue") == some(school_with_tom_at("14,9"))
+    program.type_text(up)
+    expect shows(program, "Tom at 14,8")
+    close_terminal(program)
+    expect read_file("hall.plan.rescue") == some(school_with_tom_at("14,8"))
+    expect run_command("hall.plan.rescue --sheet").stdout.contains("staff Tom at 14,8")
+    expect read_file("hall.plan") == some(edited_school)
+  })
+}
+
+test "a file that has the copy's name is left alone, and quitting names the copy" with scenarios {
+  scenarios.run(main.main, autostart: false, () => {
+    write_file("hall.plan.rescue", "last year")
+    program = nudge_and_lose_the_file()
+    expect warns_of_copy(program, "hall.plan.rescue2")
+    program.type_text("{up}q")
+    expect program.wait_for_exit(5s) == 1
+    expect read_file("hall.plan.rescue") == some("last year")
+    expect read_file("hall.plan.rescue2") == some(school_with_tom_at("14,8"))
+    expect program.terminal_output().contains("staff Tom at 14,8\r\nscreen Tall")
+    expect last_words(program).contains("hall.plan.rescue2")
+  })
+}
+
+test "a copy that something else has changed is left alone" with scenarios {
+  scenarios.run(main.main, autostart: false, () => {
+    program = nudge_and_lose_the_file()
+    expect warns_of_copy(program, "hall.plan.rescue")
+    write_file("hall.plan.rescue", "theirs")
+    program.type_text(up)
+    expect warns_of_copy(program, "hall.plan.rescue2")
+    close_terminal(program)
+    expect read_file("hall.plan.rescue") == some("theirs")
+    expect read_file("hall.plan.rescue2") == some(school_with_tom_at("14,8"))
+  })
+}
+
+test "a run whose changes are saved leaves no copy" with scenarios {
+  scenarios.run(main.main, autostart: false, () => {
+    write_file("hall.plan", school)
+    program = start_command("hall.plan", has_terminal: true)
+    expect shows(program, "Ashgrove")
+    program.type_text("f{up}q")
+    expect program.wait_for_exit(5s) == 0 and file_names() == ["hall.plan"]
+  })
+}
+
+test "a run that changes nothing warns of an edit, and leaves no copy" with scenarios {
+  scenarios.run(main.main, autostart: false, () => {
+    write_file("hall.plan", school)
+    program = start_command("hall.plan", has_terminal: true)
+    expect shows(program, "Ashgrove")
+    write_file("hall.plan", edited_school)
+    program.type_text("....,")
+    expect shows(program, "NOT SAVED")
+    expect top_row(program) == "NOT SAVED: something else has changed the plan's file"
+    program.type_text("q")
+    expect program.wait_for_exit(5s) == 1 and file_names() == ["hall.plan"]
+  })
 }
