@@ -2,7 +2,7 @@
 import system { FakeDisk, FakeLog }
 import extra/tui
 import server/scenarios {
-  HostProcess, becomes_true, main_host, read_file, remove_file, run_command, start_command,
+  HostProcess, becomes_true, main_host, read_file, remove_file, run_command, start_command, wait,
   write_file,
 }
 import ./halls { school, tidy }
@@ -312,4 +312,135 @@ test "a run that changes nothing warns of an edit, and leaves no copy" with scen
     program.type_text("q")
     expect program.wait_for_exit(5s) == 1 and file_names() == ["hall.plan"]
   })
+}
+
+const names: List<Text> = ["hall.plan", "hall.plan.rescue", "hall.plan.rescue2"]
+
+type Name = Size where it < names.size
+type Column = Int where 2 <= it <= 6
+
+type Doing =
+  | nudge_left
+  | nudge_right
+  | nudge_and_undo
+  | they_write_words(Name)
+  | they_write_plan(Name, Column)
+  | they_remove(Name)
+
+type Doings = List<Doing> where it.size <= 12
+type Exit = quit | ctrl_c | closed_terminal | term
+
+fn with_jo_at(column: Column) -> Text { tidy.replace("Jo at 4,4", "Jo at {column},4") }
+
+// What should be in the plan's folder. `saved` is what the run last had in the plan's own file, and
+// `rescued` is the name and the text of its last copy.
+type Folder {
+  files: Map<Text, Text>,
+  saved: Text,
+  has_changed: Bool = false,
+  rescued: (Text, Text)? = none,
+}
+
+// Returns the name of the file that should now hold the plan, if one should.
+fn Folder.keep(edit self, plan: Text) -> Text? {
+  may_save = if @files.get("hall.plan") is some(there) {
+    there == @saved or there == plan
+  } else {
+    plan != @saved
+  }
+
+  if may_save {
+    (@files["hall.plan"], @saved) = (plan, plan)
+    return "hall.plan"
+  }
+
+  if not @has_changed { return none }
+  var name = "hall.plan.rescue", number = 1
+  if @rescued is some((last, text)) and @files.get(last) == some(text) {
+    name = last
+  } else {
+    while @files.has(name) {
+      number += 1
+      name = "hall.plan.rescue{number}"
+    }
+  }
+
+  (@files[name], @rescued) = (plan, some((name, plan)))
+  name
+}
+
+fn Folder.write(edit self, name: Str, text: Text) {
+  write_file(name, text)
+  @files[name] = text
+}
+
+fn Folder.check(self) {
+  expect file_names() == @files.keys().sorted()
+  for name, text in @files { expect read_file(name) == some(text) }
+}
+
+test "whatever others do and however it ends, the work is in a file and nobody else's is touched" (
+  doings: Doings,
+  has_last_nudge: Bool,
+  exit: Exit,
+) with scenarios {
+  scenarios.run(main.main, autostart: false, () => {
+    var folder = Folder { files: Map(), saved: tidy }, column: Column = 4
+    folder.write("hall.plan", tidy)
+    program = start_command("hall.plan", has_terminal: true)
+    expect shows(program, "Room 4")
+    program.type_text("f\t")
+    for doing in doings {
+      match doing {
+        :nudge_left | :nudge_right => {
+          program.type_text(if doing is :nudge_left { "\x1b[D" } else { "\x1b[C" })
+          column = Column.of(column + if doing is :nudge_left { -1 } else { 1 }) else column
+          folder.has_changed = true
+        }
+        :nudge_and_undo => {
+          if column is 3 | 6 { continue }  // There's furniture above her.
+          program.type_text("{up}u")
+          folder.has_changed = true
+        }
+        :they_write_words(name) => folder.write(names[name], "theirs")
+        :they_write_plan(name, theirs) => folder.write(names[name], with_jo_at(theirs))
+        :they_remove(name) => {
+          if folder.files.swap_remove(names[name]) is not none { remove_file(names[name]) }
+        }
+      }
+
+      wait(510ms)
+      holder = folder.keep(with_jo_at(column))
+      folder.check()
+      expect top_row(program).starts_with("NOT SAVED") == (holder != some("hall.plan"))
+      expect copies_named(top_row(program)) == copies_named(holder else "")
+    }
+
+    // No timer comes between this key and the end.
+    if has_last_nudge {
+      program.type_text(if column == 2 { "\x1b[C" } else { "\x1b[D" })
+      (column, folder.has_changed) = (if column == 2 { 3 } else { column - 1 }, true)
+      wait(1ms)
+    }
+
+    match exit {
+      :quit => program.type_text("q")
+      :ctrl_c => program.type_text("\x03")
+      :closed_terminal => program.signal(:hup)
+      :term => program.signal(:term)
+    }
+
+    code = program.wait_for_exit(5s)
+    holder = folder.keep(with_jo_at(column))
+    folder.check()
+    if exit is :quit {
+      expect code == if holder == some("hall.plan") { 0 } else { 1 }
+    }
+
+    expect code is not none and copies_named(last_words(program)) == copies_named(holder else "")
+  })
+}
+
+fn copies_named(message: Str) -> List<Text> {
+  message.words().filter(word => word.contains(".rescue")).map(word => copy word)
 }

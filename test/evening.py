@@ -1,7 +1,8 @@
 #!/usr/bin/env python3
 """Types into the built program, $PROGRAM, on a pseudo-terminal.
 
-It mends every problem in the example hall, and then works in a hall the size of an arena.
+It mends every problem in the example hall, works in a hall the size of an arena, and closes the
+terminal on work that can't be saved.
 """
 import fcntl
 import os
@@ -9,6 +10,7 @@ import pathlib
 import pty
 import select
 import shutil
+import signal
 import struct
 import subprocess
 import termios
@@ -17,6 +19,7 @@ import time
 
 PROGRAM = os.environ["PROGRAM"]
 ARROWS = {"^": "\x1b[A", "v": "\x1b[B", ">": "\x1b[C", "<": "\x1b[D"}
+SCHOOL = pathlib.Path(__file__).parent.parent / "examples/school.plan"
 
 
 def play(plan, keys):
@@ -54,7 +57,7 @@ def sheet(plan):
 
 
 def mend_the_school():
-    shutil.copy(pathlib.Path(__file__).parent.parent / "examples/school.plan", "school.plan")
+    shutil.copy(SCHOOL, "school.plan")
     assert "4 problems remain" in sheet("school.plan")
 
     to_desk = "^<<<^^^^ "
@@ -122,6 +125,64 @@ def type_ahead_in_the_arena():
         assert saves_while_typing("arena.plan", keys) > 1, f"no save until the end of {keys}"
 
 
+def wait_until(is_done):
+    deadline = time.monotonic() + 60
+    while not is_done():
+        assert time.monotonic() < deadline, "it never happened"
+        time.sleep(0.01)
+
+
+def close_the_terminal_after(spoil):
+    """Nudges Tom before and after `spoil` has got at the plan, which isn't in the working folder."""
+    plan = pathlib.Path(spoil.__name__, "hall.plan").absolute()
+    plan.parent.mkdir()
+    shutil.copy(SCHOOL, plan)
+    pid, keyboard = pty.fork()
+    if pid == 0:
+        fcntl.ioctl(0, termios.TIOCSWINSZ, struct.pack("4H", 24, 80, 0, 0))
+        os.execv(PROGRAM, [PROGRAM, plan])
+
+    def read_until(text):
+        shown = b""
+        while text.encode() not in shown:
+            assert select.select([keyboard], [], [], 60)[0], f"it never showed {text}"
+            shown += os.read(keyboard, 65536)
+
+    try:
+        read_until("quit")
+        os.write(keyboard, b"f" + ARROWS["^"].encode())
+        wait_until(lambda: "Tom at 14,9" in plan.read_text())
+        spoil(plan)
+        theirs = plan.lstat()
+        read_until("hall.plan.rescue")
+        os.write(keyboard, ARROWS["^"].encode() + b"p")
+        read_until("SHEET")
+        os.close(keyboard)
+        wait_until(lambda: os.waitpid(pid, os.WNOHANG)[0] == pid)
+    except BaseException:
+        os.kill(pid, signal.SIGKILL)
+        raise
+    assert "Tom at 14,8" in sheet(f"{plan}.rescue")
+    assert (plan.lstat().st_ino, plan.lstat().st_mtime_ns) == (theirs.st_ino, theirs.st_mtime_ns)
+    assert sorted(os.listdir(plan.parent)) == ["hall.plan", "hall.plan.rescue"]
+
+
+def add_a_note(plan):
+    plan.write_text(SCHOOL.read_text() + "note Bring tape.\n")
+
+
+def replace_with_a_pipe(plan):
+    os.mkfifo("pipe")
+    os.replace("pipe", plan)
+
+
+def replace_with_a_device(plan):
+    os.symlink("/dev/null", "link")
+    os.replace("link", plan)
+
+
 mend_the_school()
 work_in_an_arena()
 type_ahead_in_the_arena()
+for spoil in [add_a_note, replace_with_a_pipe, replace_with_a_device]:
+    close_the_terminal_after(spoil)
