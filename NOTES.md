@@ -6,7 +6,6 @@
 - **What is "the line", and what is its "exit"?** The line is the waiting squares, and each walk's way in as far as its first stop, since a queue backs up along that. The exit is each walk's way out, from its last stop to the door. They cross on any square that's in both. Her way between two stops may cut through the line, or go through any door, and that isn't a problem. A way in is part of the line only for crossings: it doesn't hide a box.
 - **Do people block a view?** Nobody's body ever hides a marking surface, but a waiting square does hide a box from staff, which is the cautious side of each.
 - **Which is "the box", if there are several?** The one nearest to what's being moved comes first beside the map, then her booth, then the other boxes. A long list of onlookers can push those off a small screen, and the sheet has them all. The other choice is to put first the box that she uses.
-- **May the program keep a second file?** It writes only the plan. So work that can't be saved there is lost if the terminal is closed too, since it can only be printed. An editor's save that lands in the instant before the program's is lost as well, which only saving somewhere else would prevent.
 
 ## Rules that must always hold
 1. A booth is called private only if no waiting, staff or walking square has a clear view of its marking surface.
@@ -15,7 +14,8 @@
 4. No verdict is out of date: moving furniture rechecks every saved walk.
 5. The setup sheet marks every problem that remains, including each square where the line crosses the way out.
 6. Furniture never ends up in a wall, in a doorway or on other furniture.
-7. The evening's work isn't lost, and nor is an edit that someone else made to the plan.
+7. The evening's work isn't lost. If the plan's folder can be written to, closing the terminal doesn't lose it, whatever else has changed the plan's file.
+8. Keeping that work never writes over anyone else's, in the plan or in any other file.
 
 ## Other rules
 - A walk that's broken or unfinished still counts as walking squares, so blocking it can't make a booth look private. Only a square that's under a wall, a screen or a booth stops counting.
@@ -27,4 +27,7 @@
 - The screen says when the voter herself stands between the staff and a box. That passes, so it isn't on the sheet.
 - Saving rewrites the plan's file in a standard order and spacing. A plan that isn't changed isn't rewritten.
 - A save that fails is tried again until it works. The screen warns as soon as the plan's file is changed by something else or removed, even with nothing new to save. The next change makes a removed file again.
+- A change that was undone still counts as a change, so that run gets a rescue copy. A nudge that was refused doesn't count.
+- A rescue copy that's changed, removed or can no longer be replaced is made again under the first free name, even with nothing new to save. A file that the run didn't write is never taken as its copy, even if it has the same plan.
+- Once the plan is back in its own file, the rescue copy is left as it was, and may be out of date.
 - Undo goes back as far as when the program was started.

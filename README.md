@@ -9,6 +9,8 @@ Walk through a planned polling place as a voter, in a terminal. At each step the
 
 The example hall has four problems to mend. Changes are saved in the plan as you make them. If that fails, or something else has changed the file, the screen says so, and your plan is printed when you quit.
 
+Once you've made a change, a plan that isn't safely in its own file is also kept beside it, as hall.plan.rescue, even if the terminal is closed. If that name is taken, or something else changes the copy, it's the first free one of hall.plan.rescue2, hall.plan.rescue3 and so on. The warning and the last message name the copy, or say that it can't be written. It's an ordinary plan, which you can open, or rename to hall.plan. The program never removes one.
+
 | Key | Then |
 |-|-|
 | `w` walk | Arrows step, and Space makes her next stop. `,` and `.` replay her walk. Tab picks the next voter, `n` adds one and `x` deletes one. |
@@ -59,12 +61,14 @@ For the plan as it stands after any change:
 - The squares that are picked to mark a problem are every square of a crossing, one of the piece at fault, or one of the failed walk. They're all on the map, and only "no walk at all" has none.
 - No furniture is in a wall, in a doorway or on other furniture. A piece is moved, or tape is laid, exactly when there's room for it. That alters no other piece or square, no walk, and never a wall or a door.
 
-The proofs begin with a plan that has been read, and end with those findings. They share with the code its way of looking up what's on the floor at a square, which is only tested. They're about calls that return, so they don't rule out a panic. That only a desk or a screen is longer than one square is checked at run time. The compiler checks that only src/storage.stet uses files.
+The proofs begin with a plan that has been read, and end with those findings. They share with the code its way of looking up what's on the floor at a square, which is only tested. They're about calls that return, so they don't rule out a panic. That only a desk or a screen is longer than one square is checked at run time.
+
+A save writes only the file that it's given, and a rescue only that name with `.rescue` or `.rescue` and a number added. Nothing else writes a file, and nothing removes one. That it's the plan's name that they're given, and that they leave other people's text alone, is only tested. The limits in package.stet allow any file, since they can't name just those beside the plan.
 
 These are only tested:
 - The words, colors and marks that put the findings on the screen and the sheet, including that each problem is counted once, which booth is shown as hers, and that the voter hides a box or sees into a booth from where she now stands.
 - The keys, undo, and reading and writing a plan's text.
-- Saving, which is tried with a power cut or a disk failure at each point, a lost terminal, an edit by someone else and two copies at once. A kill or a power cut can lose changes since the last save, which comes every quarter of a second, or after a change that takes longer. Keys that are still waiting to be handled then are lost too. An editor's save can be lost if it lands in the instant before this program's does.
+- Saving and the rescue copy, which are tried with a power cut or a disk failure at each point, a lost terminal, an edit by someone else and two copies at once. A kill or a power cut can lose changes since the last save, which comes every quarter of a second, or after a change that takes longer. Keys that are still waiting to be handled then are lost too. An editor's save can be lost if it lands in the instant before this program's does, in the plan or in a rescue copy.
 
 The geometry of a sight line is also compared with a plain model. test/evening.py mends the example hall in the built program, and works in one of 200 by 100 squares with 60 booths and 60 walks, where a change takes about a quarter of a second.
 
@@ -74,6 +78,6 @@ The geometry of a sight line is also compared with a plain model. test/evening.p
 | grid, hall, furniture, room, walk, plan | What a plan is made of |
 | sight, watching, route, crossing | The rules |
 | survey | A plan with every verdict on it |
-| plan_file, storage | The plan's text, and its file |
+| plan_file, storage | The plan's text, its file and its rescue copies |
 | wording, picture, sheet | Words and maps, and the setup sheet |
 | app, view, scene, panels, main | The interface |

@@ -27,6 +27,10 @@ pub data Focus {
   cursor: Square = Square { column: 1, row: 1 },
 }
 
+// Why the plan isn't in its own file, and what has become of it instead.
+pub data SaveFailure { reason: Text, rescue: RescueOutcome }
+pub type RescueOutcome = not_needed | kept(name: Text) | failed(reason: Text)
+
 type Undo { change: Change, focus: Focus }
 
 // The whole App is copied at each key, so what's large is Frozen.
@@ -35,7 +39,8 @@ pub type App {
   pub readonly focus: Focus = Focus {},
   pub page: Page? = none,
   pub notice: Text = "",
-  pub save_failure: Text? = none,
+  pub save_failure: SaveFailure? = none,
+  pub readonly has_made_change: Bool = false,  // even one that has been undone
   history: List<Frozen<Undo>> = [],
 }
 
@@ -63,6 +68,7 @@ pub fn App.undo(edit self) {
 fn App.apply(edit self, take change: Change) -> Change {
   var plan = copy @survey.plan
   reverse = plan.apply(change)
+  @has_made_change = @has_made_change or plan != @survey.plan
   @survey = Frozen.of(Survey.new(plan))
   reverse
 }

@@ -8,10 +8,10 @@ import screen_io { ScreenIo }
 import system
 import terminal
 import extra/term_ui as ui
-import ./app { App }
+import ./app { App, RescueOutcome, SaveFailure }
 import ./plan_file
 import ./sheet
-import ./storage { Stored }
+import ./storage { Rescue, Stored }
 import ./survey { Survey }
 import ./view
 
@@ -23,12 +23,15 @@ data Options {
 
 Options is cli.Cli { plan as "PLAN" }
 
+// Each of these two says which files it writes. Nothing is ever removed.
+claim never uses files except [files.read, Stored.save, Rescue.save]
+
 const save_interval = 250ms
 
 // How long the program has to finish after a signal such as SIGTERM.
 const time_to_stop = 5s
 
-type State { app: App, stored: Stored, last_save: MonotonicTime }
+type State { app: App, stored: Stored, rescue: Rescue = Rescue.new(), last_save: MonotonicTime }
 
 // This has to come before the view, which takes the keys.
 fn autosave(path: Path, edit state: State) {
@@ -44,8 +47,24 @@ fn autosave(path: Path, edit state: State) {
 // Work goes on after a failure, and the save is tried again.
 fn State.save(edit self, path: Path) {
   @app.save_failure = none
-  @stored.save(path, @app.survey.plan) catch e { @app.save_failure = "{e}" }
+  @stored.save(path, @app.survey.plan) catch e {
+    @app.save_failure = SaveFailure { reason: "{e}", rescue: @save_rescue_copy(path) }
+  }
+
   @last_save = Clock.monotonic()
+}
+
+fn State.save_rescue_copy(edit self, path: Path) -> RescueOutcome {
+  if not @app.has_made_change { return :not_needed }
+  :kept(@rescue.save(path, @app.survey.plan) catch e { return :failed("{e.reason}") })
+}
+
+fn unsaved_message(failure: SaveFailure) -> Text {
+  "the plan wasn't saved, so it's printed above: {failure.reason}" + match failure.rescue {
+    :not_needed => ""
+    :kept(name) => ". It's also kept beside that file, in {name}"
+    :failed(reason) => ". Can't write a rescue copy either: {reason}"
+  }
 }
 
 // Takes over the terminal, runs the view until it ends, and then puts the terminal back.
@@ -76,9 +95,10 @@ pub fn main() -> u8 {
 
   var state = State { app: App.new(stored.plan.value), stored, last_save: Clock.monotonic() }
   ending = run_on_screen(path, edit state) catch e { return report("can't use the terminal: {e}") }
-  state.stored.save(path, state.app.survey.plan) catch e {
+  state.save(path)
+  if state.app.save_failure is some(failure) {
     Console.print(plan_file.format(state.app.survey.plan))
-    return report("the plan wasn't saved, so it's printed above: {e}")
+    return report(unsaved_message(failure))
   }
 
   if ending is :interrupted { return 130 }  // as a shell reports Ctrl-C

@@ -86,6 +86,17 @@ test "a plan that can't be saved is printed at the end" {
   expect Stdout.out.contains("NOT SAVED") and Stdout.out.contains(with_bea)
 }
 
+test "if there's no room for a rescue copy either, it says so and names none" {
+  run_as_written()
+  Fs.free_bytes = 0
+  Stdin.after(1s, "n")
+  Stdin.after(2s, "q")
+  expect main() == 1 and Fs.files.keys() == ["hall.plan"]
+  expect Stdout.out.contains("Can't write a rescue copy") and not Stdout.out.contains(".rescue")
+  [message] = Log.lines else panic("there's one message")
+  expect message.contains("Can't write a rescue copy") and not message.contains(".rescue")
+}
+
 test "the last key is saved if the terminal can't be put back" {
   run_as_written()
   Terminal.set_input_mode.answer_next(:done(:normal))
@@ -107,4 +118,20 @@ test "the last key is saved if the terminal is closed" {
     },
   )
   expect code == 130 and Fs.files["hall.plan"] == with_bea
+}
+
+test "the last key is in a rescue copy if the plan was edited and the terminal is closed" {
+  run_as_written()
+  Stdin.after(1010ms, "n")
+  _ = tasks.all(
+    () => main(),
+    () => {
+      _ = tasks.sleep(1015ms)
+      Fs.write_file("hall.plan", "theirs")
+      Stdout.lost = true
+      Terminal.attached = false
+      Signals.after(1ms, :hup)
+    },
+  )
+  expect Fs.files["hall.plan"] == "theirs" and Fs.files["hall.plan.rescue"] == with_bea
 }

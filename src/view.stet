@@ -1,7 +1,7 @@
 // How the screen is laid out, and what each key does.
 import extra/term_ui as ui
 import extra/tui { Key, Run, Style }
-import ./app { App, Mode }
+import ./app { App, Mode, SaveFailure }
 import ./grid { Direction }
 import ./panels
 import ./picture
@@ -34,10 +34,7 @@ const help = """
 
 // This runs again after every key or timer, so the state changes only inside a handler.
 pub fn show(edit app: App) {
-  if app.save_failure is some(reason) {
-    ui.label("NOT SAVED: {reason}", style: Style { color: :red, bold: true, reverse: true })
-  }
-
+  if app.save_failure is some(failure) { warn_unsaved(failure) }
   match app.page {
     none => show_hall(edit app)
     some(:sheet(first_column)) => show_sheet(edit app, first_column)
@@ -46,6 +43,19 @@ pub fn show(edit app: App) {
       page_keys(edit app)
     }
   }
+}
+
+// If there's no room for both, the reason gives way to the rescue copy's name.
+fn warn_unsaved(failure: SaveFailure) {
+  ui.row(gap: 1, style: Style { color: :red, bold: true, reverse: true }, () => {
+    ui.label("NOT SAVED:", width: :fixed(10))
+    ui.label(failure.reason, width: :fill)
+    match failure.rescue {
+      :not_needed => {}
+      :kept(name) => ui.text("Kept in {name}")
+      :failed(_) => ui.text("Can't write a rescue copy")
+    }
+  })
 }
 
 fn show_sheet(edit app: App, first_column: Size) {

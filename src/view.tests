@@ -208,7 +208,7 @@ test "whatever is typed, the plan can be saved and read back, and undo restores 
 
 fn unsaved_app() -> App {
   var app = App.new(plan_file.parse(tidy))
-  app.save_failure = "the disk is full"
+  app.save_failure = SaveFailure { reason: "the disk is full", rescue: :kept("hall.plan.rescue") }
   app
 }
 
@@ -226,4 +226,13 @@ test "whatever is typed, on a screen of any height, the warning that it isn't sa
     screen = type_keys(edit app, all_keys[choice..choice + 1], (80, rows))
     expect rows == 0 or screen.contains("NOT SAVED")
   }
+}
+
+test "the warning names the whole of the rescue copy, however long its name or the reason is" {
+  name = "{"a".repeat(each(1..=240))}.plan.rescue2"
+  var app = unsaved_app()
+  app.save_failure = SaveFailure { reason: "why ".repeat(each(1, 30)), rescue: :kept(name) }
+  screen = type_keys(edit app, "")
+  expect screen.starts_with("NOT SAVED:") and screen.words().list().join("").contains(name)
+  if "NOT SAVED: … Kept in {name}".char_count() <= 80 { expect screen.lines()[0].ends_with(name) }
 }
