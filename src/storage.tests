@@ -1,4 +1,6 @@
 // These tests save on a fake disk, or run copies of the real main on a simulated machine.
+import file_details
+import sim
 import system { FakeDisk, FakeLog }
 import extra/tui
 import server/scenarios {
@@ -443,4 +445,123 @@ test "whatever others do and however it ends, the work is in a file and nobody e
 
 fn copies_named(message: Str) -> List<Text> {
   message.words().filter(word => word.contains(".rescue")).map(word => copy word)
+}
+
+// Returns the copy's name, if it was saved.
+fn Rescue.save_text(edit self, text: Str) -> Text? {
+  @save("hall.plan", plan_file.parse(text)) catch _ { return none }
+}
+
+test "a power cut leaves a rescue copy as it was before a save or after it, and never a part"
+    with Fs, Disk, FileInfo = disk_with_plan(), Log = FakeLog.new() {
+  var rescue = Rescue.new()
+  before: Text? = each(none, with_bea)
+  if before is some(text) { expect rescue.save_text(text) == some("hall.plan.rescue") }
+  change = each(0..=disk_changes)
+  Disk.power_loss_after = change
+  is_saved = rescue.save_text(with_cleo) == some("hall.plan.rescue")
+  if change == disk_changes { expect is_saved }
+  Disk.restart(each(0..10))
+  after = Fs.files.get("hall.plan.rescue").map(bytes => bytes.utf8_lossy())
+  expect after == some(with_cleo) or (not is_saved and after == before)
+}
+
+test "after two rescues fail at any point, the next one finishes the same copy"
+    with Fs, Disk, FileInfo = disk_with_plan(), Log = FakeLog.new() {
+  var rescue = Rescue.new()
+  for text in [with_bea, with_cleo] {
+    Fs.failing_changes = [each(0..=disk_changes)]
+    _ = rescue.save_text(text)
+  }
+
+  Fs.failing_changes = []
+  next = each(with_bea, with_cleo, tidy)
+  expect rescue.save_text(next) == some("hall.plan.rescue")
+  Disk.restart(0)
+  expect Fs.files["hall.plan.rescue"] == next and not Fs.files.has("hall.plan.rescue2")
+}
+
+test "a copy that can't be replaced is left for a new one, which is then kept up to date"
+    with Fs, Disk, FileInfo, FileControl = disk_with_plan(), Log = FakeLog.new() {
+  var rescue = Rescue.new()
+  expect rescue.save_text(with_bea) == some("hall.plan.rescue")
+  match each("locked", "folder", "pipe", "link") {
+    "locked" => file_details.chmod("hall.plan.rescue", 0o444)
+    other => {
+      io.rename("hall.plan.rescue", "theirs")
+      if other == "folder" { io.make_folders("hall.plan.rescue") }
+      if other == "pipe" { file_details.make_pipe("hall.plan.rescue", 0o644) }
+      if other == "link" { file_details.make_symlink("theirs", "hall.plan.rescue") }
+    }
+  }
+
+  for text in [with_cleo, tidy] {
+    expect rescue.save_text(text) == some("hall.plan.rescue2")
+    expect Fs.files["hall.plan.rescue2"] == text
+  }
+
+  expect Fs.files.any((_, bytes) => bytes == with_bea)
+}
+
+test "someone else's copy isn't taken over because it has the same plan"
+    with Fs, Disk, FileInfo = disk_with_plan(), Log = FakeLog.new() {
+  var rescue = Rescue.new()
+  if each(false, true) { expect rescue.save_text(tidy) == some("hall.plan.rescue") }
+  Fs.files["hall.plan.rescue"] = copy with_bea.bytes
+  for text in [with_bea, with_cleo] { expect rescue.save_text(text) == some("hall.plan.rescue2") }
+  expect Fs.files["hall.plan.rescue"] == with_bea
+}
+
+test "the copies' names never run out"
+    with Fs, Disk, FileInfo = disk_with_plan(), Log = FakeLog.new() {
+  var rescue = Rescue.new()
+  for number in 1..=120 {
+    name = rescue.save_text(with_bea) else panic("there's room")
+    expect name == "hall.plan.rescue{if number == 1 { "" } else { "{number}" }}"
+    Fs.files[name] = copy "theirs".bytes
+  }
+}
+
+test "two runs that rescue their work at once each get a copy of their own" with scenarios {
+  scenarios.run(main.main, autostart: false, () => {
+    write_file("hall.plan", tidy)
+    adder = start_command("hall.plan", has_terminal: true)
+    deleter = start_command("hall.plan", has_terminal: true)
+    expect shows(adder, "Room 4") and shows(deleter, "Room 4")
+    write_file("hall.plan", "theirs")
+
+    // The first is held at each of its file operations in turn, while the second starts its own.
+    operation = each(1..=60)
+    (_, second) = sim.pause_at_file_operation(
+      operation,
+      100ms,
+      () => {
+        adder.type_text("nq")
+        adder.wait_for_exit(5s)
+      },
+      _ => deleter.type_text("xq"),
+    )
+
+    if operation == 60 { expect second is none }  // So no operation was left out.
+    if second is none { deleter.type_text("xq") }
+    for (program, text) in [(adder, with_bea), (deleter, copy tidy.cut_text("walk").0)] {
+      expect program.wait_for_exit(5s) == 1
+      expect copies_named(last_words(program)).map(name => read_file(name)) == [some(text)]
+    }
+
+    expect file_names() == names and read_file("hall.plan") == some("theirs")
+  })
+}
+
+test "keys that leave the plan as it was don't make a copy" with scenarios {
+  scenarios.run(main.main, autostart: false, () => {
+    write_file("hall.plan", with_bea)
+    program = start_command("hall.plan", has_terminal: true)
+    expect shows(program, "Room 4")
+    write_file("hall.plan", "theirs")
+
+    // Ada retraces a step, Bea tries the only entrance again, and tape is refused in the doorway.
+    program.type_text("{up}\tnl q")
+    expect program.wait_for_exit(5s) == 1 and file_names() == ["hall.plan"]
+  })
 }
