@@ -1,5 +1,5 @@
 // A Session runs the view with no terminal.
-import ./halls { tidy }
+import ./halls { school, tidy }
 import ./plan_file
 
 // In `keys`, ^ > v and < stand for the arrow keys.
@@ -179,6 +179,68 @@ test "many boxes don't push her booth off the screen" {
     "title Many\nmap\nD{row}\n.{row}\nend\n{boxes}booth 1 at 5,2 facing south\nstops booth",
   )
   expect screen.contains("No staff can see box B0") and screen.contains("Booth 1 is private")
+}
+
+// Returns the words beside the map at 80 by 24, run together however they're wrapped.
+fn panel_after(edit app: App, keys: Str) -> Text {
+  map_width = min(picture.full_size(app.survey.plan.room.hall).0, 50)
+  rows = type_keys(edit app, keys).lines().map(line => line.char_list())
+  top = if app.save_failure is none { 2 } else { 3 }
+  beside = rows[top..].map(row => row[min(map_width, row.size)..].map(char => "{char}").join(""))
+  beside.join(" ").words().list().join(" ")
+}
+
+// Nobody uses box Postal, and ten walks pass booth 1.
+fn crowded_school() -> App {
+  moves = "^<<<^^^^*>>>>>>>>>>>^^^*vvv>>>>v*^<<<vv<<<<<<<<<<<<<<<"
+  walks =
+    "Ada Bea Cy Di Ed Flo Gus Hal Ivy Jan".words().map(name => "walk {name} from 7,12 {moves}\n")
+  hall = school.cut_text("walk Ada").0.replace("15,3 facing north", "15,3 facing south")
+  App.new(plan_file.parse("{hall}box Postal at 12,4\n{walks.join("")}"))
+}
+
+test "her own box comes first at every step, though another is nearer" {
+  var app = crowded_school()
+  for step in 0..=54 {
+    expect app.focus.step == step
+    expect panel_after(edit app, "")
+      .starts_with("No staff can see box Main Her booth, 1, is overlooked by - ")
+    _ = type_keys(edit app, ".")
+  }
+}
+
+test "many onlookers don't cut the first verdict short" {
+  var app = crowded_school()
+  expect type_keys(edit app, "f\t\t\t").contains("Moving box Postal")
+  expect panel_after(edit app, "").starts_with("Priya and Tom can see box Postal Her booth, 1,")
+}
+
+const two_boxes = """
+  title Two boxes
+  map
+  ###########
+  #.........#
+  #.........#
+  #.........#
+  #E#######X#
+  end
+  box Left at 3,2
+  box Right at 9,2
+  staff Jo at 6,2
+  stops Right Left
+  walk Ada from 2,5 ^^>>>>>>>*<<<<<<*>>>>>>>vv
+  """
+
+test "the screen follows her from one box to the next, and a new voter is shown the nearest" {
+  var app = App.new(plan_file.parse(two_boxes))
+  for step in 0..=26 {
+    expect app.focus.step == step
+    expect panel_after(edit app, "")
+      .starts_with("Jo can see box {if step <= 10 { "Right" } else { "Left" }}")
+    _ = type_keys(edit app, ".")
+  }
+
+  expect panel_after(edit app, "n").starts_with("Jo can see box Left")
 }
 
 // Choosing among a few keys often gets further than typing at random.
