@@ -160,3 +160,60 @@ test "at every step, her booth is where she's marking or will mark next, or else
     app.replay_by(1)
   }
 }
+
+// Returns the box that the first verdict is about.
+fn first_box(app: App) -> Text {
+  views_of(app)[0].cut_text(" box ").1 else panic("it names a box")
+}
+
+test "at every step, her box is where she's stopping or will stop next, or else stopped last" {
+  // Box A is used from column 2, B from 3 and C from 4. Twin is used from there too, and comes
+  // first in the plan, so it's hers unless her stop names C.
+  order: List<Int> = [each(2..=4), each(2..=4)]
+  stops = order.map(column => each("box", ["A", "B", "C"][column - 2]))
+  var moves = "", at = 1, used = List<(Size, Text)>()
+  for index, column in order {
+    moves.add((if at <= column { ">" } else { "<" }).repeat((column - at).abs()) + "*")
+    box = if stops[index] == "box" { ["A", "B", "Twin"][column - 2] } else { stops[index] }
+    used.push((moves.size, box))
+    at = column
+  }
+
+  // Her walk may be unfinished. A box that she has just reached counts, as a booth does.
+  moves.add(">")
+  moves.truncate(each(0..=moves.size))
+  end = 1 + moves.count(">") - moves.count("<")
+  made = moves.count("*")
+  used.truncate(made)
+  if made < stops.size and 2 <= end <= 4 {
+    if stops[made] == "box" { used.push((moves.size, ["A", "B", "Twin"][end - 2])) }
+    if stops[made] == ["A", "B", "C"][end - 2] { used.push((moves.size, stops[made])) }
+  }
+
+  var app = App.new(plan_file.parse("""
+    title Several boxes
+    map
+    .....
+    D....
+    .....
+    end
+    box Twin at 4,1
+    box A at 2,3
+    box B at 3,3
+    box C at 4,3
+    stops {stops.join(" ")}
+    walk Ada from 1,2 {moves}
+    """))
+  app.replay_by(-99)
+  for step in 0..=moves.size {
+    nearest = ["A", "A", "B", "Twin", "Twin"][app.center().column - 1]
+    hers = used.first_where(stop => stop.0 >= step) else used.last()
+    expect first_box(app) == (hers.map(stop => copy stop.1) else nearest)
+
+    // The nearest comes first while the line is moved, wherever her box is.
+    var laying = copy app
+    laying.set_mode(:line)
+    expect first_box(laying) == nearest
+    app.replay_by(1)
+  }
+}

@@ -1,6 +1,7 @@
 // A Session runs the view with no terminal.
 import ./halls { school, tidy }
 import ./plan_file
+import ./wording
 
 // In `keys`, ^ > v and < stand for the arrow keys.
 fn type_keys(edit app: App, keys: Str, size: (Int, Int) = (80, 24)) -> Text {
@@ -241,6 +242,43 @@ test "the screen follows her from one box to the next, and a new voter is shown 
   }
 
   expect panel_after(edit app, "n").starts_with("Jo can see box Left")
+}
+
+type Crowd = Int where 0 <= it <= 30
+type HallRows = Int where 4 <= it <= 30
+
+test "however many can see her box or her booth, the screen says whether her box is watched" (
+  staff: Crowd,
+  voters: Crowd,
+  hall_rows: HallRows,
+  has_long_names: Bool,
+  is_unsaved: Bool,
+) {
+  // All the staff can see the box, and every other voter goes past the booth.
+  surname = if has_long_names { "-Featherstonehaugh" } else { "" }
+  names = List.filled_by(staff, index => "S{index}{surname}")
+  floor = ".".repeat(29)
+  var app = App.new(plan_file.parse("""
+    title Crowd
+    map
+    {".{floor}\n".repeat(hall_rows - 2)}D{floor}
+    .{floor}
+    end
+    booth 1 at 3,{hall_rows} facing north
+    box Main{surname} at 30,{hall_rows - 1}
+    {List.filled_by(staff, index => "staff {names[index]} at {index + 1},1\n").join("")}
+    stops booth box
+    walk Ada from 1,{hall_rows - 1} >>*{">".repeat(26)}*
+    {List.filled_by(voters, index => "walk V{index}{surname} from 1,{hall_rows - 1} >>>\n").join("")}
+    """))
+  if is_unsaved { app.save_failure = unsaved_app().save_failure }
+  app.replay_by(-99)
+  panel = panel_after(edit app, "")
+  (who, some(_)) = panel.cut_text(" can see box Main{surname} ") else panic("it's cut: {panel}")
+
+  // The staff are counted only if their names might fill the panel by themselves.
+  named = if staff == 0 { "No staff" } else { wording.listed(names) }
+  expect who == named or (has_long_names and staff > 7 and who == "{staff} staff")
 }
 
 // Choosing among a few keys often gets further than typing at random.
