@@ -5,7 +5,6 @@
 - **Does a voter overlook her own booth?** The square where she stands to mark doesn't count against that booth. It does count against other booths, and so does the rest of her walk against all of them. Anyone who comes onto that square and leaves it without marking counts too, even if she marks there at another time. If two booths open onto it and her stop could be at either, nobody knows which she uses, so it counts against both, and she's taken to have used neither.
 - **What is "the line", and what is its "exit"?** The line is the waiting squares, and each walk's way in as far as its first stop, since a queue backs up along that. The exit is each walk's way out, from its last stop to the door. They cross on any square that's in both. Her way between two stops may cut through the line, or go through any door, and that isn't a problem. A way in is part of the line only for crossings: it doesn't hide a box.
 - **Do people block a view?** Nobody's body ever hides a marking surface, but a waiting square does hide a box from staff, which is the cautious side of each.
-- **Which is "the box", if there are several?** The one nearest to what's being moved comes first beside the map, then her booth, then the other boxes. A long list of onlookers can push those off a small screen, and the sheet has them all. The other choice is to put first the box that she uses.
 
 ## Rules that must always hold
 1. A booth is called private only if no waiting, staff or walking square has a clear view of its marking surface.
@@ -16,6 +15,7 @@
 6. Furniture never ends up in a wall, in a doorway or on other furniture.
 7. The evening's work isn't lost. If the plan's folder can be written to, closing the terminal doesn't lose it, whatever else has changed the plan's file.
 8. Keeping that work never writes over anyone else's, in the plan or in any other file.
+9. While walking, the screen shows at every step whether staff can see her own box.
 
 ## Other rules
 - A walk that's broken or unfinished still counts as walking squares, so blocking it can't make a booth look private. Only a square that's under a wall, a screen or a booth stops counting.
@@ -24,6 +24,7 @@
 - If the selected voter is still in the doorway, `n` moves her to the next entrance in place of adding another.
 - Stepping the way that a saved walk already goes leaves it alone. Any other step replaces the rest of it.
 - If a voter marks at several booths, the screen calls hers the one where she's marking or will mark next, and after that the last.
+- While walking, her own box comes first beside the map, then her booth, then the other boxes. It's chosen as her booth is, except that a stop that could be at two boxes is at the one that's first in the plan. If her walk uses no box yet, or while furniture or the line is moved, the nearest comes first.
 - The screen says when the voter herself stands between the staff and a box. That passes, so it isn't on the sheet.
 - Saving rewrites the plan's file in a standard order and spacing. A plan that isn't changed isn't rewritten.
 - A save that fails is tried again until it works. The screen warns as soon as the plan's file is changed by something else or removed, even with nothing new to save. The next change makes a removed file again.

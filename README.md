@@ -1,6 +1,6 @@
 # A Voter's Walk
 
-Walk through a planned polling place as a voter, in a terminal. At each step the screen shows who could see her marking surface, and whether staff can see the ballot box. Nudge the furniture, and every saved walk is checked again. The result is a setup sheet with the remaining problems marked.
+Walk through a planned polling place as a voter, in a terminal. At each step the screen shows who could see her marking surface, and whether staff can see her ballot box. Nudge the furniture, and every saved walk is checked again. The result is a setup sheet with the remaining problems marked.
 
     stet build                                # writes tmp/main
     cp examples/school.plan tmp/hall.plan
@@ -66,7 +66,7 @@ The proofs begin with a plan that has been read, and end with those findings. Th
 A save writes only the file that it's given, and a rescue only that name with `.rescue` or `.rescue` and a number added. Nothing else writes a file, and nothing removes one. That it's the plan's name that they're given, and that they leave other people's text alone, is only tested. The limits in package.stet allow any file, since they can't name just those beside the plan.
 
 These are only tested:
-- The words, colors and marks that put the findings on the screen and the sheet, including that each problem is counted once, which booth is shown as hers, and that the voter hides a box or sees into a booth from where she now stands.
+- The words, colors and marks that put the findings on the screen and the sheet, including that each problem is counted once, which booth and which box are shown as hers, and that the voter hides a box or sees into a booth from where she now stands.
 - The keys, undo, and reading and writing a plan's text.
 - Saving and the rescue copy, which are tried with a power cut or a disk failure at each point, a lost terminal, an edit by someone else and two copies at once. A kill or a power cut can lose changes since the last save, which comes every quarter of a second, or after a change that takes longer. Keys that are still waiting to be handled then are lost too. An editor's save can be lost if it lands in the instant before this program's does, in the plan or in a rescue copy.
 

@@ -1,5 +1,5 @@
 // The state of the interface, and what a volunteer can do to it. It knows nothing of the screen.
-import ./furniture { Piece }
+import ./furniture { Kind, Piece }
 import ./grid { Direction, Square, clockwise }
 import ./hall { Tape }
 import ./plan { Change, Plan }
@@ -236,9 +236,15 @@ pub fn App.center(self) -> Square {
 }
 
 // Returns the booth where the selected voter marks her ballot, if her walk has got to one.
-pub fn App.her_booth(self) -> Size? {
+pub fn App.her_booth(self) -> Size? { @her_piece(:booth) }
+
+// Returns the box where she casts it, if her walk has got to one.
+pub fn App.her_box(self) -> Size? { @her_piece(:box) }
+
+fn App.her_piece(self, kind: Kind) -> Size? {
   so_far = try @walk_so_far()
-  watching.booth_at_step(@survey.plan, @survey.plan.walks[@focus.walk].value, so_far.steps.size - 1)
+  walk = @survey.plan.walks[@focus.walk].value
+  watching.piece_at_step(@survey.plan, walk, kind, so_far.steps.size - 1)
 }
 
 // Returns the booth whose view is shown: hers while she's walking, or else the nearest.

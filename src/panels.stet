@@ -60,13 +60,14 @@ fn progress(app: App) {
 pub fn views(app: App) {
   pieces = app.survey.plan.room.pieces
   center = app.center()
+  hers = if app.focus.mode is :voter { app.her_box() } else { none }
   boxes = List
     .filled_by(pieces.size, index => Size(index))
     .filter(index => pieces[index].kind is :box)
-    .sorted_by(index => pieces[index].at.steps_to(center))
+    .sorted_by(index => (hers != index, pieces[index].at.steps_to(center)))
 
-  // Only the nearest box comes first, so that many boxes can't push her booth off the screen.
-  if boxes.first() is some(nearest) { box_verdict(app, nearest) }
+  // Only one box comes first, so that many boxes can't push her booth off the screen.
+  if boxes.first() is some(first) { box_verdict(app, first) }
   if app.her_booth() is some(index) { booth_verdict(app, index) }
   if app.booth_in_focus() is some(index) and app.her_booth() != index { booth_verdict(app, index) }
 

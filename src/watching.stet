@@ -1,5 +1,5 @@
 // Who is placed to see each booth and each ballot box.
-import ./furniture { Piece, is_beside, occupies }
+import ./furniture { Kind, Piece, is_beside, occupies }
 import ./grid { Square }
 import ./hall { Ground, Hall }
 import ./plan { Plan }
@@ -51,26 +51,30 @@ pub fn uses_booth(plan: Plan, walk: Walk, booth: Piece) -> Bool {
   is_her_only_choice(plan, made, booth, walk.end())
 }
 
-// Returns the booth where she marks next, as seen from the step `now`, or else where she marked
-// last.
-pub fn booth_at_step(plan: Plan, walk: Walk, now: Size) -> Size? {
+// Returns the piece of this kind where she stops next, as seen from the step `now`, or else where
+// she stopped last.
+pub fn piece_at_step(plan: Plan, walk: Walk, kind: Kind, now: Size) -> Size? {
   var made: Size = 0, latest: Size? = none
   for index, step in walk.steps {
     if not step.is_stop { continue }
-    if booth_for_stop(plan, made, step.at) is some(booth) {
-      if index >= now { return booth }
-      latest = booth
+    if piece_for_stop(plan, kind, made, step.at) is some(piece) {
+      if index >= now { return piece }
+      latest = piece
     }
 
     made += 1
   }
 
-  booth_for_stop(plan, made, walk.end()) else latest
+  piece_for_stop(plan, kind, made, walk.end()) else latest
 }
 
-fn booth_for_stop(plan: Plan, made: Size, square: Square) -> Size? {
+// A stop that could be at two booths is at neither. Of two boxes, it's at the first.
+fn piece_for_stop(plan: Plan, kind: Kind, made: Size, square: Square) -> Size? {
+  stop = try plan.stops.get(made)
   plan.room.pieces.find_where(piece => {
-    piece.kind is :booth and is_her_only_choice(plan, made, piece, square)
+    piece.kind == kind
+      and stop.is_served(piece, square)
+      and (kind is not :booth or is_her_only_choice(plan, made, piece, square))
   })
 }
 
