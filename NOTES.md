@@ -25,6 +25,7 @@
 - Stepping the way that a saved walk already goes leaves it alone. Any other step replaces the rest of it.
 - If a voter marks at several booths, the screen calls hers the one where she's marking or will mark next, and after that the last.
 - While walking, her own box comes first beside the map, then her booth, then the other boxes. It's chosen as her booth is, except that a stop that could be at two boxes is at the one that's first in the plan. If her walk uses no box yet, or while furniture or the line is moved, the nearest comes first.
+- The rest of that panel gives way before the first verdict loses a word. If the staff who can see a box are too many to name in the whole panel, they're counted, as in "40 staff can see box Main".
 - The screen says when the voter herself stands between the staff and a box. That passes, so it isn't on the sheet.
 - Saving rewrites the plan's file in a standard order and spacing. A plan that isn't changed isn't rewritten.
 - A save that fails is tried again until it works. The screen warns as soon as the plan's file is changed by something else or removed, even with nothing new to save. The next change makes a removed file again.

@@ -67,7 +67,27 @@ pub fn views(app: App) {
     .sorted_by(index => (hers != index, pieces[index].at.steps_to(center)))
 
   // Only one box comes first, so that many boxes can't push her booth off the screen.
-  if boxes.first() is some(first) { box_verdict(app, first) }
+  ui.with_size((columns, rows) => {
+    if boxes.first() is some(first) {
+      verdict = box_verdict(app, first, columns, rows)
+      ui.styled_text([verdict])
+
+      // With no row left for the rest, their ellipsis would be drawn over its end.
+      if tui.wrap([verdict], columns).size >= rows { return }
+    }
+
+    // The rest get only the rows that are left, so they can't squeeze that verdict.
+    ui.column(height: :fill, () => {
+      booth_verdicts(app)
+      if boxes.size > 1 {
+        ui.label("")
+        for index in boxes[1..] { ui.styled_text([box_verdict(app, index, columns, rows)]) }
+      }
+    })
+  })
+}
+
+fn booth_verdicts(app: App) {
   if app.her_booth() is some(index) { booth_verdict(app, index) }
   if app.booth_in_focus() is some(index) and app.her_booth() != index { booth_verdict(app, index) }
 
@@ -76,25 +96,26 @@ pub fn views(app: App) {
     ui.label("")
     ui.text("From here she can see into {wording.listed(glimpsed)}.", style: bad)
   }
-
-  if boxes.size > 1 {
-    ui.label("")
-    for index in boxes[1..] { box_verdict(app, index) }
-  }
 }
 
-fn box_verdict(app: App, index: Size) {
+// The staff are counted if naming them would overflow a panel of this size.
+fn box_verdict(app: App, index: Size, columns: Size, rows: Size) -> Run {
   :box(guards) = app.survey.audiences[index] else panic("it's a box")
   box = app.survey.plan.room.pieces[index]
   voter = app.walk_so_far()?.end()
   clear =
     guards.filter(guard => not (voter is some(at) and sight.contact(guard.at, box.at, at) is :cuts))
   if guards.is_empty() {
-    ui.text("No staff can see box {box.name}", style: bad)
+    Run { text: "No staff can see box {box.name}", style: bad }
   } else if clear.is_empty() {
-    ui.text("She hides box {box.name} from staff", style: Style { color: :yellow, bold: true })
+    Run { text: "She hides box {box.name} from staff", style: Style { color: :yellow, bold: true } }
   } else {
-    ui.text("{wording.listed(clear.map(guard => guard.name))} can see box {box.name}", style: good)
+    named = "{wording.listed(clear.map(guard => guard.name))} can see box {box.name}"
+    fits = tui.wrap([Run { text: named }], columns).size <= rows
+    Run {
+      text: if fits { named } else { "{clear.size} staff can see box {box.name}" },
+      style: good,
+    }
   }
 }
 

@@ -12,6 +12,9 @@ import ./sheet
 const side_columns = 30
 const problem_rows = 3
 
+// A panel that's shorter than this can't spare a blank row above and below its verdicts.
+const padded_panel_rows = 5
+
 const sideways_step = 10
 
 const help = """
@@ -104,7 +107,8 @@ fn show_hall(edit app: App) {
     height = max(rows - problem_rows, rows / 2)
     ui.row(height: :fixed(min(max(full_rows, height * 2 / 3), height)), gap: 2, () => {
       ui.canvas(width: :fixed(width), (edit frame) => scene.draw(edit frame, app, problems))
-      ui.column(width: :fill, padding: (0, 1), () => panels.views(app))
+      margin = if height < padded_panel_rows { 0 } else { 1 }
+      ui.column(width: :fill, padding: (0, margin), () => panels.views(app))
     })
 
     ui.column(height: :fill, () => panels.problem_list(app, problems))

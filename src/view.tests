@@ -182,10 +182,10 @@ test "many boxes don't push her booth off the screen" {
   expect screen.contains("No staff can see box B0") and screen.contains("Booth 1 is private")
 }
 
-// Returns the words beside the map at 80 by 24, run together however they're wrapped.
-fn panel_after(edit app: App, keys: Str) -> Text {
+// Returns the words beside the map on 80 columns, run together however they're wrapped.
+fn panel_after(edit app: App, keys: Str, height: Int = 24) -> Text {
   map_width = min(picture.full_size(app.survey.plan.room.hall).0, 50)
-  rows = type_keys(edit app, keys).lines().map(line => line.char_list())
+  rows = type_keys(edit app, keys, (80, height)).lines().map(line => line.char_list())
   top = if app.save_failure is none { 2 } else { 3 }
   beside = rows[top..].map(row => row[min(map_width, row.size)..].map(char => "{char}").join(""))
   beside.join(" ").words().list().join(" ")
@@ -279,6 +279,12 @@ test "however many can see her box or her booth, the screen says whether her box
   // The staff are counted only if their names might fill the panel by themselves.
   named = if staff == 0 { "No staff" } else { wording.listed(names) }
   expect who == named or (has_long_names and staff > 7 and who == "{staff} staff")
+}
+
+test "on a short screen, a verdict that just fills the panel keeps its last letter" {
+  name = "M".repeat(each(1..=31))
+  var app = App.new(plan_file.parse(school.replace("box Main", "box {name}")))
+  expect panel_after(edit app, "", each(9..=14)).starts_with("No staff can see box {name}")
 }
 
 // Choosing among a few keys often gets further than typing at random.
