@@ -1,10 +1,7 @@
 # Notes
 
 ## Open questions about the spec
-- **Which squares are "walking squares"?** Taken as doorways, marked aisles, and every square of every saved walk. Other floor counts as empty, so the sheet also complains of a booth that no finished walk uses.
-- **Does a voter overlook her own booth?** The square where she stands to mark doesn't count against that booth. It does count against other booths, and so does the rest of her walk against all of them. Anyone who comes onto that square and leaves it without marking counts too, even if she marks there at another time. If two booths open onto it and her stop could be at either, nobody knows which she uses, so it counts against both, and she's taken to have used neither.
-- **What is "the line", and what is its "exit"?** The line is the waiting squares, and each walk's way in as far as its first stop, since a queue backs up along that. The exit is each walk's way out, from its last stop to the door. They cross on any square that's in both. Her way between two stops may cut through the line, or go through any door, and that isn't a problem. A way in is part of the line only for crossings: it doesn't hide a box.
-- **Do people block a view?** Nobody's body ever hides a marking surface, but a waiting square does hide a box from staff, which is the cautious side of each.
+None.
 
 ## Rules that must always hold
 1. A booth is called private only if no waiting, staff or walking square has a clear view of its marking surface.
@@ -18,6 +15,10 @@
 9. While walking, the screen shows at every step whether staff can see her own box.
 
 ## Other rules
+- Walking squares are doorways, marked aisles, and every square of every saved walk. Other floor counts as empty, so the sheet also complains of a booth that no finished walk uses.
+- The square where a voter stands to mark doesn't count against that booth. It does count against other booths, and so does the rest of her walk against all of them. Anyone who comes onto that square and leaves it without marking counts too, even if she marks there at another time. If two booths open onto it and her stop could be at either, nobody knows which she uses, so it counts against both, and she's taken to have used neither.
+- The line is the waiting squares, and each walk's way in as far as its first stop, since a queue backs up along that. The exit is each walk's way out, from its last stop to the door. They cross on any square that's in both. Her way between two stops may cut through the line, or go through any door, and that isn't a problem. A way in is part of the line only for crossings: it doesn't hide a box.
+- Nobody's body ever hides a marking surface, but a waiting square does hide a box from staff, which is the cautious side of each.
 - A walk that's broken or unfinished still counts as walking squares, so blocking it can't make a booth look private. Only a square that's under a wall, a screen or a booth stops counting.
 - Furniture may be moved across the line or an aisle, but it's a problem if it stays there.
 - The sheet marks a piece's problem at its top or left end, and a failed walk where it breaks or is left unfinished. A hand-written walk that leaves the map is blocked at its edge, and crosses nothing beyond it.
