@@ -2,6 +2,7 @@
 import file_details
 import sim
 import system { FakeDisk, FakeLog }
+import unix { SignalKind }
 import extra/tui
 import server/scenarios {
   HostProcess, becomes_true, main_host, read_file, remove_file, run_command, start_command, wait,
@@ -563,5 +564,30 @@ test "keys that leave the plan as it was don't make a copy" with scenarios {
     // Ada retraces a step, Bea tries the only entrance again, and tape is refused in the doorway.
     program.type_text("{up}\tnl q")
     expect program.wait_for_exit(5s) == 1 and file_names() == ["hall.plan"]
+  })
+}
+
+test "a signal at any point of the save on quitting doesn't lose the last change" with scenarios {
+  scenarios.run(main.main, autostart: false, () => {
+    write_file("hall.plan", tidy)
+    program = start_command("hall.plan", has_terminal: true)
+    expect shows(program, "Room 4")
+    is_edited = each(false, true)
+    if is_edited { write_file("hall.plan", "theirs") }
+    signal: SignalKind = each(:hup, :term)
+    operation = each(1..=60)
+    (_, sent) = sim.pause_at_file_operation(
+      operation,
+      100ms,
+      () => {
+        program.type_text("nq")
+        program.wait_for_exit(5s)
+      },
+      _ => program.signal(signal),
+    )
+
+    if operation == 60 { expect sent is none }  // So no operation was left out.
+    expect file_names() == names[..if is_edited { 2 } else { 1 }]
+    expect read_file(if is_edited { "hall.plan.rescue" } else { "hall.plan" }) == some(with_bea)
   })
 }
