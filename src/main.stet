@@ -67,14 +67,22 @@ fn unsaved_message(failure: SaveFailure) -> Text {
   }
 }
 
-// Takes over the terminal, runs the view until it ends, and then puts the terminal back.
+// Takes over the terminal, runs the view until it ends, saves, and then puts the terminal back.
 fn run_on_screen(path: Path, edit state: State) -> ui.Ending {
   options = ui.Options { uses_mouse: false, uses_alt: false }
   (ending, received) = terminal.full_screen(time_to_stop, screen => with ScreenIo = screen.io() {
-    ui.run(edit state, options, (edit draft, edit provider) => with ui.View = edit provider {
-      autosave(path, edit draft)
-      view.show(edit draft.app)
-    })
+    ended = ui.run(
+      edit state,
+      options,
+      (edit draft, edit provider) => with ui.View = edit provider {
+        autosave(path, edit draft)
+        view.show(edit draft.app)
+      },
+    )
+
+    // Signals are caught only in here, so after this a closed terminal could cut a save short.
+    as_cleanup(() => state.save(path))
+    ended
   })
 
   // If a signal stopped the program, it exits by that signal once main has returned.
@@ -95,7 +103,6 @@ pub fn main() -> u8 {
 
   var state = State { app: App.new(stored.plan.value), stored, last_save: Clock.monotonic() }
   ending = run_on_screen(path, edit state) catch e { return report("can't use the terminal: {e}") }
-  state.save(path)
   if state.app.save_failure is some(failure) {
     Console.print(plan_file.format(state.app.survey.plan))
     return report(unsaved_message(failure))

@@ -567,7 +567,8 @@ test "keys that leave the plan as it was don't make a copy" with scenarios {
   })
 }
 
-test "a signal at any point of the save on quitting doesn't lose the last change" with scenarios {
+test "a signal at any point of a save, timed or on quitting, doesn't lose the last change"
+    with scenarios {
   scenarios.run(main.main, autostart: false, () => {
     write_file("hall.plan", tidy)
     program = start_command("hall.plan", has_terminal: true)
@@ -575,18 +576,19 @@ test "a signal at any point of the save on quitting doesn't lose the last change
     is_edited = each(false, true)
     if is_edited { write_file("hall.plan", "theirs") }
     signal: SignalKind = each(:hup, :term)
+    keys = each("nq", "n")
     operation = each(1..=60)
     (_, sent) = sim.pause_at_file_operation(
       operation,
       100ms,
       () => {
-        program.type_text("nq")
+        program.type_text(keys)
         program.wait_for_exit(5s)
       },
       _ => program.signal(signal),
     )
 
-    if operation == 60 { expect sent is none }  // So no operation was left out.
+    if operation == 60 and keys == "nq" { expect sent is none }  // So no operation was left out.
     expect file_names() == names[..if is_edited { 2 } else { 1 }]
     expect read_file(if is_edited { "hall.plan.rescue" } else { "hall.plan" }) == some(with_bea)
   })
