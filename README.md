@@ -63,14 +63,14 @@ For the plan as it stands after any change:
 
 The proofs begin with a plan that has been read, and end with those findings. They share with the code its way of looking up what's on the floor at a square, which is only tested. They're about calls that return, so they don't rule out a panic. That only a desk or a screen is longer than one square is checked at run time.
 
-A save writes only the file that it's given, and a rescue only that name with `.rescue` or `.rescue` and a number added. Nothing else writes a file, and nothing removes one. That it's the plan's name that they're given, and that they leave other people's text alone, is only tested. The limits in package.stet allow any file, since they can't name just those beside the plan.
+A save writes only the file that it's given, and a rescue only that file's rescue copies. Nothing else writes a file, and nothing removes one. It's only tested that they're given the plan's file, that a copy's name is spelled as above, and that they leave other people's text alone. The compiler checks that only src/storage.stet uses files. The limits in package.stet allow it any file, since they can't name just those beside the plan.
 
 These are only tested:
 - The words, colors and marks that put the findings on the screen and the sheet, including that each problem is counted once, which booth and which box are shown as hers, and that the voter hides a box or sees into a booth from where she now stands.
 - The keys, undo, and reading and writing a plan's text.
 - Saving and the rescue copy, which are tried with a power cut or a disk failure at each point, a lost terminal, an edit by someone else and two copies at once. A kill or a power cut can lose changes since the last save, which comes every quarter of a second, or after a change that takes longer. Keys that are still waiting to be handled then are lost too. An editor's save can be lost if it lands in the instant before this program's does, in the plan or in a rescue copy.
 
-The geometry of a sight line is also compared with a plain model. test/evening.py mends the example hall in the built program, and works in one of 200 by 100 squares with 60 booths and 60 walks, where a change takes about a quarter of a second.
+The geometry of a sight line is also compared with a plain model. test/evening.py mends the example hall in the built program, and works in one of 200 by 100 squares with 60 booths and 60 walks, where a change takes about a quarter of a second. It also closes a real terminal on work that can't be saved.
 
 ## The code
 | In src/ | What it has |
