@@ -1,7 +1,8 @@
 # Notes
 
 ## Open questions about the spec
-None.
+1. Does a booth that no finished walk uses also come first for a stop that she never made? The ticket says so only of a stop that moves. For now it does, even if her unfinished walk ends in front of another booth.
+2. Should `m` ever send a voter to a square that two booths share? She'd be using neither, but her walk would pass. For now it does so only if she can reach no other booth for that stop, since a walk may fail only if none could pass.
 
 ## Rules that must always hold
 1. A booth is called private only if no waiting, staff or walking square has a clear view of its marking surface.
@@ -13,6 +14,8 @@ None.
 7. The evening's work isn't lost. If the plan's folder can be written to, closing the terminal doesn't lose it, whatever else has changed the plan's file.
 8. Keeping that work never writes over anyone else's, in the plan or in any other file.
 9. While walking, the screen shows at every step whether staff can see her own box.
+10. After `m`, a walk fails only if no walk could pass, and a booth is unused only if no walk could use it.
+11. `m` never alters a finished walk, the furniture or the tape, and removes no voter.
 
 ## Other rules
 - Walking squares are doorways, marked aisles, and every square of every saved walk. Other floor counts as empty, so the sheet also complains of a booth that no finished walk uses.
@@ -34,3 +37,21 @@ None.
 - A rescue copy that's changed, removed or can no longer be replaced is made again under the first free name, even with nothing new to save. A file that the run didn't write is never taken as its copy, even if it has the same plan.
 - Once the plan is back in its own file, the rescue copy is left as it was, and may be out of date.
 - Undo goes back as far as when the program was started.
+
+### Finding routes
+- `m` mends each walk that doesn't pass, in the plan's order. Nudging alone only rechecks. A stretch is her way from her entrance or a stop to the next stop or the exit.
+- She keeps her entrance if a walk from it could pass, or else takes the first that will do, by row and then column. If none will, her walk is left alone.
+- Her stops are matched to the listed ones in order. One stays if she can still reach its square and make it there. A stop too many is dropped, with the stretches on both sides of it.
+- Any other stop moves to the piece nearest its square that she can reach and use for it, except that a booth which no finished walk uses comes first. A stop that she never made is measured from where she then stands. Nearest counts columns plus rows, to the nearest square of a long desk, and a tie goes to the first in the plan.
+- A stretch that's still clear, and whose ends stay, is kept step for step. If it's unfinished, she goes on from its end, even if that's an exit.
+- Then each booth that no finished walk uses gets a new voter, in the plan's order and named as by `n`, if any walk could use it. She marks there at the first stop that allows it. A walk counts as finished as soon as it's mended or added.
+- New stretches are found in walking order. Each ends at her stop if that stays, or else at any square for using the chosen piece, or at any exit. Her tape is the waiting squares on her way in, and the aisles after that. A stretch is chosen by these, in turn:
+  1. The fewest steps off her tape that would overlook a booth or make a crossing. If she can't avoid one she still goes, and it's listed.
+  2. The fewest steps off her tape.
+  3. The fewest steps.
+  4. The fewest turns between those new steps.
+  5. Up, right, down, left, at the first step that differs.
+- For that choice, crossings go by the waiting squares, the finished walks, and what's kept or found of hers. The square of her last stop is part of her way out. A step onto any square with a view into a booth overlooks it, even if it's overlooked already, or she'll mark there at a later stop.
+- A notice counts the walks that were mended, added and left failing. One `u` takes back the whole of one `m`, and an `m` that alters nothing isn't a change. If the selected voter's walk was mended, she's shown at its start.
+- Under each finished walk, the sheet lists her entrance, turns, stops and exit, with a `*` for each stop, so two stops on one square are `2,5**`. Its map marks the bare floor that any walk covers, as the screen does.
+- If no walk could use a booth, its problem gives the first of these that's true: no stop is for it; it shares its square with another booth; nobody can reach its front; another stop can't be reached from there; no exit can. The first such booth or stop is named. Sharing a square isn't a cause if a stop names the booth.
