@@ -30,6 +30,33 @@ pub const tidy = """
 
   """
 
+// Nobody has walked through this yet.
+pub const annex = """
+  title Annex
+  map
+  ###########
+  #.........#
+  #.........#
+  #.........#
+  #.........#
+  #w........#
+  #E#######X#
+  end
+  desk Check at 2,4 facing south length 1
+  staff Jo at 8,4
+  booth 1 at 5,3 facing north
+  booth 2 at 7,3 facing north
+  box Main at 10,4
+  stops desk booth box
+
+  """
+
+pub const walked_annex = annex + """
+  walk Ada from 2,7 ^^*>^^^>>*>vvv>>>>*vv
+  walk Bea from 2,7 ^^*>>>>^^^>*>>>v*<vv>vv
+
+  """
+
 const school_file: [u8] = embed "../examples/school.plan"
 pub const school: Text = school_file.utf8_lossy()
 

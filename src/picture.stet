@@ -4,6 +4,7 @@ import ./furniture { Piece }
 import ./grid { Square }
 import ./hall { Ground, Hall }
 import ./room { Room }
+import ./walk { Step }
 
 pub data Tile { glyph: Text, style: Style = Style {} }
 
@@ -49,6 +50,18 @@ fn initial(piece: Piece) -> Str {
 pub fn room_tile(room: Room, square: Square) -> Tile {
   index = room.piece_at(square) else return ground_tile(room.hall.ground(square))
   piece_tile(room.pieces[index])
+}
+
+// Tape, doors and furniture are drawn as themselves, even where someone walks.
+pub fn add_trail(
+  edit tiles: Map<Square, Tile>,
+  room: Room,
+  steps: [Step],
+  style: Style = Style {},
+) {
+  for step in steps {
+    if room.is_bare(step.at) { tiles[step.at] = Tile { glyph: "• ", style } }
+  }
 }
 
 // The width of the row numbers, with a space after them.

@@ -6,7 +6,6 @@ import ./picture { Tile }
 import ./room { Room }
 import ./sight
 import ./survey { Problem }
-import ./walk { Step }
 
 const alarm = Style { color: :red, bold: true, reverse: true }
 const in_view = Style { color: :red }
@@ -18,11 +17,11 @@ fn overlay(app: App, problems: [Problem]) -> Map<Square, Tile> {
   survey = app.survey.value
   room = survey.plan.room
   var tiles = Map<Square, Tile>()
-  for walk in survey.plan.walks { add_trail(edit tiles, app, walk.steps, Style {}) }
+  for walk in survey.plan.walks { picture.add_trail(edit tiles, room, walk.steps) }
 
   walked = app.walk_so_far()
   if walked is some(walk) {
-    add_trail(edit tiles, app, walk.steps, Style { color: :green })
+    picture.add_trail(edit tiles, room, walk.steps, Style { color: :green })
   }
 
   var alarming = List<Square>()
@@ -49,12 +48,6 @@ fn overlay(app: App, problems: [Problem]) -> Map<Square, Tile> {
 
 fn restyle(edit tiles: Map<Square, Tile>, room: Room, square: Square, style: Style) {
   tiles.get_or_insert_by(square, () => picture.room_tile(room, square)).style = style
-}
-
-fn add_trail(edit tiles: Map<Square, Tile>, app: App, steps: [Step], style: Style) {
-  for step in steps {
-    if app.survey.plan.room.is_bare(step.at) { tiles[step.at] = Tile { glyph: "• ", style } }
-  }
 }
 
 pub fn draw(edit frame: Frame, app: App, problems: [Problem]) {

@@ -5,6 +5,8 @@ import ./picture { Tile }
 import ./survey { Audience, Problem, Survey }
 import ./wording
 
+const walks_legend = "• a walked square   * a stop, among a walk's entrance, turns and exit below"
+
 // It's in parts because prose can be wrapped to fit a screen, and a map can't.
 pub data Sheet { heading: Text, map: List<Text>, details: Text }
 
@@ -26,6 +28,7 @@ pub fn text(survey: Survey) -> Text {
 fn details(survey: Survey, problems: [Problem]) -> Text {
   plan = survey.plan
   var lines: List<Text> = [picture.legend]
+  if not plan.walks.is_empty() { lines.push(walks_legend) }
   if not problems.is_empty() { lines += ["", "PROBLEMS (marked ! above)"] }
   for index, problem in problems {
     lines.push("{index + 1}. {wording.problem(survey, problem)}")
@@ -37,7 +40,11 @@ fn details(survey: Survey, problems: [Problem]) -> Text {
   }
 
   lines += ["", "WALKS (to {plan.stops.map(stop => stop.label(plan.room)).join(", then ")})"]
-  for index, walk in plan.walks { lines.push("{walk.name} {wording.outcome(survey, index)}.") }
+  for index, walk in plan.walks {
+    lines.push("{walk.name} {wording.outcome(survey, index)}.")
+    if survey.outcomes[index] is :finished { lines.push("  {wording.route(walk.value)}") }
+  }
+
   lines.join("\n")
 }
 
@@ -62,10 +69,13 @@ fn marked_map(survey: Survey, problems: [Problem]) -> List<Text> {
     }
   }
 
+  var trails = Map<Square, Tile>()
+  for walk in survey.plan.walks { picture.add_trail(edit trails, room, walk.steps) }
+
   var frame = Frame.new(picture.full_size(room.hall))
   window = picture.window_around(room.hall, Square { column: 1, row: 1 }, frame)
   picture.draw(edit frame, room.hall, window, square => {
-    tile = picture.room_tile(room, square)
+    tile = trails.get(square) else picture.room_tile(room, square)
     if marked.has(square) { Tile { glyph: "!{tile.glyph.char_list()[1]}" } } else { tile }
   })
 

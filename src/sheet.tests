@@ -1,4 +1,4 @@
-import ./halls { rearranged, tidy }
+import ./halls { annex, rearranged, tidy, walked_annex }
 import ./plan_file
 
 fn sheet_for(plan: Str) -> Text { text(Survey.new(plan_file.parse(plan))) }
@@ -11,12 +11,13 @@ test "a tidy hall's sheet says where everything goes" {
 
       1   3   5   7   9
     1 ██████████████████
-    2 ██· · · · · · · ██
-    3 ██w D<· · 1^· · ██
-    4 ██w · S · · []· ██
+    2 ██• • • • • • • ██
+    3 ██w D<· · 1^· • ██
+    4 ██w · S · · []• ██
     5 ██IN██████████EX██
 
     {picture.legend}
+    • a walked square   * a stop, among a walk's entrance, turns and exit below
 
     FURNITURE (at column,row)
     [ ] desk Register at 3,3, facing west
@@ -26,6 +27,7 @@ test "a tidy hall's sheet says where everything goes" {
 
     WALKS (to desk Register, then a booth, then a box)
     Ada makes every stop in order.
+      2,5 2,3* 2,2 6,2* 8,2 8,4* 8,5
     """
 }
 
@@ -33,9 +35,9 @@ test "each problem is marked on the map, and explained below it" {
   sheet =
     sheet_for(tidy.replace("facing north", "facing west") + "screen A at 5,4 facing north length 2")
   expect sheet.contains("""
-    2 ██· · · · ! · · ██ ! 3
-    3 ██w D<· · !<· · ██ ! 1, 4
-    4 ██w · S ====!]· ██ ! 2
+    2 ██• • • • ! • • ██ ! 3
+    3 ██w D<· · !<· • ██ ! 1, 4
+    4 ██w · S ====!]• ██ ! 2
     """)
   expect sheet.contains("""
     PROBLEMS (marked ! above)
@@ -73,7 +75,7 @@ test "each kind of ground and furniture has its own picture, and a long piece bo
 
 test "every square of a crossing is marked" {
   sheet = sheet_for(tidy.replace("#E#", "#D#").replace(">>vv*v", ">v*^<<<<<vvv"))
-  expect sheet.contains("3 ██! D<· · !^· · ██ ! 1, 2\n4 ██! · S · · []· ██ ! 2\n5 ██!O")
+  expect sheet.contains("3 ██! D<· · !^• · ██ ! 1, 2\n4 ██! · S · · []· ██ ! 2\n5 ██!O")
   expect sheet.contains("2. The line crosses the way out at (2,3), (2,4) and (2,5).")
 }
 
@@ -147,4 +149,30 @@ test "walks that meet beyond the map's edge are blocked, and put no mark on the 
   sheet = sheet_for(tidy + "walk Bea from 2,5 <^^^^^***>")
   expect sheet.contains("\n  1   3   5   7   9\n")
   expect sheet.contains("Bea is blocked by a wall at 1,5.") and not sheet.contains("crosses")
+}
+
+test "a finished walk has its route under it, and one that fails has none" {
+  expect sheet_for(walked_annex + "walk Cleo from 2,7 ^^*>").ends_with("""
+    Ada makes every stop in order.
+      2,7 2,5* 3,5 3,2 5,2* 6,2 6,5 10,5* 10,7
+    Bea makes every stop in order.
+      2,7 2,5* 6,5 6,2 7,2* 10,2 10,3* 9,3 9,5 10,5 10,7
+    Cleo ends at 3,5, unfinished.
+    """)
+  expect not sheet_for(annex).contains("•")
+}
+
+test "in any hall, the map marks just the bare floor that some walk covers" (seed: u64) {
+  surveyed = Survey.new(rearranged(seed))
+  plan = surveyed.plan
+  map = of(surveyed).map
+  for row in 1..=plan.room.hall.rows {
+    chars = map[row].trim_start().trim_prefix("{row} ").char_list()
+    for column in 1..=plan.room.hall.columns {
+      square = Square { column, row }
+      is_walked = plan.walks.any(walk => walk.steps.any(step => step.at == square))
+      glyph = chars[2 * column - 2]
+      expect glyph == '!' or (glyph == '•') == (is_walked and plan.room.is_bare(square))
+    }
+  }
 }

@@ -155,7 +155,7 @@ test "her booth stays on the screen while another is moved" {
 }
 
 test "p shows the sheet, which scrolls, and Esc goes back" {
-  expect screen_after("frp").contains("3 ██! D^· · !^· · ██ ! 1, 2")
+  expect screen_after("frp").contains("3 ██! D^· · !^· • ██ ! 1, 2")
   expect not screen_after("p", size: (80, 10)).contains("WALKS")
   expect screen_after("p{"v".repeat(20)}", size: (80, 10)).contains("WALKS")
   expect screen_after("p\x1b").contains("Ada at 2,5")

@@ -28,3 +28,20 @@ pub fn Walk.make_stop(edit self) { @steps.push(Step { at: @end(), is_stop: true 
 pub fn Walk.cut_after(edit self, step: Size) { @steps.truncate(step + 1) }
 
 pub fn Walk.stops_made(self) -> Size { @steps.count(step => step.is_stop) }
+
+// Returns the steps that come onto a square where she starts, turns, stops or ends, and her stops.
+pub fn Walk.landmarks(self) -> List<Step> {
+  var found = List<Step>()
+  for index, step in @steps {
+    if not @goes_straight_through(index) { found.push(step) }
+  }
+
+  found
+}
+
+fn Walk.goes_straight_through(self, index: Size) -> Bool {
+  0 < index < @steps.size - 1 and Direction.all.any(direction => {
+    @steps[index - 1].at.toward(direction) == @steps[index].at
+      and @steps[index].at.toward(direction) == @steps[index + 1].at
+  })
+}

@@ -3,6 +3,7 @@ import ./furniture { Piece }
 import ./grid { Square }
 import ./route { Fault }
 import ./survey { Problem, Survey }
+import ./walk { Walk }
 import ./watching { Onlooker, Role }
 
 // Joins words as in "Ada, Bea and Cy".
@@ -86,6 +87,11 @@ pub fn outcome(survey: Survey, index: Size) -> Text {
     :unfinished => "ends at {walk.end()}, unfinished"
     :broken(step, reason) => fault(survey, walk.steps[step].at, reason)
   }
+}
+
+// Lists her entrance, turns, stops and exit, as in "2,7 2,5* 3,5 3,7".
+pub fn route(walk: Walk) -> Text {
+  walk.landmarks().map(step => if step.is_stop { "*" } else { " {step.at}" }).join("").trim_start()
 }
 
 pub fn problem(survey: Survey, found: Problem) -> Text {

@@ -52,6 +52,20 @@ test "a blocked line and a hall with no walk are named" {
   ]
 }
 
+test "a route names a square once for each visit, with a * for each stop there" {
+  for (moves, listed_route) in [
+    ("", "2,5"),
+    ("*", "2,5*"),
+    ("^^^", "2,5 2,2"),
+    ("*^^**^*", "2,5* 2,3** 2,2*"),
+    ("^^vv", "2,5 2,3 2,5"),
+    ("^>^<v*v", "2,5 2,4 3,4 3,3 2,3 2,4* 2,5"),
+  ] {
+    plan = plan_file.parse("{tidy}walk Bea from 2,5 {moves}")
+    expect route(plan.walks[1].value) == listed_route
+  }
+}
+
 test problem_count {
   0 => "No problems remain"
   1 => "1 problem remains"
