@@ -35,6 +35,11 @@ pub fn Piece.square(self, offset: Int) -> Square {
   }
 }
 
+pub fn Piece.squares(self) -> List<Square> { List.filled_by(@length, offset => @square(offset)) }
+
+// Returns the square in front of its top or left end, which for a booth is where she marks.
+pub fn Piece.front(self) -> Square { @at.toward(@facing) }
+
 pub spec fn occupies(piece: Piece, square: Square) -> Bool {
   if piece.facing is :north | :south {
     square.row == piece.at.row and 0 <= square.column - piece.at.column < piece.length

@@ -50,3 +50,7 @@ pub fn Hall.entrances(self) -> List<Square> {
     .filter(square => @ground(square).is_entrance())
     .sorted_by(square => (square.row, square.column))
 }
+
+pub fn Hall.exits(self) -> List<Square> {
+  @marks.keys().filter(square => @ground(square).is_exit())
+}

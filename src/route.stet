@@ -46,6 +46,16 @@ pub fn Stop.is_served(self, piece: Piece, square: Square) -> Bool {
     }
 }
 
+// Returns the squares that the stop can be made from at this piece, even if they're blocked.
+pub fn Stop.places(self, piece: Piece) -> List<Square> {
+  if not @accepts(piece) { return [] }
+  if piece.kind.has_front {
+    piece.squares().map(square => square.toward(piece.facing))
+  } else {
+    Direction.all.map(side => piece.at.toward(side))
+  }
+}
+
 // However the sides are worked out, nobody votes from across the room, or from on top of a piece.
 pub proof fn a_stop_is_within_reach(stop: Stop, piece: Piece, square: Square) {
   require serves(stop, piece, square)

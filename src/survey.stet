@@ -4,6 +4,7 @@ import ./crossing { is_crossing }
 import ./furniture { Piece, occupies }
 import ./grid { Square }
 import ./plan { Plan }
+import ./reach { Cause, Reach }
 import ./route { Outcome, is_outcome_of, passes }
 import ./watching { Onlooker, are_guards, are_onlookers, is_private, is_watched, marks_at }
 
@@ -25,6 +26,7 @@ pub type Survey {
   pub readonly audiences: List<Audience>,
   pub readonly outcomes: List<Outcome>,
   pub readonly crossings: Set<Square>,
+  pub readonly causes: List<Cause?>,  // for each piece, if it's a booth that no walk could use
 }
   claim @audiences.size == @plan.room.pieces.size and @outcomes.size == @plan.walks.size
   claim every index in 0..@audiences.size {
@@ -53,10 +55,14 @@ spec fn is_true_of(audience: Audience, plan: Plan, piece: Piece) -> Bool {
 pub fn Survey.new(take plan: Plan) -> Survey {
   claim identical(result.plan, old plan)
 
+  reachable = Reach.new(plan.room)
   Survey {
     audiences: plan.room.pieces.map(piece => audience_of(plan, piece)),
     outcomes: plan.walks.map(walk => route.replay(plan.room, plan.stops, walk.value)),
     crossings: crossing.crossings(plan),
+    causes: plan.room.pieces.map(piece => {
+      if piece.kind is :booth { reachable.why_unusable(plan, piece) } else { none }
+    }),
     plan,
   }
 }

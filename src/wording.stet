@@ -1,6 +1,8 @@
 // The survey's findings in words, for both the screen and the sheet.
 import ./furniture { Piece }
 import ./grid { Square }
+import ./plan { Plan }
+import ./reach { Cause }
 import ./route { Fault }
 import ./survey { Problem, Survey }
 import ./walk { Walk }
@@ -94,6 +96,17 @@ pub fn route(walk: Walk) -> Text {
   walk.landmarks().map(step => if step.is_stop { "*" } else { " {step.at}" }).join("").trim_start()
 }
 
+// Says why no walk could use a booth.
+fn cause(plan: Plan, reason: Cause) -> Text {
+  match reason {
+    :no_stop_for_it => "no stop is for it"
+    :shares_square(booth) => "it shares its square with {plan.room.pieces[booth].label()}"
+    :out_of_reach => "nobody can reach its front"
+    :stop_out_of_reach(stop) => "{plan.stops[stop].label(plan.room)} can't be reached from there"
+    :exit_out_of_reach => "no exit can be reached from there"
+  }
+}
+
 pub fn problem(survey: Survey, found: Problem) -> Text {
   pieces = survey.plan.room.pieces
   match found {
@@ -102,7 +115,10 @@ pub fn problem(survey: Survey, found: Problem) -> Text {
       "Booth {pieces[index].name} is overlooked by {listed(who_sees(onlookers, pieces[index]))}."
     }
     :unwatched(index) => "No staff can see {pieces[index].label()}."
-    :untried(index) => "No finished walk uses {pieces[index].label()}."
+    :untried(index) => {
+      why = if survey.causes[index] is some(reason) { ": {cause(survey.plan, reason)}" } else { "" }
+      "No finished walk uses {pieces[index].label()}{why}."
+    }
     :in_the_way(index) => "The line or an aisle is blocked by {pieces[index].label()}."
     :crossing => "The line crosses the way out at {listed(survey.crossings.map(at => "({at})"))}."
     :failed_walk(index) => "{survey.plan.walks[index].name} {outcome(survey, index)}."

@@ -1,4 +1,4 @@
-import ./halls { tidy }
+import ./halls { annex, tidy }
 import ./plan_file
 
 fn problems_in(text: Str) -> List<Text> {
@@ -48,8 +48,20 @@ test "a blocked line and a hall with no walk are named" {
   expect problems_in(tidy.replace("walk Ada", "note") + "box B at 2,4") == [
     "Nobody has walked through yet.",
     "The line or an aisle is blocked by box B.",
-    "No finished walk uses booth 1.",
+    "No finished walk uses booth 1: nobody can reach its front.",
   ]
+}
+
+test "each reason that no walk could use a booth has its own words" {
+  for (before, after, words) in [
+    ("desk booth box", "desk 2 box", "no stop is for it"),
+    ("7,3 facing north", "4,2 facing east", "it shares its square with booth 2"),
+    ("at 5,3", "at 5,2", "nobody can reach its front"),
+    ("2,4 facing south", "2,4 facing west", "a desk can't be reached from there"),
+    ("staff Jo at 8,4", "staff Jo at 10,6", "no exit can be reached from there"),
+  ] {
+    expect problems_in(annex.replace(before, after)).has("No finished walk uses booth 1: {words}.")
+  }
 }
 
 test "a route names a square once for each visit, with a * for each stop there" {
