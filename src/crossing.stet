@@ -63,7 +63,7 @@ pub fn crossings(plan: Plan) -> Set<Square> {
 }
 
 // Returns the squares of her way in, and of her way out.
-fn ends_of(steps: [Step], stop_count: Size) -> (Set<Square>, Set<Square>) {
+pub fn ends_of(steps: [Step], stop_count: Size) -> (Set<Square>, Set<Square>) {
   claim every square: Square { result.0.has(square) == comes_in_by(steps, square) }
   claim every square: Square { result.1.has(square) == leaves_by(steps, stop_count, square) }
 

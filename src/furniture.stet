@@ -37,6 +37,11 @@ pub fn Piece.square(self, offset: Int) -> Square {
 
 pub fn Piece.squares(self) -> List<Square> { List.filled_by(@length, offset => @square(offset)) }
 
+// Counts columns plus rows, to the nearest part of the piece.
+pub fn Piece.steps_to(self, square: Square) -> Int {
+  @squares().map(part => part.steps_to(square)).min() else panic("a piece covers a square")
+}
+
 // Returns the square in front of its top or left end, which for a booth is where she marks.
 pub fn Piece.front(self) -> Square { @at.toward(@facing) }
 

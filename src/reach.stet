@@ -54,6 +54,10 @@ pub fn Reach.places(self, from: Square, stop: Stop, piece: Piece) -> List<Square
   stop.places(piece).filter(place => @joins(from, place))
 }
 
+pub fn Reach.exits_from(self, square: Square) -> List<Square> {
+  @exits.filter(exit => @joins(square, exit))
+}
+
 // Why no walk through some square could pass. A booth's are given in this order.
 pub type Cause =
   | no_stop_for_it
@@ -71,7 +75,7 @@ pub fn Reach.why_no_walk(self, plan: Plan, square: Square) -> Cause? {
     }
   }
 
-  if @exits.any(exit => @joins(square, exit)) { none } else { :exit_out_of_reach }
+  if @exits_from(square).is_empty() { :exit_out_of_reach } else { none }
 }
 
 // Returns why no walk could use the booth, or none if one could.

@@ -94,6 +94,20 @@ pub fn sees_surface(room: Room, eye: Square, booth: Piece) -> Bool {
   aside.abs() < ahead and not is_hidden(room, eye, booth.at, :surface)
 }
 
+// Returns the squares of the map that have a view of some booth's surface.
+pub fn exposed_squares(room: Room) -> Set<Square> {
+  booths = room.pieces.filter(piece => piece.kind is :booth)
+  var exposed = Set<Square>()
+  for row in 1..=room.hall.rows {
+    for column in 1..=room.hall.columns {
+      eye = Square { column, row }
+      if booths.any(booth => sees_surface(room, eye, booth)) { exposed.add(eye) }
+    }
+  }
+
+  exposed
+}
+
 pub fn sees_box(room: Room, eye: Square, box: Square) -> Bool {
   claim result == has_view_of_box(room, eye, box)
 

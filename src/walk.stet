@@ -22,12 +22,30 @@ pub fn Walk.go(edit self, direction: Direction) {
   @steps.push(Step { at: @end().toward(direction) })
 }
 
+pub fn Walk.go_to(edit self, square: Square) {
+  require @end().steps_to(square) == 1
+
+  @steps.push(Step { at: square })
+}
+
 pub fn Walk.make_stop(edit self) { @steps.push(Step { at: @end(), is_stop: true }) }
 
 // Drops the steps after this one.
 pub fn Walk.cut_after(edit self, step: Size) { @steps.truncate(step + 1) }
 
 pub fn Walk.stops_made(self) -> Size { @steps.count(step => step.is_stop) }
+
+// Returns her squares from her start or a stop to the next stop, and then those from the last on.
+pub fn Walk.stretches(self) -> List<List<Square>> {
+  var found = List<List<Square>>(), stretch = List<Square>()
+  for step in @steps {
+    if step.is_stop { found.push(replace(edit stretch, [])) }
+    stretch.push(step.at)
+  }
+
+  found.push(stretch)
+  found
+}
 
 // Returns the steps that come onto a square where she starts, turns, stops or ends, and her stops.
 pub fn Walk.landmarks(self) -> List<Step> {

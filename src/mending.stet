@@ -1,0 +1,29 @@
+// What the key m does to a plan's walks.
+import ./router { Router, Traffic }
+import ./survey { Survey }
+import ./walk { Walk }
+
+pub data Mending { walks: List<Frozen<Walk>>, mended: Size = 0, failing: Size = 0 }
+
+// Mends each walk that doesn't pass, unless no walk could.
+pub fn mend(survey: Survey) -> Mending {
+  plan = survey.plan
+  router = Router.new(plan)
+  var traffic = Traffic.new(), mending = Mending { walks: plan.walks }
+  for index, walk in plan.walks {
+    if survey.outcomes[index] is :finished { traffic.add(plan, walk.value) }
+  }
+
+  for index, walk in plan.walks {
+    if survey.outcomes[index] is :finished { continue }
+    if router.mend(traffic, walk.value) is some(mended) {
+      traffic.add(plan, mended)
+      mending.walks[index] = Frozen.of(mended)
+      mending.mended += 1
+    } else {
+      mending.failing += 1
+    }
+  }
+
+  mending
+}

@@ -1,0 +1,105 @@
+import ./halls { annex, school, walked_annex }
+import ./plan { Plan }
+import ./plan_file
+
+fn after_m(text: Str) -> Plan {
+  plan = plan_file.parse(text)
+  Plan { ..plan, walks: mend(Survey.new(plan)).walks }
+}
+
+// Returns each walk as it's saved, without its first word.
+fn walks_after_m(text: Str) -> List<Text> {
+  plan_file.format(after_m(text))
+    .lines()
+    .filter_map(line => line.strip_prefix("walk "))
+    .map(walk => copy walk)
+}
+
+fn screen_at(square: Str) -> Text { "screen Bar at {square} facing south length 1\n" }
+
+test "Ada follows a booth that's nudged, and keeps her way in and her way out" {
+  expect walks_after_m(school.replace("15,3", "16,3"))[0]
+    == "Ada from 7,12 ^<<<^^^^*<<^^^^^>>>>>>>>>>>>>>*>>>vvvvvv*^<<<vv<<<<<<<<<<<<<<<"
+}
+
+test "both voters follow a box that's nudged" {
+  expect walks_after_m(walked_annex.replace("10,4", "10,5"))
+    == ["Ada from 2,7 ^^*>^^^>>*>vvv>>>*v>v", "Bea from 2,7 ^^*>>>>^^^>*>>>vv*<vv>v"]
+}
+
+test "Bea follows her booth though a used one is nearer, and Ada is left to overlook it" {
+  moved = walked_annex.replace("7,3", "4,3")
+  expect walks_after_m(moved)
+    == ["Ada from 2,7 ^^*>^^^>>*>vvv>>>>*vv", "Bea from 2,7 ^^*>^^^>*<vv>>>^>>>>*<vv>vv"]
+  :booth(onlookers) = Survey.new(after_m(moved)).audiences[3] else panic("it's booth 2")
+  expect onlookers.any(person => person.role == :voter("Ada"))
+}
+
+test "an unfinished walk goes on from its end" {
+  expect walks_after_m(annex + "walk Zoe from 2,7 ^^*>v>>>")[0]
+    == "Zoe from 2,7 ^^*>v>>>^^^^<*>vvv>>>>*vv"
+}
+
+test "voters whose entrance is blocked come in by another" {
+  expect walks_after_m(walked_annex.replace("#E###", "#E##E") + screen_at("2,6"))
+    == ["Ada from 5,7 ^^<<<*>^^^>>*>vvv>>>>*vv", "Bea from 5,7 ^^<<<*>>>>^^^>*>>>v*<vv>vv"]
+}
+
+test "a voter whose booth is out of reach goes to another" {
+  expect walks_after_m(walked_annex.replace("5,3", "5,2"))
+    == ["Ada from 2,7 ^^*>>>>^^^>*>>vvv>*vv", "Bea from 2,7 ^^*>>>>^^^>*>>>v*<vv>vv"]
+}
+
+test "if no walk could pass, each is left alone" {
+  plan = plan_file.parse(walked_annex + screen_at("10,6"))
+  expect mend(Survey.new(plan)) == Mending { walks: plan.walks, failing: 2 }
+}
+
+test "a stop too many is dropped, with the way to it" {
+  expect walks_after_m(annex + "walk Ada from 2,7 ^^*>^^^>>*>vvv>>>>*<v*>v")[0]
+    == "Ada from 2,7 ^^*>^^^>>*>vvv>>>>*vv"
+}
+
+test "a square that two booths share is her last resort" {
+  shared = annex
+      .replace("5,3 facing north", "5,3 facing east")
+      .replace("7,3 facing north", "7,3 facing west")
+    + "walk Ada from 2,7 ^^*\n"
+  expect walks_after_m(shared)[0].starts_with("Ada from 2,7 ^^*>>>>^^*")
+
+  // Booth 3 is farther, and in use.
+  third = "booth 3 at 9,2 facing east\nwalk Bea from 2,7 ^^*>>>>>>>^^>^*v*<vv>vv\n"
+  plan = after_m(shared + third)
+  expect plan.walks[0].steps.filter(step => step.is_stop).map(step => "{step.at}")[1] == "10,2"
+}
+
+test "a long desk is as near as its nearest square" {
+  expect walks_after_m("""
+    title Desks
+    map
+    ........
+    ....E..X
+    end
+    desk Short at 7,1 facing south length 1
+    desk Long at 1,1 facing south length 4
+    stops desk
+    walk Ada from 5,2
+    """)[0]
+    .starts_with("Ada from 5,2 <*")
+}
+
+test "she makes her last stop from a side of the box that isn't on the line" {
+  expect walks_after_m("""
+    title Sides
+    map
+    ...X
+    Ew..
+    ....
+    end
+    desk Check at 1,3 facing north length 1
+    box Main at 3,2
+    stops desk box
+    walk Ada from 1,2 *
+    """)
+    == ["Ada from 1,2 *^>>*>"]
+}

@@ -1,0 +1,143 @@
+// Finds a voter's way through the hall, around the booths' views and the walks that are finished.
+import ./crossing
+import ./grid { Direction, Square }
+import ./legs { Aim, Leg }
+import ./plan { Plan }
+import ./reach { Reach }
+import ./search { Footing, Goal }
+import ./sight
+import ./walk { Walk }
+import ./watching
+
+// What the finished walks have taken up. A booth is known by its position among the pieces.
+pub type Traffic {
+  ways_in: Set<Square> = Set(),
+  ways_out: Set<Square> = Set(),
+  booths: Set<Size> = Set(),
+}
+
+pub fn Traffic.new() -> Traffic { Traffic {} }
+
+pub fn Traffic.add(edit self, plan: Plan, finished: Walk) {
+  (way_in, way_out) = crossing.ends_of(finished.steps, plan.stops.size)
+  @ways_in.add_all(way_in)
+  @ways_out.add_all(way_out)
+  for index, piece in plan.room.pieces {
+    if piece.kind is :booth and watching.uses_booth(plan, finished, piece) { @booths.add(index) }
+  }
+}
+
+// `exposed` has the squares with a view into some booth.
+pub type Router { plan: Plan, reach: Reach, exposed: Set<Square> }
+
+pub fn Router.new(take plan: Plan) -> Router {
+  Router { reach: Reach.new(plan.room), exposed: sight.exposed_squares(plan.room), plan }
+}
+
+// Returns her walk as it should now go, or none if no walk could pass.
+pub fn Router.mend(self, traffic: Traffic, walk: Walk) -> Walk? {
+  usable = @plan.room.hall.entrances().filter(door => @reach.why_no_walk(@plan, door) is none)
+  entrance = if usable.has(walk.steps[0].at) { walk.steps[0].at } else { try usable.first() }
+  @walk_along(traffic, walk.name, entrance, legs.of_walk(@plan, @reach, walk, entrance))
+}
+
+fn Router.walk_along(self, traffic: Traffic, name: Str, entrance: Square, route: [Leg]) -> Walk {
+  var walk = Walk.new(name, entrance)
+  for index, leg in route {
+    for square in leg.kept { walk.go_to(square) }
+
+    // This is the end of her own walk that the stretch mustn't cross.
+    hers = if index == 0 {
+      legs.kept_way_out(route)
+    } else {
+      crossing.ends_of(walk.steps, @plan.stops.size).0
+    }
+
+    for direction in @new_stretch(traffic, hers, index, walk.end(), leg.aim) { walk.go(direction) }
+    if leg.aim is not :exit { walk.make_stop() }
+  }
+
+  walk
+}
+
+// Where a step comes in her walk.
+type Part = way_in | between_stops | way_out
+
+// Returns her steps to her aim, when she has made that many stops.
+fn Router.new_stretch(
+  self,
+  traffic: Traffic,
+  hers: Set<Square>,
+  made: Size,
+  from: Square,
+  aim: Aim,
+) -> List<Direction> {
+  stop_count = @plan.stops.size
+  part: Part = if made == 0 {
+    :way_in
+  } else if made < stop_count {
+    :between_stops
+  } else {
+    :way_out
+  }
+
+  // Her way out begins on the square of her last stop, unless that's the head of the line.
+  last_part = if made > 0 and made == stop_count - 1 { :way_out } else { part }
+  goals = @ends(traffic, made, from, aim)
+    .map(at => Goal { at, footing: @footing(traffic, hers, last_part, at) })
+  search.best_way(@plan.room.hall, from, goals, square => {
+    if @reach.joins(from, square) { @footing(traffic, hers, part, square) } else { none }
+  }) else panic("her aim is within reach")
+}
+
+fn Router.footing(
+  self,
+  traffic: Traffic,
+  hers: Set<Square>,
+  part: Part,
+  square: Square,
+) -> Footing {
+  ground = @plan.room.hall.ground(square)
+  if ground == if part is :way_in { :waiting } else { :aisle } { return :on_tape }
+  crosses = match part {
+    :way_in => traffic.ways_out.has(square) or hers.has(square)
+    :between_stops => false
+    :way_out => ground is :waiting or traffic.ways_in.has(square) or hers.has(square)
+  }
+
+  if crosses or @exposed.has(square) { :harmful } else { :off_tape }
+}
+
+// Returns the squares where the stretch may end.
+fn Router.ends(self, traffic: Traffic, made: Size, from: Square, aim: Aim) -> List<Square> {
+  match aim {
+    :stays(square) => [square]
+    :moves_from(square) => @nearest_places(traffic, made, from, square)
+    :never_made => @nearest_places(traffic, made, from, from)
+    :exit => @reach.exits_from(from)
+  }
+}
+
+// Chooses a piece for her next stop, and returns the squares for using it that she can reach.
+fn Router.nearest_places(
+  self,
+  traffic: Traffic,
+  made: Size,
+  from: Square,
+  near: Square,
+) -> List<Square> {
+  stop = @plan.stops[made]
+  pieces = @plan.room.pieces
+  chosen = List
+      .filled_by(pieces.size, index => Size(index))
+      .filter(index => not @reach.places(from, stop, pieces[index]).is_empty())
+      .min_by(index => {
+        piece = pieces[index]
+
+        // She can't use a booth that shares its square, but a stop there is better than no walk.
+        is_shared = piece.kind is :booth and reach.rival(@plan.room, stop, piece) is not none
+        (is_shared, traffic.booths.has(index), piece.steps_to(near))
+      })
+    else panic("every stop is within reach")
+  @reach.places(from, stop, pieces[chosen])
+}
