@@ -5,11 +5,9 @@ import ./hall { Tape }
 import ./plan { Change, Plan }
 import ./route
 import ./survey { Survey }
-import ./walk { Walk }
+import ./walk { Walk, unused_name }
 import ./watching { Onlooker }
 import ./wording
-
-const voter_names: List<Text> = ["Ada", "Bea", "Cleo", "Dina", "Esme", "Fay", "Gita", "Hana"]
 
 // What the arrow keys move.
 pub type Mode = voter | furniture | line
@@ -119,15 +117,6 @@ pub fn App.new_walk(edit self) {
   @change(:walks(walks))
   @select_walk(index)
   if entrances.size > 1 { @tell("Press n again to try another entrance.") }
-}
-
-fn unused_name(walks: [Frozen<Walk>]) -> Text {
-  var number = 0
-  loop {
-    name = voter_names.get(number) else "Voter{number + 1}"
-    if not walks.any(walk => walk.name == name) { return name }
-    number += 1
-  }
 }
 
 pub fn App.delete_walk(edit self) {

@@ -57,6 +57,11 @@ pub const walked_annex = annex + """
 
   """
 
+// Both booths open onto 6,3.
+pub const face_to_face = annex
+  .replace("5,3 facing north", "5,3 facing east")
+  .replace("7,3 facing north", "7,3 facing west")
+
 const school_file: [u8] = embed "../examples/school.plan"
 pub const school: Text = school_file.utf8_lossy()
 

@@ -9,6 +9,7 @@ pub type Aim =
   | stays(Square)       // at her old stop
   | moves_from(Square)  // at a piece near her old stop
   | never_made          // at a piece near where she then stands
+  | booth(Size)         // at the booth that she was added for
   | exit
 
 // One stretch of her walk. She steps onto the `kept` squares, and goes on from there to her aim.
@@ -40,6 +41,13 @@ pub fn of_walk(plan: Plan, reach: Reach, walk: Walk, entrance: Square) -> List<L
   }
 
   legs
+}
+
+// Returns the legs of a new voter, who makes that stop at that booth.
+pub fn of_new_voter(plan: Plan, stop: Size, booth: Size) -> List<Leg> {
+  List.filled_by(plan.stops.size + 1, index => {
+    Leg { aim: if index == stop { :booth(booth) } else { new_aim(plan, index) } }
+  })
 }
 
 fn new_aim(plan: Plan, index: Size) -> Aim {

@@ -1,11 +1,11 @@
 // What the key m does to a plan's walks.
 import ./router { Router, Traffic }
 import ./survey { Survey }
-import ./walk { Walk }
+import ./walk { Walk, unused_name }
 
-pub data Mending { walks: List<Frozen<Walk>>, mended: Size = 0, failing: Size = 0 }
+pub data Mending { walks: List<Frozen<Walk>>, mended: Size = 0, added: Size = 0, failing: Size = 0 }
 
-// Mends each walk that doesn't pass, unless no walk could.
+// Mends each walk that doesn't pass, and then adds a voter for each booth that's still unused.
 pub fn mend(survey: Survey) -> Mending {
   plan = survey.plan
   router = Router.new(plan)
@@ -22,6 +22,15 @@ pub fn mend(survey: Survey) -> Mending {
       mending.mended += 1
     } else {
       mending.failing += 1
+    }
+  }
+
+  for index, piece in plan.room.pieces {
+    if piece.kind is not :booth or traffic.uses(index) { continue }
+    if router.new_voter(traffic, unused_name(mending.walks), index) is some(added) {
+      traffic.add(plan, added)
+      mending.walks.push(Frozen.of(added))
+      mending.added += 1
     }
   }
 

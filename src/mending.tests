@@ -1,4 +1,4 @@
-import ./halls { annex, school, walked_annex }
+import ./halls { annex, face_to_face, school, walked_annex }
 import ./plan { Plan }
 import ./plan_file
 
@@ -17,9 +17,32 @@ fn walks_after_m(text: Str) -> List<Text> {
 
 fn screen_at(square: Str) -> Text { "screen Bar at {square} facing south length 1\n" }
 
-test "Ada follows a booth that's nudged, and keeps her way in and her way out" {
-  expect walks_after_m(school.replace("15,3", "16,3"))[0]
-    == "Ada from 7,12 ^<<<^^^^*<<^^^^^>>>>>>>>>>>>>>*>>>vvvvvv*^<<<vv<<<<<<<<<<<<<<<"
+test "Ada follows a booth that's nudged and keeps her ways in and out, and Bea is added" {
+  expect walks_after_m(school.replace("15,3", "16,3")) == [
+    "Ada from 7,12 ^<<<^^^^*<<^^^^^>>>>>>>>>>>>>>*>>>vvvvvv*^<<<vv<<<<<<<<<<<<<<<",
+    "Bea from 7,12 ^<<<^^^^*<<^^^>>>>>>>*>>>>>>>>>>vvvv*^^^^<<<<^^<<<<<<<<<<<<<vvvvvvv<",
+  ]
+}
+
+test "each booth of an empty hall gets a voter, and neither passes the other's" {
+  expect after_m(annex) == plan_file.parse(walked_annex)
+  expect Survey.new(after_m(annex)).problems() == []
+}
+
+test "a new voter keeps to an aisle" {
+  expect walks_after_m(annex.replace("#w........#", "#w:::::::.#"))[0]
+    == "Ada from 2,7 ^^*>^^^>>*>vvvv>>>^^*vv>v"
+}
+
+test "nobody is added for a booth that no walk could use" {
+  expect walks_after_m(face_to_face) == []
+  expect walks_after_m(annex.replace("desk booth box", "desk 1 box"))
+    == ["Ada from 2,7 ^^*>^^^>>*>vvv>>>>*vv"]
+}
+
+test "a booth gets no voter of its own if one who was just added uses it" {
+  expect walks_after_m(annex.replace("desk booth box", "desk booth 2 box"))
+    == ["Ada from 2,7 ^^*>^^^>>*>>*>>>v*<vv>vv"]
 }
 
 test "both voters follow a box that's nudged" {
@@ -36,8 +59,8 @@ test "Bea follows her booth though a used one is nearer, and Ada is left to over
 }
 
 test "an unfinished walk goes on from its end" {
-  expect walks_after_m(annex + "walk Zoe from 2,7 ^^*>v>>>")[0]
-    == "Zoe from 2,7 ^^*>v>>>^^^^<*>vvv>>>>*vv"
+  expect walks_after_m(annex + "walk Zoe from 2,7 ^^*>v>>>")
+    == ["Zoe from 2,7 ^^*>v>>>^^^^<*>vvv>>>>*vv", "Ada from 2,7 ^^*>>>>^^^>*>>>v*<vv>vv"]
 }
 
 test "voters whose entrance is blocked come in by another" {
@@ -61,10 +84,7 @@ test "a stop too many is dropped, with the way to it" {
 }
 
 test "a square that two booths share is her last resort" {
-  shared = annex
-      .replace("5,3 facing north", "5,3 facing east")
-      .replace("7,3 facing north", "7,3 facing west")
-    + "walk Ada from 2,7 ^^*\n"
+  shared = face_to_face + "walk Ada from 2,7 ^^*\n"
   expect walks_after_m(shared)[0].starts_with("Ada from 2,7 ^^*>>>>^^*")
 
   // Booth 3 is farther, and in use.

@@ -1,4 +1,4 @@
-import ./halls { annex }
+import ./halls { annex, face_to_face }
 import ./plan_file
 
 fn causes(text: Str) -> List<Cause?> {
@@ -10,10 +10,6 @@ fn causes(text: Str) -> List<Cause?> {
 }
 
 fn screen_at(square: Str) -> Text { "screen At{square} at {square} facing south length 1\n" }
-
-const face_to_face = annex
-  .replace("5,3 facing north", "5,3 facing east")
-  .replace("7,3 facing north", "7,3 facing west")
 
 test "both of the annex's booths could be used" { expect causes(annex) == [none, none] }
 

@@ -27,6 +27,8 @@ pub fn Traffic.add(edit self, plan: Plan, finished: Walk) {
   }
 }
 
+pub fn Traffic.uses(self, booth: Size) -> Bool { @booths.has(booth) }
+
 // `exposed` has the squares with a view into some booth.
 pub type Router { plan: Plan, reach: Reach, exposed: Set<Square> }
 
@@ -39,6 +41,16 @@ pub fn Router.mend(self, traffic: Traffic, walk: Walk) -> Walk? {
   usable = @plan.room.hall.entrances().filter(door => @reach.why_no_walk(@plan, door) is none)
   entrance = if usable.has(walk.steps[0].at) { walk.steps[0].at } else { try usable.first() }
   @walk_along(traffic, walk.name, entrance, legs.of_walk(@plan, @reach, walk, entrance))
+}
+
+// Returns the walk of a new voter who uses this booth, or none if no walk could.
+pub fn Router.new_voter(self, traffic: Traffic, name: Str, booth: Size) -> Walk? {
+  piece = @plan.room.pieces[booth]
+  if @reach.why_unusable(@plan, piece) is not none { return none }
+  stop = reach.first_stop_at(@plan, piece) else panic("a stop is for it")
+  entrance = @plan.room.hall.entrances().first_where(door => @reach.joins(door, piece.front()))
+    else panic("its front is within reach")
+  @walk_along(traffic, name, entrance, legs.of_new_voter(@plan, stop, booth))
 }
 
 fn Router.walk_along(self, traffic: Traffic, name: Str, entrance: Square, route: [Leg]) -> Walk {
@@ -114,6 +126,7 @@ fn Router.ends(self, traffic: Traffic, made: Size, from: Square, aim: Aim) -> Li
     :stays(square) => [square]
     :moves_from(square) => @nearest_places(traffic, made, from, square)
     :never_made => @nearest_places(traffic, made, from, from)
+    :booth(booth) => [@plan.room.pieces[booth].front()]
     :exit => @reach.exits_from(from)
   }
 }
@@ -136,7 +149,7 @@ fn Router.nearest_places(
 
         // She can't use a booth that shares its square, but a stop there is better than no walk.
         is_shared = piece.kind is :booth and reach.rival(@plan.room, stop, piece) is not none
-        (is_shared, traffic.booths.has(index), piece.steps_to(near))
+        (is_shared, traffic.uses(index), piece.steps_to(near))
       })
     else panic("every stop is within reach")
   @reach.places(from, stop, pieces[chosen])

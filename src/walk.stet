@@ -1,6 +1,8 @@
 // Where one voter goes. A walk knows nothing of the room, so it outlives any move of the furniture.
 import ./grid { Direction, Square }
 
+const voter_names: List<Text> = ["Ada", "Bea", "Cleo", "Dina", "Esme", "Fay", "Gita", "Hana"]
+
 // She either comes onto the square, or makes her next stop where she's already standing.
 pub data Step { at: Square, is_stop: Bool = false }
 
@@ -12,6 +14,16 @@ pub type Walk { pub readonly name: Text, pub readonly steps: List<Step> }
 spec fn follows(before: Step, after: Step) -> Bool {
   distance = (after.at.column - before.at.column).abs() + (after.at.row - before.at.row).abs()
   distance == if after.is_stop { 0 } else { 1 }
+}
+
+// Returns the name for the next voter.
+pub fn unused_name(walks: [Frozen<Walk>]) -> Text {
+  var number = 0
+  loop {
+    name = voter_names.get(number) else "Voter{number + 1}"
+    if not walks.any(walk => walk.name == name) { return name }
+    number += 1
+  }
 }
 
 pub fn Walk.new(name: Str, start: Square) -> Walk { Walk { name, steps: [Step { at: start }] } }
