@@ -2,6 +2,7 @@
 import ./furniture { Kind, Piece }
 import ./grid { Direction, Square, clockwise }
 import ./hall { Tape }
+import ./mending
 import ./plan { Change, Plan }
 import ./route
 import ./survey { Survey }
@@ -126,6 +127,18 @@ pub fn App.delete_walk(edit self) {
   @change(:walks(walks))
   @select_walk(0)
   @tell("{removed.name}'s walk was deleted. Press u to get it back.")
+}
+
+// Mends the walks that don't pass and adds the voters who are missing, all as one change.
+pub fn App.mend_walks(edit self) {
+  done = mending.mend(@survey.value)
+  counts = "Walks: {done.mended} mended, {done.added} added, {done.failing} left failing."
+  if done.mended + done.added == 0 { return @tell(counts) }
+
+  is_hers_new = done.walks.get(@focus.walk) != @survey.plan.walks.get(@focus.walk)
+  @change(:walks(done.walks))
+  if is_hers_new { @select_walk(@focus.walk) }
+  @tell("{counts} Press u to take that back.")
 }
 
 pub fn App.go(edit self, direction: Direction) {

@@ -3,7 +3,7 @@ import sockets { FakeSignals }
 import system { FakeDisk, FakeEnv, FakeLog, FakeStdin, FakeStdout }
 import tasks
 import unix { FakeTerminal }
-import ./halls { tidy }
+import ./halls { annex, tidy, walked_annex }
 
 const with_bea = tidy + "walk Bea from 2,5\n"
 
@@ -75,6 +75,21 @@ test "looking at a plan doesn't rewrite it" {
   Fs.files["hall.plan"] = copy "\n\n{tidy}".bytes
   Stdin.after(1s, "...f\tq")
   expect main() == 0 and Fs.files["hall.plan"] == "\n\n{tidy}"
+}
+
+test "the walks that m finds are saved" {
+  run_as_written()
+  Fs.files["hall.plan"] = copy annex.bytes
+  Stdin.after(1s, "mq")
+  expect main() == 0 and Fs.files["hall.plan"] == plan_file.format(plan_file.parse(walked_annex))
+}
+
+test "an m that can mend nothing doesn't rewrite the plan" {
+  run_as_written()
+  barred = walked_annex + "screen Bar at 10,6 facing south length 1"
+  Fs.files["hall.plan"] = copy barred.bytes
+  Stdin.after(1s, "mq")
+  expect main() == 0 and Fs.files["hall.plan"] == barred
 }
 
 test "a plan that can't be saved is printed at the end" {

@@ -22,6 +22,9 @@ const help = """
   an exit. Give each booth a voter of its own. Every walk is saved as you go, and
   is checked again whenever the furniture or the line is moved.
 
+  Or press m to have the routes found. It mends each walk that fails, and adds a
+  voter for each booth that has none. The sheet lists the routes, for taping.
+
   {picture.legend}
   @ the voter   • a walked square   ░░ floor with a view into the booth
   >< the line crosses the way out   Anything else in red is a problem's cause.
@@ -116,7 +119,7 @@ fn show_hall(edit app: App) {
 
   ui.label(app.notice, style: Style { color: :yellow, bold: true })
   key_line(mode_keys(app.focus.mode))
-  key_line("w walk|f furniture|l line|u undo|p setup sheet|? help|q quit")
+  key_line("w walk|f furniture|l line|m mend|u undo|p setup sheet|? help|q quit")
 }
 
 table mode_keys(mode: Mode) -> Str {
@@ -150,6 +153,7 @@ fn press(edit app: App, key: Key) {
     :char('w') => app.set_mode(:voter)
     :char('f') => app.set_mode(:furniture)
     :char('l') => app.set_mode(:line)
+    :char('m') => app.mend_walks()
     :char('u') => app.undo()
     :char('p') => app.page = :sheet(0)
     :char('?') => app.page = :help

@@ -1,5 +1,5 @@
 // A Session runs the view with no terminal.
-import ./halls { school, tidy }
+import ./halls { annex, face_to_face, school, tidy, walked_annex }
 import ./plan_file
 import ./wording
 
@@ -154,6 +154,66 @@ test "her booth stays on the screen while another is moved" {
   expect screen.contains("Her booth, 1, is private") and screen.contains("Booth 2 is overlooked by")
 }
 
+test "m mends and adds in every mode, and each mode's hints have it" {
+  screen = screen_after("{each("w", "f", "l")}m", annex)
+  expect screen.contains("Walks: 0 mended, 2 added, 0 left failing. Press u to take that back.")
+  expect screen.contains("No problems remain")
+  expect screen.lines()[23]
+    == "w walk  f furniture  l line  m mend  u undo  p setup sheet  ? help  q quit"
+}
+
+test "the help explains m, and still fits the screen" {
+  screen = screen_after("?")
+  expect screen.contains("press m to") and screen.contains("the setup sheet is printed.")
+}
+
+test "a nudge only rechecks, m mends, and one u takes back all that m did" {
+  var app = App.new(plan_file.parse(school))
+  screen = type_keys(edit app, "f\t\t\t\t\t>")
+  expect screen.contains("Moving booth 1 at 16,3") and screen.contains("7 problems remain")
+  nudged = copy app.survey.plan
+  expect nudged.walks == plan_file.parse(school).walks
+
+  expect type_keys(edit app, "m").contains("Walks: 1 mended, 1 added, 0 left failing.")
+  expect app.survey.problems() == [:overlooked(3), :unwatched(4), :crossing]
+  expect app.survey.crossings.map(square => "{square}") == ["4,9"]
+
+  app.undo()
+  expect app.survey.plan == nudged
+}
+
+test "an m that alters nothing isn't a change" {
+  var app = App.new(plan_file.parse(annex))
+  expect type_keys(edit app, "mm").contains("Walks: 0 mended, 0 added, 0 left failing.\n")
+  app.undo()
+  expect app.survey.plan.walks == []
+
+  app = App.new(plan_file.parse(walked_annex + "screen Bar at 10,6 facing south length 1"))
+  expect type_keys(edit app, "m").contains("Walks: 0 mended, 0 added, 2 left failing.")
+  expect not app.has_made_change and type_keys(edit app, "u").contains("nothing to undo")
+}
+
+test "a voter whose walk is mended or new is shown at its start, and any other stays put" {
+  expect screen_after("m", annex + "walk Zoe from 2,7 ^^*>").contains("Zoe at 2,7, step 0/21")
+  expect screen_after("...xm").contains("Ada at 2,5, step 0/")
+  expect screen_after("...m", walked_annex + "walk Zoe from 2,7").contains("Ada at 2,5, step 3/21")
+}
+
+test "the screen and the sheet say why no walk could use a booth, before m and after it" {
+  keys = each("", "p", "m", "mp")
+  expect screen_after("f\t\t^{keys}", walked_annex)
+    .contains("No finished walk uses booth 1: nobody can reach its front.")
+  expect screen_after(keys, annex.replace("desk booth box", "desk 1 box"))
+    .contains("No finished walk uses booth 2: no stop is for it.")
+
+  barred = screen_after(keys, walked_annex + "screen Bar at 10,6 facing south length 1")
+  shared = screen_after(keys, face_to_face)
+  for (booth, other) in [(1, 2), (2, 1)] {
+    expect barred.contains("uses booth {booth}: no exit can be reached from there.")
+    expect shared.contains("uses booth {booth}: it shares its square with booth {other}.")
+  }
+}
+
 test "p shows the sheet, which scrolls, and Esc goes back" {
   expect screen_after("frp").contains("3 ██! D^· · !^· • ██ ! 1, 2")
   expect not screen_after("p", size: (80, 10)).contains("WALKS")
@@ -288,7 +348,7 @@ test "on a short screen, a verdict that just fills the panel keeps its last lett
 }
 
 // Choosing among a few keys often gets further than typing at random.
-const all_keys = "^>v<^>v<^>v<   ,.\t\tnxuwwfflrap?"
+const all_keys = "^>v<^>v<^>v<   ,.\t\tnxuwwfflrap?m"
 
 type KeyChoice = Size where it < all_keys.size
 type Columns = Int where 0 <= it <= 100
