@@ -1,6 +1,7 @@
 import ./halls { annex, face_to_face, school, walked_annex }
 import ./plan { Plan }
 import ./plan_file
+import ./route_model as model
 
 fn after_m(text: Str) -> Plan {
   plan = plan_file.parse(text)
@@ -122,4 +123,35 @@ test "she makes her last stop from a side of the box that isn't on the line" {
     walk Ada from 1,2 *
     """)
     == ["Ada from 1,2 *^>>*>"]
+}
+
+test "in any cramped hall, m does just what a plain model does" (seed: u64) {
+  plan = model.cramped(seed)
+  done = mend(Survey.new(plan))
+  expected = model.mended(plan)
+  expect plan_file.format(Plan { ..plan, walks: done.walks }) == plan_file.format(expected)
+
+  failed = plan.walks.count(walk => not model.passes(plan, walk.value))
+  expect done.failing == expected.walks.count(walk => not model.passes(plan, walk.value))
+  expect done.mended == failed - done.failing and done.added == done.walks.size - plan.walks.size
+}
+
+test "m leaves undone only what can't be done, says why, and then has nothing to do" (seed: u64) {
+  before = model.cramped(seed)
+  plan = Plan { ..before, walks: mend(Survey.new(before)).walks }
+  surveyed = Survey.new(plan)
+  for index, walk in before.walks {
+    expect plan.walks[index].name == walk.name
+    if model.passes(before, walk.value) { expect plan.walks[index] == walk }
+  }
+
+  could_pass = not model.good_entrances(plan).is_empty()
+  expect plan.walks.all(walk => model.passes(plan, walk.value) == could_pass)
+  for index, piece in plan.room.pieces {
+    if piece.kind is not :booth { continue }
+    expect model.is_used(plan, piece) == (model.entrance_for(plan, piece) is not none)
+    expect model.is_used(plan, piece) == (surveyed.causes[index] is none)
+  }
+
+  expect mend(surveyed).walks == plan.walks
 }
