@@ -125,6 +125,37 @@ test "she makes her last stop from a side of the box that isn't on the line" {
     == ["Ada from 1,2 *^>>*>"]
 }
 
+test "her only stop is the head of the line, so she makes it from the tape" {
+  expect walks_after_m("""
+    title One stop
+    map
+    ...X
+    E...
+    .w..
+    end
+    box Main at 3,3
+    stops box
+    walk Ada from 1,2
+    """)[0]
+    .starts_with("Ada from 1,2 >v*")
+}
+
+test "a new way in keeps off her last stop, though her way out isn't found yet" {
+  expect walks_after_m("""
+    title Loop
+    map
+    .....
+    E....
+    ....X
+    end
+    box Main at 3,3
+    desk Check at 5,2 facing west length 1
+    stops desk box
+    walk Ada from 1,2 >*>*^^
+    """)[0]
+    .starts_with("Ada from 1,2 ^>>>v*<*")
+}
+
 test "in any cramped hall, m does just what a plain model does" (seed: u64) {
   plan = model.cramped(seed)
   done = mend(Survey.new(plan))

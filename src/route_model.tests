@@ -243,7 +243,7 @@ pub fn cramped(seed: u64) -> Plan {
   var room = Room.new(hall), stops = List<Stop>()
   piece_count = 2 + rng.below(4)
   while stops.is_empty() or room.pieces.size < piece_count {
-    kind = if room.pieces.is_empty() { Kind.booth } else { pick(edit rng, kinds) }
+    kind = pick(edit rng, kinds)
     piece = Piece {
       kind,
       name: "P{room.pieces.size}",
@@ -252,6 +252,7 @@ pub fn cramped(seed: u64) -> Plan {
       length: if kind.is_long { 1 + rng.below(2) } else { 1 },
     }
 
+    if kind is :screen and stops.is_empty() { continue }
     room.add(piece) catch _ {
       if stops.is_empty() { continue } else { break }
     }
