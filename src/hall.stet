@@ -44,6 +44,15 @@ pub fn Hall.set_ground(edit self, square: Square, ground: Ground) {
   if ground is :floor { _ = @marks.swap_remove(square) } else { @marks[square] = ground }
 }
 
+pub fn Hall.squares(self) -> List<Square> {
+  var all = List<Square>()
+  for row in 1..=@rows {
+    for column in 1..=@columns { all.push(Square { column, row }) }
+  }
+
+  all
+}
+
 // Returns them in reading order.
 pub fn Hall.entrances(self) -> List<Square> {
   @marks.keys()

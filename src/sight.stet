@@ -87,25 +87,50 @@ pub spec fn has_view_of_box(room: Room, eye: Square, box: Square) -> Bool {
 pub fn sees_surface(room: Room, eye: Square, booth: Piece) -> Bool {
   claim result == has_view_of_surface(room, eye, booth)
 
+  faces(booth, eye) and not is_hidden(room, eye, booth.at, :surface)
+}
+
+fn faces(booth: Piece, eye: Square) -> Bool {
+  claim result == is_facing(booth, eye)
+
   across = eye.column - booth.at.column
   down = eye.row - booth.at.row
   ahead = across * booth.facing.across + down * booth.facing.down
   aside = across * booth.facing.down - down * booth.facing.across
-  aside.abs() < ahead and not is_hidden(room, eye, booth.at, :surface)
+  aside.abs() < ahead
 }
 
 // Returns the squares of the map that have a view of some booth's surface.
 pub fn exposed_squares(room: Room) -> Set<Square> {
-  booths = room.pieces.filter(piece => piece.kind is :booth)
+  eyes = room.hall.squares()
+  opaque = opaque_squares(room)
   var exposed = Set<Square>()
-  for row in 1..=room.hall.rows {
-    for column in 1..=room.hall.columns {
-      eye = Square { column, row }
-      if booths.any(booth => sees_surface(room, eye, booth)) { exposed.add(eye) }
+  for booth in room.pieces {
+    if booth.kind is not :booth { continue }
+
+    // A view is mostly blocked by something near the booth, so that's tried first.
+    obstacles = opaque.sorted_by(square => square.steps_to(booth.at))
+    for eye in eyes {
+      if faces(booth, eye) and not exposed.has(eye) and sees_past(obstacles, eye, booth.at) {
+        exposed.add(eye)
+      }
     }
   }
 
   exposed
+}
+
+fn opaque_squares(room: Room) -> List<Square> {
+  var opaque = room.hall.marks.keys().filter(square => room.hall.marks[square] is :wall)
+  for piece in room.pieces {
+    if piece.kind.is_tall { opaque.append(piece.squares()) }
+  }
+
+  opaque
+}
+
+fn sees_past(obstacles: [Square], eye: Square, booth: Square) -> Bool {
+  not obstacles.any(obstacle => hides(obstacle, eye, booth, :surface))
 }
 
 pub fn sees_box(room: Room, eye: Square, box: Square) -> Bool {

@@ -1,3 +1,4 @@
+import ./halls { rearranged }
 import ./plan_file
 
 // A plain model, which tries points along the line. It takes steps so small that it lands on every
@@ -79,4 +80,11 @@ test "walls, screens and other booths do" {
 
 test "the line hides a box, even by a corner" {
   expect viewpoints("...w...", "box A at 4,1") == "******* ******* ***.*** **...** **...**"
+}
+
+test "the exposed squares are those that see into a booth, taken one at a time" (seed: u64) {
+  room = rearranged(seed).room
+  booths = room.pieces.filter(piece => piece.kind is :booth)
+  seeing = room.hall.squares().filter(eye => booths.any(piece => sees_surface(room, eye, piece)))
+  expect exposed_squares(room) == Set.of(seeing)
 }

@@ -1,8 +1,8 @@
 #!/usr/bin/env python3
 """Types into the built program, $PROGRAM, on a pseudo-terminal.
 
-It mends every problem in the example hall, works in a hall the size of an arena, and closes the
-terminal on work that can't be saved.
+It mends every problem in the example hall, works and finds routes in a hall the size of an arena,
+and closes the terminal on work that can't be saved.
 """
 import fcntl
 import os
@@ -98,6 +98,28 @@ def work_in_an_arena():
     assert walks.count("is blocked by desk Register") == booths + 1
 
 
+def find_routes_in_the_arena(has_screens):
+    """With a screen in front of the booths, most sight lines have to be traced to each of them."""
+    booths = 60
+    write_arena(booths)
+    plan = pathlib.Path("arena.plan")
+    lines = [line for line in plan.read_text().splitlines() if not line.startswith("walk ")]
+    if has_screens:
+        lines.append("screen Long at 9,12 facing south length 180")
+    plan.write_text("\n".join(lines))
+
+    started = time.monotonic()
+    shown = play(plan, "m")
+    seconds = time.monotonic() - started
+    print(f"m took {seconds:.1f} s in the arena")
+    assert seconds < 10
+    assert shown.count("makes every stop in order") == booths and "No finished walk uses" not in sheet(plan)
+
+    play(plan, "f^m")  # The desk is nudged away from every walk.
+    assert "desk Register at 2,48" in plan.read_text()
+    assert sheet(plan).count("makes every stop in order") == booths
+
+
 def saves_while_typing(plan, keys):
     """Types the keys all at once, as holding one down does. Returns how many saves were seen."""
     path = pathlib.Path(plan)
@@ -183,6 +205,8 @@ def replace_with_a_device(plan):
 
 mend_the_school()
 work_in_an_arena()
+for has_screens in [False, True]:
+    find_routes_in_the_arena(has_screens)
 type_ahead_in_the_arena()
 for spoil in [add_a_note, replace_with_a_pipe, replace_with_a_device]:
     close_the_terminal_after(spoil)
