@@ -35,7 +35,11 @@ pub fn Piece.square(self, offset: Int) -> Square {
   }
 }
 
-pub fn Piece.squares(self) -> List<Square> { List.filled_by(@length, offset => @square(offset)) }
+pub fn Piece.squares(self) -> List<Square> {
+  claim every square: Square { result.has(square) == occupies(self, square) }
+
+  List.filled_by(@length, offset => @square(offset))
+}
 
 // Counts columns plus rows, to the nearest part of the piece.
 pub fn Piece.steps_to(self, square: Square) -> Int {

@@ -48,12 +48,18 @@ pub fn Stop.is_served(self, piece: Piece, square: Square) -> Bool {
 
 // Returns the squares that the stop can be made from at this piece, even if they're blocked.
 pub fn Stop.places(self, piece: Piece) -> List<Square> {
+  claim every square: Square { result.has(square) == serves(self, piece, square) }
+
   if not @accepts(piece) { return [] }
-  if piece.kind.has_front {
-    piece.squares().map(square => square.toward(piece.facing))
-  } else {
-    Direction.all.map(side => piece.at.toward(side))
+  if not piece.kind.has_front { return Direction.all.map(side => piece.at.toward(side)) }
+  fronts = piece.squares().map(square => square.toward(piece.facing))
+  prove every square: Square {
+    if serves(self, piece, square) { fronts.has(square) }
+  } by {
+    prove occupies(piece, square.away_from(piece.facing)) or not serves(self, piece, square)
   }
+
+  fronts
 }
 
 // However the sides are worked out, nobody votes from across the room, or from on top of a piece.

@@ -31,6 +31,7 @@ pub fn Traffic.uses(self, booth: Size) -> Bool { @booths.has(booth) }
 
 // `exposed` has the squares with a view into some booth.
 pub type Router { plan: Plan, reach: Reach, exposed: Set<Square> }
+  claim reach.covers(@reach, @plan.room)
 
 pub fn Router.new(take plan: Plan) -> Router {
   Router { reach: Reach.new(plan.room), exposed: sight.exposed_squares(plan.room), plan }

@@ -4,7 +4,7 @@ import ./crossing { is_crossing }
 import ./furniture { Piece, occupies }
 import ./grid { Square }
 import ./plan { Plan }
-import ./reach { Cause, Reach }
+import ./reach { Cause, Reach, no_walk_could_use }
 import ./route { Outcome, is_outcome_of, passes }
 import ./watching { Onlooker, are_guards, are_onlookers, is_private, is_watched, marks_at }
 
@@ -39,6 +39,11 @@ pub type Survey {
     is_outcome_of(@outcomes[index], @plan.room, @plan.stops, @plan.walks[index].steps)
   }
   claim every square: Square { @crossings.has(square) == is_crossing(@plan, square) }
+  // Volunteers are never told that a booth can't be used when some walk could use it.
+  claim @causes.size == @plan.room.pieces.size
+  claim every index in 0..@causes.size {
+    @causes[index] is none or no_walk_could_use(@plan, @plan.room.pieces[index])
+  }
 
 spec fn is_true_of(audience: Audience, plan: Plan, piece: Piece) -> Bool {
   match audience {
