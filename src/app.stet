@@ -131,6 +131,12 @@ pub fn App.delete_walk(edit self) {
 
 // Mends the walks that don't pass and adds the voters who are missing, all as one change.
 pub fn App.mend_walks(edit self) {
+  spec before = old @survey.plan
+
+  claim identical(@survey.plan, Plan { ..before, walks: @survey.plan.walks })
+  claim mending.keeps_voters(before, @survey.plan.walks)
+  claim mending.leaves_nothing_undone(before, @survey.plan.walks)
+
   done = mending.mend(@survey.value)
   counts = "Walks: {done.mended} mended, {done.added} added, {done.failing} left failing."
   if done.mended + done.added == 0 { return @tell(counts) }

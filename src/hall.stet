@@ -55,6 +55,10 @@ pub fn Hall.squares(self) -> List<Square> {
 
 // Returns them in reading order.
 pub fn Hall.entrances(self) -> List<Square> {
+  claim every square: Square {
+    result.has(square) == (@ground(square) is :entrance | :two_way_door)
+  }
+
   @marks.keys()
     .filter(square => @ground(square).is_entrance())
     .sorted_by(square => (square.row, square.column))

@@ -1,5 +1,4 @@
 import ./halls { annex, face_to_face, school, walked_annex }
-import ./plan { Plan }
 import ./plan_file
 import ./route_model as model
 

@@ -33,6 +33,7 @@ pub fn Plan.apply(edit self, take change: Change) -> Change {
 
   claim @title == old @title and @notes == old @notes and @stops == old @stops
   claim (old change) is :walks(_) or identical(@walks, old @walks)
+  claim (old change) is not :walks(_) or identical(@room, old @room)
   claim @room.pieces.size == (old @room).pieces.size
   claim every index in 0..@room.pieces.size {
     ((old change) is :place(moved, _) and moved == index)

@@ -3,22 +3,33 @@ import ./crossing
 import ./grid { Direction, Square }
 import ./legs { Aim, Leg }
 import ./plan { Plan }
-import ./reach { Reach }
+import ./reach { Reach, no_walk_could_use, passes_through }
+import ./route { passes }
 import ./search { Footing, Goal }
 import ./sight
 import ./walk { Walk }
-import ./watching
+import ./watching { marks_at }
 
 // What the finished walks have taken up. A booth is known by its position among the pieces.
 pub type Traffic {
   ways_in: Set<Square> = Set(),
   ways_out: Set<Square> = Set(),
-  booths: Set<Size> = Set(),
+  pub readonly booths: Set<Size> = Set(),
 }
 
 pub fn Traffic.new() -> Traffic { Traffic {} }
 
+pub spec fn is_her_booth(plan: Plan, walk: Walk, index: Int) -> Bool {
+  plan.room.pieces.get(index) is some(piece)
+    and piece.kind is :booth
+    and marks_at(plan, walk, piece)
+}
+
 pub fn Traffic.add(edit self, plan: Plan, finished: Walk) {
+  claim every index: Size {
+    @booths.has(index) == ((old @booths).has(index) or is_her_booth(plan, finished, index))
+  }
+
   (way_in, way_out) = crossing.ends_of(finished.steps, plan.stops.size)
   @ways_in.add_all(way_in)
   @ways_out.add_all(way_out)
@@ -27,47 +38,92 @@ pub fn Traffic.add(edit self, plan: Plan, finished: Walk) {
   }
 }
 
-pub fn Traffic.uses(self, booth: Size) -> Bool { @booths.has(booth) }
-
 // `exposed` has the squares with a view into some booth.
-pub type Router { plan: Plan, reach: Reach, exposed: Set<Square> }
+pub type Router { pub readonly plan: Plan, reach: Reach, exposed: Set<Square> }
   claim reach.covers(@reach, @plan.room)
 
 pub fn Router.new(take plan: Plan) -> Router {
+  claim identical(result.plan, old plan)
+
   Router { reach: Reach.new(plan.room), exposed: sight.exposed_squares(plan.room), plan }
+}
+
+pub spec fn no_walk_could_pass(plan: Plan) -> Bool {
+  every walk: Walk { not passes(plan.room, plan.stops, walk.steps) }
 }
 
 // Returns her walk as it should now go, or none if no walk could pass.
 pub fn Router.mend(self, traffic: Traffic, walk: Walk) -> Walk? {
-  usable = @plan.room.hall.entrances().filter(door => @reach.why_no_walk(@plan, door) is none)
+  claim match result {
+    some(mended) => mended.name == walk.name and passes(@plan.room, @plan.stops, mended.steps)
+    none => no_walk_could_pass(@plan)
+  }
+
+  usable = @usable_entrances()
   entrance = if usable.has(walk.steps[0].at) { walk.steps[0].at } else { try usable.first() }
   @walk_along(traffic, walk.name, entrance, legs.of_walk(@plan, @reach, walk, entrance))
 }
 
+// Returns those that a walk could pass from, by row and then column.
+fn Router.usable_entrances(self) -> List<Square> {
+  claim every walk: Walk {
+    if passes(@plan.room, @plan.stops, walk.steps) { result.has(walk.steps[0].at) }
+  }
+
+  entrances = @plan.room.hall.entrances()
+  var usable = List<Square>()
+  for index, entrance in entrances {
+    invariant every walk: Walk {
+      start = walk.steps[0].at
+      if passes_through(@plan, walk, start) and entrances[..index].has(start) { usable.has(start) }
+    }
+
+    if @reach.why_no_walk(@plan, entrance) is none { usable.push(entrance) }
+  }
+
+  usable
+}
+
 // Returns the walk of a new voter who uses this booth, or none if no walk could.
 pub fn Router.new_voter(self, traffic: Traffic, name: Str, booth: Size) -> Walk? {
+  require booth < @plan.room.pieces.size and @plan.room.pieces[booth].kind is :booth
+
+  claim match result {
+    some(walk) => passes(@plan.room, @plan.stops, walk.steps) and is_her_booth(@plan, walk, booth)
+    none => no_walk_could_use(@plan, @plan.room.pieces[booth])
+  }
+
   piece = @plan.room.pieces[booth]
   if @reach.why_unusable(@plan, piece) is not none { return none }
   stop = reach.first_stop_at(@plan, piece) else panic("a stop is for it")
   entrance = @plan.room.hall.entrances().first_where(door => @reach.joins(door, piece.front()))
     else panic("its front is within reach")
-  @walk_along(traffic, name, entrance, legs.of_new_voter(@plan, stop, booth))
+  walk = @walk_along(traffic, name, entrance, legs.of_new_voter(@plan, stop, booth))
+  if not watching.uses_booth(@plan, walk, piece) { panic("a new voter uses her booth") }
+  walk
 }
 
-fn Router.walk_along(self, traffic: Traffic, name: Str, entrance: Square, route: [Leg]) -> Walk {
+fn Router.walk_along(self, traffic: Traffic, name: Str, entrance: Square, course: [Leg]) -> Walk {
+  claim result.name == name and passes(@plan.room, @plan.stops, result.steps)
+
   var walk = Walk.new(name, entrance)
-  for index, leg in route {
+  for index, leg in course {
     for square in leg.kept { walk.go_to(square) }
 
     // This is the end of her own walk that the stretch mustn't cross.
     hers = if index == 0 {
-      legs.kept_way_out(route)
+      legs.kept_way_out(course)
     } else {
       crossing.ends_of(walk.steps, @plan.stops.size).0
     }
 
     for direction in @new_stretch(traffic, hers, index, walk.end(), leg.aim) { walk.go(direction) }
     if leg.aim is not :exit { walk.make_stop() }
+  }
+
+  // The search isn't proved, so its answer is checked.
+  if route.replay(@plan.room, @plan.stops, walk) is not :finished {
+    panic("a walk that's found passes")
   }
 
   walk
@@ -150,7 +206,7 @@ fn Router.nearest_places(
 
         // She can't use a booth that shares its square, but a stop there is better than no walk.
         is_shared = piece.kind is :booth and reach.rival(@plan.room, stop, piece) is not none
-        (is_shared, traffic.uses(index), piece.steps_to(near))
+        (is_shared, traffic.booths.has(index), piece.steps_to(near))
       })
     else panic("every stop is within reach")
   @reach.places(from, stop, pieces[chosen])
