@@ -100,17 +100,35 @@ fn faces(booth: Piece, eye: Square) -> Bool {
   aside.abs() < ahead
 }
 
+spec fn is_exposed(room: Room, pieces: [Piece], eye: Square) -> Bool {
+  room.hall.has(eye) and any booth in pieces {
+    booth.kind is :booth and has_view_of_surface(room, eye, booth)
+  }
+}
+
 // Returns the squares of the map that have a view of some booth's surface.
 pub fn exposed_squares(room: Room) -> Set<Square> {
+  claim every eye: Square { result.has(eye) == is_exposed(room, room.pieces, eye) }
+
   eyes = room.hall.squares()
   opaque = opaque_squares(room)
   var exposed = Set<Square>()
-  for booth in room.pieces {
+  for index, booth in room.pieces {
+    invariant every eye: Square {
+      exposed.has(eye) == is_exposed(room, room.pieces[..index], eye)
+    }
+
     if booth.kind is not :booth { continue }
 
     // A view is mostly blocked by something near the booth, so that's tried first.
     obstacles = opaque.sorted_by(square => square.steps_to(booth.at))
-    for eye in eyes {
+    for done, eye in eyes {
+      invariant every square: Square {
+        exposed.has(square)
+          == (is_exposed(room, room.pieces[..index], square)
+            or (eyes[..done].has(square) and has_view_of_surface(room, square, booth)))
+      }
+
       if faces(booth, eye) and not exposed.has(eye) and sees_past(obstacles, eye, booth.at) {
         exposed.add(eye)
       }
@@ -121,15 +139,15 @@ pub fn exposed_squares(room: Room) -> Set<Square> {
 }
 
 fn opaque_squares(room: Room) -> List<Square> {
-  var opaque = room.hall.marks.keys().filter(square => room.hall.marks[square] is :wall)
-  for piece in room.pieces {
-    if piece.kind.is_tall { opaque.append(piece.squares()) }
-  }
+  claim every square: Square { result.has(square) == is_opaque(room, square) }
 
-  opaque
+  walls = room.hall.marks.keys().filter(square => room.hall.marks[square] is :wall)
+  walls + room.pieces.filter(piece => piece.kind.is_tall).flat_map(piece => piece.squares())
 }
 
 fn sees_past(obstacles: [Square], eye: Square, booth: Square) -> Bool {
+  claim result == every obstacle in obstacles { not is_in_way(obstacle, eye, booth, :surface) }
+
   not obstacles.any(obstacle => hides(obstacle, eye, booth, :surface))
 }
 
