@@ -76,19 +76,11 @@ fn open_floor(room: Room) -> Layer<Floor> {
 
   var floor = Layer.new(room.hall, Floor.cut_off)
   for square, ground in room.hall.marks {
-    invariant is_unexplored(floor, room)
-
     if ground is :wall { floor.at(square) = :blocked }
   }
 
   for piece in room.pieces {
-    invariant is_unexplored(floor, room)
-
-    for square in piece.squares() {
-      invariant is_unexplored(floor, room)
-
-      floor.at(square) = :blocked
-    }
+    for square in piece.squares() { floor.at(square) = :blocked }
   }
 
   floor

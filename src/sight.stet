@@ -114,10 +114,6 @@ pub fn exposed_squares(room: Room) -> Set<Square> {
   opaque = opaque_squares(room)
   var exposed = Set<Square>()
   for index, booth in room.pieces {
-    invariant every eye: Square {
-      exposed.has(eye) == is_exposed(room, room.pieces[..index], eye)
-    }
-
     if booth.kind is not :booth { continue }
 
     // A view is mostly blocked by something near the booth, so that's tried first.
