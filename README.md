@@ -16,7 +16,12 @@ Once you've made a change, a plan that isn't safely in its own file is also kept
 | `w` walk | Arrows step, and Space makes her next stop. `,` and `.` replay her walk. Tab picks the next voter, `n` adds one and `x` deletes one. |
 | `f` furniture | Arrows nudge, `r` turns, and Tab or Shift-Tab picks another piece. |
 | `l` line | Arrows move the cursor. Space lays or lifts a waiting square, and `a` an aisle. |
-| any time | `u` undoes, `p` shows the sheet, `?` explains the map and `q` quits. |
+| any time | `m` finds routes, `u` undoes, `p` shows the sheet, `?` explains the map and `q` quits. |
+
+## Finding routes
+After a nudge has broken some walks, press `m`. It mends each walk that doesn't pass, keeping what's still good of it, and adds a voter for each booth that no finished walk uses. Voters keep to the line and the aisles, and out of the booths' views and each other's way where they can. What they can't avoid is listed as a problem. One `u` takes it all back. NOTES.md says just how a route is chosen.
+
+A booth may be private only because of a route, so tape the routes. The sheet marks the walked squares, and lists each finished walk's entrance, turns, stops and exit, as in `2,7 2,5* 3,5 3,2 5,2* 6,2 6,5 10,5* 10,7`. If no walk could use a booth, its problem says why.
 
 ## Writing a plan
 
@@ -60,6 +65,12 @@ For the plan as it stands after any change:
 - Each other problem is listed exactly when it's there too: a crossing, a failed walk, no walk at all, a booth that no finished walk uses, and any part of a piece on the line or an aisle.
 - The squares that are picked to mark a problem are every square of a crossing, one of the piece at fault, or one of the failed walk. They're all on the map, and only "no walk at all" has none.
 - No furniture is in a wall, in a doorway or on other furniture. A piece is moved, or tape is laid, exactly when there's room for it. That alters no other piece or square, no walk, and never a wall or a door.
+- A booth's problem gives a cause only if no walk at all could use it. That it's the right cause, and that one is always given then, are only tested.
+
+For `m`:
+- It never alters a finished walk, the furniture or the tape, and every voter keeps her name and her place in the list.
+- It leaves a walk failing only if no walk at all could pass, and a booth unused only if no walk at all could use it. The proof covers each time that it gives up. That a walk which it finds does pass, and that a new voter uses her booth, are checked on every call, and a miss would be a panic.
+- The squares that it takes to overlook a booth are exactly those with a clear view of one's surface. Keeping off them is only tested.
 
 The proofs begin with a plan that has been read, and end with those findings. They share with the code its way of looking up what's on the floor at a square, which is only tested. They're about calls that return, so they don't rule out a panic. That only a desk or a screen is longer than one square is checked at run time.
 
@@ -67,16 +78,19 @@ A save writes only the file that it's given, and a rescue only that file's rescu
 
 These are only tested:
 - The words, colors and marks that put the findings on the screen and the sheet, including that each problem is counted once, which booth and which box are shown as hers, and that the voter hides a box or sees into a booth from where she now stands.
+- Which route `m` chooses and what it keeps of the old one, which are compared with a plain model in small halls. So are the counts in its notice. The routes and walked squares on the sheet are only tested too.
 - The keys, undo, and reading and writing a plan's text.
 - Saving and the rescue copy, which are tried with a power cut or a disk failure at each point, a lost terminal, an edit by someone else and two copies at once. A kill or a power cut can lose changes since the last save, which comes every quarter of a second, or after a change that takes longer. Keys that are still waiting to be handled then are lost too. An editor's save can be lost if it lands in the instant before this program's does, in the plan or in a rescue copy.
 
-The geometry of a sight line is also compared with a plain model. test/evening.py mends the example hall in the built program, and works in one of 200 by 100 squares with 60 booths and 60 walks, where a change takes about a quarter of a second. It also closes a real terminal on work that can't be saved.
+The geometry of a sight line is also compared with a plain model. test/evening.py mends the example hall in the built program, and works in one of 200 by 100 squares with 60 booths and 60 walks, where a change takes about a quarter of a second. There `m` has to find all 60 walks in 10 seconds, and takes under one. It also closes a real terminal on work that can't be saved.
 
 ## The code
 | In src/ | What it has |
 |-|-|
 | grid, hall, furniture, room, walk, plan | What a plan is made of |
 | sight, watching, route, crossing | The rules |
+| reach, layer | Where a voter can get to, and why no walk could use a booth |
+| mending, legs, router, search | What `m` does: which walks it takes, what it keeps of each, and how it finds the rest |
 | survey | A plan with every verdict on it |
 | plan_file, storage | The plan's text, its file and its rescue copies |
 | wording, picture, sheet | Words and maps, and the setup sheet |
