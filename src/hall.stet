@@ -48,8 +48,17 @@ pub fn Hall.squares(self) -> List<Square> {
   claim every square: Square { result.has(square) == @has(square) }
 
   var all = List<Square>()
-  for row in 1..=@rows {
-    for column in 1..=@columns { all.push(Square { column, row }) }
+  for row in 1..@rows + 1 {
+    invariant every square: Square { all.has(square) == (@has(square) and square.row < row) }
+
+    for column in 1..@columns + 1 {
+      invariant every square: Square {
+        all.has(square)
+          == (@has(square) and (square.row < row or (square.row == row and square.column < column)))
+      }
+
+      all.push(Square { column, row })
+    }
   }
 
   all
