@@ -1,8 +1,7 @@
 # Notes
 
 ## Open questions about the spec
-1. Does a booth that no finished walk uses also come first for a stop that she never made? The ticket says so only of a stop that moves. For now it does, even if her unfinished walk ends in front of another booth.
-2. Should `m` ever send a voter to a square that two booths share? She'd be using neither, but her walk would pass. For now it does so only if she can reach no other booth for that stop, since a walk may fail only if none could pass.
+1. Should `x` take away the only piece that a listed stop can be made at, such as the one ballot box, or a booth that the stops name? The ticket makes no exception. But a plan whose stop has no piece can't be opened, so saving it would lock volunteers out of the evening's work, against rule 7. For now that piece stays, and a notice says why. To let it go, either such a plan has to open, with a new problem for the stop, or the stop has to go too.
 
 ## Rules that must always hold
 1. A booth is called private only if no waiting, staff or walking square has a clear view of its marking surface.
@@ -16,6 +15,8 @@
 9. While walking, the screen shows at every step whether staff can see her own box.
 10. After `m`, a walk fails only if no walk could pass, and a booth is unused only if no walk could use it.
 11. `m` never alters a finished walk, the furniture or the tape, and removes no voter.
+12. Neither putting up a screen nor taking a piece away alters another piece, the tape or a walk.
+13. One `u` after either of those changes gives back exactly the plan that there was before it.
 
 ## Other rules
 - Walking squares are doorways, marked aisles, and every square of every saved walk. Other floor counts as empty, so the sheet also complains of a booth that no finished walk uses.
@@ -33,16 +34,24 @@
 - The screen says when the voter herself stands between the staff and a box. That passes, so it isn't on the sheet.
 - Saving rewrites the plan's file in a standard order and spacing. A plan that isn't changed isn't rewritten.
 - A save that fails is tried again until it works. The screen warns as soon as the plan's file is changed by something else or removed, even with nothing new to save. The next change makes a removed file again.
-- A change that was undone still counts as a change, so that run gets a rescue copy. A nudge that was refused doesn't count.
+- A change that was undone still counts as a change, so that run gets a rescue copy. A nudge, an `s` or an `x` that was refused doesn't count.
 - A rescue copy that's changed, removed or can no longer be replaced is made again under the first free name, even with nothing new to save. A file that the run didn't write is never taken as its copy, even if it has the same plan.
 - Once the plan is back in its own file, the rescue copy is left as it was, and may be out of date.
 - Undo goes back as far as when the program was started.
+
+### Screens, and taking a piece away
+- `s`, while moving the line's cursor, puts up a screen there. It's one square long, faces south and comes last in the plan. Its name is the first of Screen1, Screen2 and so on that no piece of any kind has, and a notice gives it. The mode and the cursor stay.
+- As with a nudge, it's refused in a wall, in a doorway or on furniture. It may stand on tape or on a walk, which is then a problem.
+- `x`, while moving furniture, takes away the selected piece, unless it's the only one for a listed stop. The next in the plan is then selected, or the first if it was the last. A notice names what went. A walk that used it stays as it was keyed.
+- Each is one change. Undoing an `x` puts the piece back at its old place in the plan's order, and selects it.
 
 ### Finding routes
 - `m` mends each walk that doesn't pass, in the plan's order. Nudging alone only rechecks. A stretch is her way from her entrance or a stop to the next stop or the exit.
 - She keeps her entrance if a walk from it could pass, or else takes the first that will do, by row and then column. If none will, her walk is left alone.
 - Her stops are matched to the listed ones in order. One stays if she can still reach its square and make it there. A stop too many is dropped, with the stretches on both sides of it.
-- Any other stop moves to the piece nearest its square that she can reach and use for it, except that a booth which no finished walk uses comes first. A stop that she never made is measured from where she then stands. Nearest counts columns plus rows, to the nearest square of a long desk, and a tie goes to the first in the plan.
+- Any other stop moves to the piece nearest its square that she can reach and use for it, except that a booth which no finished walk uses comes first. Nearest counts columns plus rows, to the nearest square of a long desk, and a tie goes to the first in the plan.
+- A stop that she never made is measured from where she then stands. A booth that no finished walk uses comes first for it too, even if her unfinished walk ends in front of another.
+- She's sent to a square that two booths share only if she can reach no other booth for that stop.
 - A stretch that's still clear, and whose ends stay, is kept step for step. If it's unfinished, she goes on from its end, even if that's an exit.
 - Then each booth that no finished walk uses gets a new voter, in the plan's order and named as by `n`, if any walk could use it. She marks there at the first stop that allows it. A walk counts as finished as soon as it's mended or added.
 - New stretches are found in walking order. Each ends at her stop if that stays, or else at any square for using the chosen piece, or at any exit. Her tape is the waiting squares on her way in, and the aisles after that. A stretch is chosen by these, in turn:
