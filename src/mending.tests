@@ -83,6 +83,13 @@ test "a stop too many is dropped, with the way to it" {
     == "Ada from 2,7 ^^*>^^^>>*>vvv>>>>*vv"
 }
 
+test "an unused booth comes first for a stop that she never made, though she's at another" {
+  adas = "walk Ada from 2,7 ^^*>^^^>>*>vvv>>>>*vv\n"
+  plan = after_m(annex + adas + "walk Zoe from 2,7 ^^*>^^^>>")
+  expect plan.walks[1].steps.filter(step => step.is_stop).map(step => "{step.at}")[1] == "7,2"
+  expect plan.walks.size == 2
+}
+
 test "a square that two booths share is her last resort" {
   shared = face_to_face + "walk Ada from 2,7 ^^*\n"
   expect walks_after_m(shared)[0].starts_with("Ada from 2,7 ^^*>>>>^^*")
