@@ -1,5 +1,5 @@
 // The state of the interface, and what a volunteer can do to it. It knows nothing of the screen.
-import ./furniture { Kind, Piece }
+import ./furniture { Kind, Piece, unused_screen_name }
 import ./grid { Direction, Square, clockwise }
 import ./hall { Tape }
 import ./mending
@@ -49,13 +49,15 @@ pub fn App.new(take plan: Plan) -> App {
   app
 }
 
-// Every change to the plan comes through here or through `undo`.
-fn App.change(edit self, take change: Change) {
+// Every change to the plan comes through here or through `undo`. Returns false if it's refused.
+fn App.change(edit self, take change: Change) -> ignorable Bool {
   reverse = @apply(change) catch obstacle {
-    return @tell("There's no room: {obstacle} is in the way.")
+    @tell("There's no room: {obstacle} is in the way.")
+    return false
   }
 
   @history.push(Frozen.of(Undo { change: reverse, focus: @focus }))
+  true
 }
 
 pub fn App.undo(edit self) {
@@ -232,6 +234,12 @@ pub fn App.move_cursor(edit self, direction: Direction) {
 pub fn App.toggle_tape(edit self, tape: Tape) {
   is_there = @survey.plan.room.hall.ground(@focus.cursor) == tape
   @change(:tape(@focus.cursor, if is_there { :floor } else { tape }))
+}
+
+pub fn App.put_up_screen(edit self) {
+  pieces = @survey.plan.room.pieces
+  screen = Piece { kind: :screen, name: unused_screen_name(pieces), at: @focus.cursor }
+  if @change(:insert(pieces.size, screen)) { @tell("Put up {wording.placement(screen)}.") }
 }
 
 // Returns the square that the map should keep in sight.

@@ -22,6 +22,16 @@ pub data Piece {
   length: Length = 1,
 } where kind.is_long or length == 1
 
+// Returns the name for the next screen.
+pub fn unused_screen_name(pieces: [Piece]) -> Text {
+  var number = 1
+  loop {
+    name = "Screen{number}"
+    if not pieces.any(piece => piece.name == name) { return name }
+    number += 1
+  }
+}
+
 pub fn Piece.label(self) -> Text { "{@kind.name} {@name}" }
 
 pub fn Piece.runs_east(self) -> Bool { @facing is :north | :south }

@@ -15,10 +15,17 @@ pub data Plan {
   walks: List<Frozen<Walk>>,
 }
 
-pub type Change = walks(List<Frozen<Walk>>) | place(index: Size, Piece) | tape(Square, Tape)
+pub type Change =
+  | walks(List<Frozen<Walk>>)
+  | place(index: Size, Piece)
+  | insert(index: Size, Piece)
+  | remove(index: Size)
+  | tape(Square, Tape)
 
 // Returns the change that undoes this one. It fails if something is in the way.
 pub fn Plan.apply(edit self, take change: Change) -> Change {
+  spec pieces = (old @room).pieces
+
   // It alters only what it names, and never a wall or a door.
   claim every square: Square {
     ((old change) is :tape(taped, _) and taped == square)
@@ -34,10 +41,11 @@ pub fn Plan.apply(edit self, take change: Change) -> Change {
   claim @title == old @title and @notes == old @notes and @stops == old @stops
   claim (old change) is :walks(_) or identical(@walks, old @walks)
   claim (old change) is not :walks(_) or identical(@room, old @room)
-  claim @room.pieces.size == (old @room).pieces.size
-  claim every index in 0..@room.pieces.size {
-    ((old change) is :place(moved, _) and moved == index)
-      or @room.pieces[index] == (old @room).pieces[index]
+  claim if fails or (old change) is not :insert(_, _) | :remove(_) {
+    @room.pieces.size == (old @room).pieces.size and every index in 0..@room.pieces.size {
+      ((old change) is :place(moved, _) and moved == index)
+        or @room.pieces[index] == (old @room).pieces[index]
+    }
   }
 
   // It's made unless something is in the way, and what it returns names what was there before.
@@ -47,6 +55,13 @@ pub fn Plan.apply(edit self, take change: Change) -> Change {
       and if succeeds {
         @room.pieces[index] == piece and result == :place(index, (old @room).pieces[index])
       }
+    :insert(index, piece) => succeeds == fits((old @room).hall, pieces, pieces.size, piece)
+      and if succeeds {
+        @room.pieces == pieces[..index] + [piece] + pieces[index..] and result == :remove(index)
+      }
+    :remove(index) => succeeds
+      and @room.pieces == pieces[..index] + pieces[index + 1..]
+      and result == :insert(index, pieces[index])
     :tape(square, tape) => succeeds
         == ((old @room).hall.ground(square) is :floor | :waiting | :aisle)
       and if succeeds {
@@ -64,6 +79,11 @@ pub fn Plan.apply(edit self, take change: Change) -> Change {
       @room.replace(index, piece)
       :place(index, before)
     }
+    :insert(index, piece) => {
+      @room.insert(index, piece)
+      :remove(index)
+    }
+    :remove(index) => :insert(index, @room.remove(index))
     :tape(square, tape) => {
       before = @room.hall.ground(square)
       @room.lay_tape(square, tape)

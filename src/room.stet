@@ -43,9 +43,20 @@ pub fn Room.is_bare(self, square: Square) -> Bool {
   @hall.ground(square) is :floor and @piece_at(square) is none
 }
 
-pub fn Room.add(edit self, take piece: Piece) {
+pub fn Room.add(edit self, take piece: Piece) { @insert(@pieces.size, piece) }
+
+// Puts in another piece, at that place in the plan's order.
+pub fn Room.insert(edit self, index: Size, take piece: Piece) {
+  require index <= @pieces.size
+
   @check_space(@pieces.size, piece)
-  @pieces.push(piece)
+  @pieces.insert(index, piece)
+}
+
+pub fn Room.remove(edit self, index: Size) -> Piece {
+  require index < @pieces.size
+
+  @pieces.remove(index)
 }
 
 // Puts a piece that has been moved or turned in place of the one at `index`.

@@ -32,6 +32,7 @@ const help = """
   A booth is private if nobody who is waiting, working or walking could see into
   it. Walls, screens and booths block a view. Desks and boxes are too low.
   Try turning a booth to face a wall, and coming to it from the side.
+  Or, while moving the line's cursor, press s to put up a screen there.
 
   A box is watched if someone on the staff can see it, past those and the line.
 
@@ -125,7 +126,7 @@ fn show_hall(edit app: App) {
 table mode_keys(mode: Mode) -> Str {
   :voter     => "arrows step|space make a stop|,/. replay|tab next voter|n new|x delete"
   :furniture => "arrows nudge|r turn|tab next piece|shift-tab previous piece"
-  :line      => "arrows move|space lay or lift the line|a lay or lift an aisle"
+  :line      => "arrows move|space lay or lift the line|a lay or lift an aisle|s add a screen"
 }
 
 // `hints` has a | between hints, each of which begins with its key.
@@ -189,4 +190,5 @@ fn press_for_line(edit app: App, key: Key) {
   if direction_of(key) is some(direction) { return app.move_cursor(direction) }
   if key is :char(' ') | :enter { app.toggle_tape(:waiting) }
   if key is :char('a') { app.toggle_tape(:aisle) }
+  if key is :char('s') { app.put_up_screen() }
 }

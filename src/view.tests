@@ -214,6 +214,77 @@ test "the screen and the sheet say why no walk could use a booth, before m and a
   }
 }
 
+// Returns the keys that bring the line's cursor to this square, from any mode.
+fn cursor_to(column: Int, row: Int) -> Text {
+  "l{"<^".repeat(22)}{">".repeat(column - 1)}{"v".repeat(row - 1)}"
+}
+
+fn problems_of(app: App) -> List<Text> {
+  app.survey.problems().map(problem => wording.problem(app.survey.value, problem))
+}
+
+fn saved(app: App) -> Text { plan_file.format(app.survey.plan) }
+
+test "a row of three screens makes a booth private, and one u takes down only the last" {
+  var app = App.new(plan_file.parse(school))
+  var screen = type_keys(edit app, "{cursor_to(8, 5)}s>s")
+  expect screen.contains("Put up screen Screen2 at 9,5.")
+  expect screen.contains("Marking the floor at 9,5")
+  expect problems_of(app).has("Booth 2 is overlooked by Ada's walk at 11,9.")
+  with_two = copy app.survey.plan
+
+  screen = type_keys(edit app, ">s")
+  expect screen.contains("Booth 2 is private") and screen.contains("3 problems remain")
+  expect saved(app).contains("screen Screen3 at 10,5 facing south length 1\n\nstops")
+
+  _ = type_keys(edit app, "u")
+  expect app.survey.plan == with_two
+}
+
+test "a new screen blocks a walk without altering it, until m mends it" {
+  var app = App.new(plan_file.parse(walked_annex))
+  _ = type_keys(edit app, "{cursor_to(4, 2)}s")
+  expect problems_of(app).has("Ada is blocked by screen Screen1 at 4,2.")
+  expect app.survey.plan
+    == plan_file.parse(walked_annex + "screen Screen1 at 4,2 facing south length 1")
+
+  expect type_keys(edit app, "m").contains("No problems remain")
+  expect saved(app).contains("walk Ada from 2,7 ^^*>>>>^^^<*>vvv>>>>*vv\n")
+}
+
+test "a new screen takes the first name that no piece of any kind has" {
+  plan = walked_annex + "staff Screen1 at 9,2\nbox Screen3 at 10,2"
+  expect screen_after("{cursor_to(4, 6)}s", plan).contains("Put up screen Screen2 at 4,6.")
+  expect screen_after("{cursor_to(4, 6)}s>s", plan).contains("Put up screen Screen4 at 5,6.")
+}
+
+test "a new screen can be nudged and turned like any other" {
+  var app = App.new(plan_file.parse(walked_annex))
+  _ = type_keys(edit app, "{cursor_to(4, 6)}sf>r")
+  expect saved(app).contains("screen Screen1 at 5,6 facing west length 1")
+}
+
+test "a screen isn't put up in a wall, in a doorway or on furniture, and that isn't a change" {
+  (column, row, obstacle) = each((1, 1, "a wall"), (2, 7, "a doorway"), (8, 4, "staff Jo"))
+  var app = App.new(plan_file.parse(walked_annex))
+  expect type_keys(edit app, "{cursor_to(column, row)}s")
+    .contains("There's no room: {obstacle} is in the way.")
+  expect not app.has_made_change and type_keys(edit app, "u").contains("nothing to undo")
+}
+
+test "a screen on the line leaves the tape under it, and is a problem" {
+  var app = App.new(plan_file.parse(annex))
+  _ = type_keys(edit app, "{cursor_to(2, 6)}s")
+  expect app.survey.plan.room.hall == plan_file.parse(annex).room.hall
+  expect problems_of(app).has("The line or an aisle is blocked by screen Screen1.")
+}
+
+test "the line's hints and the help have s" {
+  expect screen_after("l").lines()[22]
+    == "arrows move  space lay or lift the line  a lay or lift an aisle  s add a screen"
+  expect screen_after("?").contains("press s to put up a screen")
+}
+
 test "p shows the sheet, which scrolls, and Esc goes back" {
   expect screen_after("frp").contains("3 ██! D^· · !^· • ██ ! 1, 2")
   expect not screen_after("p", size: (80, 10)).contains("WALKS")
@@ -348,7 +419,7 @@ test "on a short screen, a verdict that just fills the panel keeps its last lett
 }
 
 // Choosing among a few keys often gets further than typing at random.
-const all_keys = "^>v<^>v<^>v<   ,.\t\tnxuwwfflrap?m"
+const all_keys = "^>v<^>v<^>v<   ,.\t\tnxuwwfflrap?mls"
 
 type KeyChoice = Size where it < all_keys.size
 type Columns = Int where 0 <= it <= 100
