@@ -3,7 +3,8 @@ import ./furniture { Kind, Piece, unused_screen_name }
 import ./grid { Direction, Square, clockwise }
 import ./hall { Tape }
 import ./mending
-import ./plan { Change, Plan }
+import ./plan { Change, Needed, Plan }
+import ./room { Obstacle }
 import ./route
 import ./survey { Survey }
 import ./walk { Walk, unused_name }
@@ -51,8 +52,12 @@ pub fn App.new(take plan: Plan) -> App {
 
 // Every change to the plan comes through here or through `undo`. Returns false if it's refused.
 fn App.change(edit self, take change: Change) -> ignorable Bool {
-  reverse = @apply(change) catch obstacle {
-    @tell("There's no room: {obstacle} is in the way.")
+  reverse = @apply(change) catch refusal {
+    @tell(match refusal {
+      Obstacle(obstacle) => "There's no room: {obstacle} is in the way."
+      Needed(piece) => "A stop needs {piece.label}, and no other will do, so it stays."
+    })
+
     return false
   }
 
@@ -223,6 +228,13 @@ pub fn App.turn(edit self) {
   piece = @selected_piece()
   if not piece.kind.has_front { return @tell("There's no front or back to {piece.label()}.") }
   @change(:place(@focus.piece, Piece { ..piece, facing: clockwise(piece.facing) }))
+}
+
+pub fn App.take_piece_away(edit self) {
+  label = @selected_piece().label()
+  if not @change(:remove(@focus.piece)) { return }
+  if @focus.piece == @survey.plan.room.pieces.size { @focus.piece = 0 }
+  @tell("Took away {label}. Press u to bring it back.")
 }
 
 pub fn App.move_cursor(edit self, direction: Direction) {

@@ -92,6 +92,24 @@ test "an m that can mend nothing doesn't rewrite the plan" {
   expect main() == 0 and Fs.files["hall.plan"] == barred
 }
 
+test "a screen that's put up and a piece that's taken away are saved" {
+  run_as_written()
+  Fs.files["hall.plan"] = copy walked_annex.bytes
+  Stdin.after(1s, "l\x1b[A\x1b[Csf\t\txq")
+  expected =
+    walked_annex.replace("staff Jo at 8,4", "") + "screen Screen1 at 3,6 facing south length 1"
+  expect main() == 0 and Fs.files["hall.plan"] == plan_file.format(plan_file.parse(expected))
+}
+
+test "s and x in the other modes don't rewrite the plan" {
+  run_as_written()
+  Fs.files["hall.plan"] = copy walked_annex.bytes
+
+  // The voter and the cursor are moved to where a screen would fit, and Jo is selected.
+  Stdin.after(1s, "...l\x1b[Cwsf\tslxq")
+  expect main() == 0 and Fs.files["hall.plan"] == walked_annex
+}
+
 test "a plan that can't be saved is printed at the end" {
   run_as_written()
   Fs.free_bytes = 0

@@ -22,7 +22,33 @@ pub type Change =
   | remove(index: Size)
   | tape(Square, Tape)
 
-// Returns the change that undoes this one. It fails if something is in the way.
+// A piece that has to stay, since a plan can't be opened unless each stop has one.
+pub data Needed { label: Text }
+
+// Whether some stop is for this piece, and for no other.
+pub spec fn is_needed(plan: Plan, index: Int) -> Bool {
+  pieces = plan.room.pieces
+  any stop in plan.stops {
+    stop.accepts(pieces[index])
+      and every other in 0..pieces.size { other == index or not stop.accepts(pieces[other]) }
+  }
+}
+
+fn Plan.needs(self, index: Size) -> Bool {
+  require index < @room.pieces.size
+
+  claim result == is_needed(self, index)
+
+  pieces = @room.pieces
+  @stops.any(stop => {
+    stop.accepts(pieces[index])
+      and not pieces[..index].any(other => stop.accepts(other))
+      and not pieces[index + 1..].any(other => stop.accepts(other))
+  })
+}
+
+// Returns the change that undoes this one. It fails if something is in the way, or if a stop would
+// be left with no piece.
 pub fn Plan.apply(edit self, take change: Change) -> Change {
   spec pieces = (old @room).pieces
 
@@ -48,7 +74,7 @@ pub fn Plan.apply(edit self, take change: Change) -> Change {
     }
   }
 
-  // It's made unless something is in the way, and what it returns names what was there before.
+  // It's refused only for those reasons, and what it returns names what was there before.
   claim match old change {
     :walks(walks) => succeeds and identical(@walks, walks) and result == :walks(old @walks)
     :place(index, piece) => succeeds == fits((old @room).hall, (old @room).pieces, index, piece)
@@ -59,9 +85,11 @@ pub fn Plan.apply(edit self, take change: Change) -> Change {
       and if succeeds {
         @room.pieces == pieces[..index] + [piece] + pieces[index..] and result == :remove(index)
       }
-    :remove(index) => succeeds
-      and @room.pieces == pieces[..index] + pieces[index + 1..]
-      and result == :insert(index, pieces[index])
+    :remove(index) => fails == is_needed(old self, index)
+      and if succeeds {
+        @room.pieces == pieces[..index] + pieces[index + 1..]
+          and result == :insert(index, pieces[index])
+      }
     :tape(square, tape) => succeeds
         == ((old @room).hall.ground(square) is :floor | :waiting | :aisle)
       and if succeeds {
@@ -83,7 +111,10 @@ pub fn Plan.apply(edit self, take change: Change) -> Change {
       @room.insert(index, piece)
       :remove(index)
     }
-    :remove(index) => :insert(index, @room.remove(index))
+    :remove(index) => {
+      if @needs(index) { fail Needed { label: @room.pieces[index].label() } }
+      :insert(index, @room.remove(index))
+    }
     :tape(square, tape) => {
       before = @room.hall.ground(square)
       @room.lay_tape(square, tape)

@@ -36,6 +36,8 @@ const help = """
 
   A box is watched if someone on the staff can see it, past those and the line.
 
+  While moving furniture, press x to take the selected piece out of the hall.
+
   When you quit, the setup sheet is printed.
   """
 
@@ -125,7 +127,7 @@ fn show_hall(edit app: App) {
 
 table mode_keys(mode: Mode) -> Str {
   :voter     => "arrows step|space make a stop|,/. replay|tab next voter|n new|x delete"
-  :furniture => "arrows nudge|r turn|tab next piece|shift-tab previous piece"
+  :furniture => "arrows nudge|r turn|tab next piece|shift-tab previous piece|x take away"
   :line      => "arrows move|space lay or lift the line|a lay or lift an aisle|s add a screen"
 }
 
@@ -183,6 +185,7 @@ fn press_for_voter(edit app: App, key: Key) {
 fn press_for_furniture(edit app: App, key: Key) {
   if direction_of(key) is some(direction) { return app.nudge(direction) }
   if key is :char('r') { app.turn() }
+  if key is :char('x') { app.take_piece_away() }
   if key is :tab { app.select_piece_by(1) }
 }
 

@@ -1,6 +1,8 @@
 // A Session runs the view with no terminal.
+import ./furniture { Piece }
 import ./halls { annex, face_to_face, school, tidy, walked_annex }
 import ./plan_file
+import ./route_model as model
 import ./wording
 
 // In `keys`, ^ > v and < stand for the arrow keys.
@@ -283,6 +285,127 @@ test "the line's hints and the help have s" {
   expect screen_after("l").lines()[22]
     == "arrows move  space lay or lift the line  a lay or lift an aisle  s add a screen"
   expect screen_after("?").contains("press s to put up a screen")
+}
+
+// Returns the keys that select the piece on this square, from any mode.
+fn select(column: Int, row: Int) -> Text { "{cursor_to(column, row)}f" }
+
+test "a screen's name is used again once it's taken away, and the new one comes last" {
+  var app = App.new(plan_file.parse(school))
+  expect type_keys(edit app, "{cursor_to(8, 5)}s>s>s<fx").contains("Took away screen Screen2.")
+  _ = type_keys(edit app, "{cursor_to(6, 3)}s")
+  expect sheet.text(app.survey.value).contains("""
+    [ ] screen Screen1 at 8,5
+    [ ] screen Screen3 at 10,5
+    [ ] screen Screen2 at 6,3
+
+    """)
+}
+
+test "x selects the next piece or the first, and u puts each back in its place and selects it" {
+  var app = App.new(plan_file.parse(school))
+  var screen = type_keys(edit app, "{select(17, 8)}x")
+  expect screen.contains("Took away screen Tall. Press u to bring it back.")
+  expect screen.contains("Moving screen Spare") and screen.contains("3 problems remain")
+  expect panel_after(edit app, "").starts_with("Priya and Tom can see box Main")
+  expect type_keys(edit app, "x").contains("Moving desk Register")
+  expect type_keys(edit app, "u").contains("Moving screen Spare")
+
+  screen = type_keys(edit app, "{each("", "\t", "w", "l")}u")
+  expect screen.contains("Moving screen Tall") and screen.contains("4 problems remain")
+  expect app.survey.plan == plan_file.parse(school)
+}
+
+test "a walk that used a booth which is taken away stays as it was keyed, until m mends it" {
+  var app = App.new(plan_file.parse(walked_annex))
+  _ = type_keys(edit app, "{select(7, 3)}x")
+  expect problems_of(app) == ["Bea can't use a booth from 7,2."]
+  expect app.survey.plan == plan_file.parse(walked_annex.replace("booth 2 at 7,3 facing north", ""))
+
+  expect type_keys(edit app, "m").contains("No problems remain")
+  expect saved(app).contains("walk Bea from 2,7 ^^*>^^^>>*>>>>>v*<vv>vv\n")
+}
+
+test "the box is unwatched once the only helper has gone home" {
+  var app = App.new(plan_file.parse(walked_annex))
+  _ = type_keys(edit app, "{select(8, 4)}x")
+  expect problems_of(app) == ["No staff can see box Main."]
+}
+
+test "a desk, a booth or a box can go if no stop is for it, or if another would do" {
+  (piece, label) = each(
+    ("desk Extra at 5,6 facing north length 2", "desk Extra"),
+    ("booth Extra at 5,6 facing north", "booth Extra"),
+    ("box Extra at 5,6", "box Extra"),
+  )
+  plan = walked_annex.replace("desk booth box", each("desk booth box", "Check 1 Main", "Check"))
+  var app = App.new(plan_file.parse(plan + piece))
+  expect type_keys(edit app, "{select(5, 6)}x").contains("Took away {label}.")
+  expect app.survey.plan == plan_file.parse(plan)
+}
+
+test "the only piece for a stop stays selected where it is, and that isn't a change" {
+  (column, row, label) = each((2, 4, "desk Check"), (5, 3, "booth 1"), (10, 4, "box Main"))
+  var app = App.new(plan_file.parse(walked_annex.replace("desk booth box", "desk 1 box")))
+  screen = type_keys(edit app, "{select(column, row)}x")
+  expect screen.contains("A stop needs {label}, and no other will do, so it stays.")
+  expect screen.contains("Moving {label}")
+  expect not app.has_made_change and type_keys(edit app, "u").contains("nothing to undo")
+}
+
+test "taking away all that can go leaves a plan that can be opened" {
+  var app = App.new(plan_file.parse(school))
+  _ = type_keys(edit app, "f{"x\t".repeat(30)}m")
+  expect app.survey.plan.room.pieces.map(piece => piece.kind) == [:desk, :booth, :box]
+  expect plan_file.parse(saved(app)) == app.survey.plan
+}
+
+test "in any hall, s or x alters just its own piece, and one u gives back the plan" (seed: u64) {
+  plan = model.cramped(seed)
+  pieces = plan.room.pieces
+  for square in plan.room.hall.squares() {
+    var app = App.new(plan)
+    _ = type_keys(edit app, cursor_to(square.column, square.row))
+    var expected = copy pieces
+    if plan.room.piece_at(square) is some(index) {
+      app.set_mode(:furniture)
+      app.select_piece_by(index - app.focus.piece)
+      _ = type_keys(edit app, "x")
+
+      // It goes exactly when the plan could be opened without it.
+      lines = plan_file.format(plan).lines().filter(line => not line.contains("P{index} at"))
+      if can_be_opened(lines.join("\n")) { expected.remove(index) }
+    } else {
+      _ = type_keys(edit app, "s")
+      if plan.room.hall.ground(square) is :floor | :waiting | :aisle {
+        expected.push(Piece { kind: :screen, name: "Screen1", at: square })
+      }
+    }
+
+    expect app.survey.plan.room.pieces == expected
+    expect app.survey.plan.room.hall == plan.room.hall and app.survey.plan.walks == plan.walks
+    expect plan_file.parse(saved(app)) == app.survey.plan
+    app.undo()
+    expect app.survey.plan == plan
+  }
+}
+
+fn can_be_opened(text: Str) -> Bool {
+  _ = plan_file.parse(text) catch _ { return false }
+  true
+}
+
+test "x while walking deletes the voter, and no piece" {
+  var app = App.new(plan_file.parse(walked_annex))
+  _ = type_keys(edit app, "x")
+  expect app.survey.plan.walks.map(walk => copy walk.name) == ["Bea"]
+  expect app.survey.plan.room == plan_file.parse(walked_annex).room
+}
+
+test "the furniture's hints and the help have x" {
+  expect screen_after("f").lines()[22]
+    == "arrows nudge  r turn  tab next piece  shift-tab previous piece  x take away"
+  expect screen_after("?").contains("press x to take the selected piece out")
 }
 
 test "p shows the sheet, which scrolls, and Esc goes back" {
