@@ -3,8 +3,8 @@ import ./furniture { Kind, Piece, unused_screen_name }
 import ./grid { Direction, Square, clockwise }
 import ./hall { Tape }
 import ./mending
-import ./plan { Change, Needed, Plan }
-import ./room { Obstacle }
+import ./plan { Change, Needed, Plan, has_every_stop, is_needed }
+import ./room { Obstacle, is_vacant }
 import ./route
 import ./survey { Survey }
 import ./walk { Walk, unused_name }
@@ -66,6 +66,20 @@ fn App.change(edit self, take change: Change) -> ignorable Bool {
 }
 
 pub fn App.undo(edit self) {
+  spec before = old @survey.plan
+
+  claim if (old @history).last() is some(latest) {
+    @focus == latest.focus and match latest.change {
+      :insert(index, piece) => alters_only_pieces(before, @survey.plan)
+        and @survey.plan.room.pieces
+          == before.room.pieces[..index] + [piece] + before.room.pieces[index..]
+      :remove(index) => alters_only_pieces(before, @survey.plan)
+        and @survey.plan.room.pieces
+          == before.room.pieces[..index] + before.room.pieces[index + 1..]
+      else => true
+    }
+  }
+
   last = @history.pop() else return @tell("There's nothing to undo.")
   _ = @apply(last.change) catch _ { panic("what was there before still fits") }
   @focus = last.focus
@@ -231,6 +245,23 @@ pub fn App.turn(edit self) {
 }
 
 pub fn App.take_piece_away(edit self) {
+  spec before = old @survey.plan
+  spec index = old @focus.piece
+
+  claim alters_only_pieces(before, @survey.plan)
+  claim @survey.plan.room.pieces
+    == if is_needed(before, index) {
+      before.room.pieces
+    } else {
+      before.room.pieces[..index] + before.room.pieces[index + 1..]
+    }
+
+  // However it's decided what may go, no stop loses its last piece, and some piece is selected.
+  claim if has_every_stop(before) { has_every_stop(@survey.plan) }
+  claim if has_every_stop(before) and before.stops.size > 0 {
+    @focus.piece < @survey.plan.room.pieces.size
+  }
+
   label = @selected_piece().label()
   if not @change(:remove(@focus.piece)) { return }
   if @focus.piece == @survey.plan.room.pieces.size { @focus.piece = 0 }
@@ -249,9 +280,47 @@ pub fn App.toggle_tape(edit self, tape: Tape) {
 }
 
 pub fn App.put_up_screen(edit self) {
+  spec before = old @survey.plan
+  spec count = before.room.pieces.size
+
+  claim alters_only_pieces(before, @survey.plan) and @focus == old @focus
+  claim if is_vacant(before.room.hall, before.room.pieces, count, @focus.cursor) {
+    @survey.plan.room.pieces.size == count + 1
+      and @survey.plan.room.pieces[..count] == before.room.pieces
+      and is_new_screen(@survey.plan.room.pieces[count], before.room.pieces, @focus.cursor)
+  } else {
+    @survey.plan.room.pieces == before.room.pieces
+  }
+
   pieces = @survey.plan.room.pieces
   screen = Piece { kind: :screen, name: unused_screen_name(pieces), at: @focus.cursor }
   if @change(:insert(pieces.size, screen)) { @tell("Put up {wording.placement(screen)}.") }
+}
+
+spec fn is_new_screen(piece: Piece, others: [Piece], at: Square) -> Bool {
+  piece == Piece { kind: :screen, name: piece.name, at, facing: :south, length: 1 }
+    and every other in others { other.name != piece.name }
+}
+
+spec fn alters_only_pieces(before: Plan, after: Plan) -> Bool {
+  identical(after, Plan { ..before, room: after.room })
+    and identical(after.room.hall, before.room.hall)
+}
+
+// This is here to be proved: one u after either key's change gives back the plan that there was.
+pub fn undo_takes_back(take app: App, is_screen: Bool) -> ProofOnly<Bool> {
+  claim result
+
+  spec before = app.survey.plan
+  spec focus = app.focus
+  count = app.survey.plan.room.pieces.size
+  if is_screen { app.put_up_screen() } else { app.take_piece_away() }
+  if app.survey.plan.room.pieces.size != count { app.undo() }
+  proof_only(
+    alters_only_pieces(before, app.survey.plan)
+      and app.survey.plan.room.pieces == before.room.pieces
+      and app.focus == focus
+  )
 }
 
 // Returns the square that the map should keep in sight.

@@ -24,6 +24,8 @@ pub data Piece {
 
 // Returns the name for the next screen.
 pub fn unused_screen_name(pieces: [Piece]) -> Text {
+  claim every piece in pieces { piece.name != result }
+
   var number = 1
   loop {
     name = "Screen{number}"

@@ -22,6 +22,13 @@ pub type Change =
   | remove(index: Size)
   | tape(Square, Tape)
 
+// Whether each stop has a piece, which it does in any plan that has been read.
+pub spec fn has_every_stop(plan: Plan) -> Bool {
+  every stop in plan.stops {
+    any piece in plan.room.pieces { stop.accepts(piece) }
+  }
+}
+
 // A piece that has to stay, since a plan can't be opened unless each stop has one.
 pub data Needed { label: Text }
 

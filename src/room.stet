@@ -14,7 +14,7 @@ pub spec fn fits(hall: Hall, pieces: [Piece], index: Int, piece: Piece) -> Bool 
   }
 }
 
-spec fn is_vacant(hall: Hall, pieces: [Piece], index: Int, square: Square) -> Bool {
+pub spec fn is_vacant(hall: Hall, pieces: [Piece], index: Int, square: Square) -> Bool {
   hall.ground(square) is :floor | :waiting | :aisle
     and every other in 0..pieces.size { other == index or not occupies(pieces[other], square) }
 }
