@@ -203,10 +203,11 @@ def replace_with_a_device(plan):
     os.replace("link", plan)
 
 
-mend_the_school()
-work_in_an_arena()
-for has_screens in [False, True]:
-    find_routes_in_the_arena(has_screens)
-type_ahead_in_the_arena()
-for spoil in [add_a_note, replace_with_a_pipe, replace_with_a_device]:
-    close_the_terminal_after(spoil)
+if __name__ == "__main__":
+    mend_the_school()
+    work_in_an_arena()
+    for has_screens in [False, True]:
+        find_routes_in_the_arena(has_screens)
+    type_ahead_in_the_arena()
+    for spoil in [add_a_note, replace_with_a_pipe, replace_with_a_device]:
+        close_the_terminal_after(spoil)
