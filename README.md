@@ -14,9 +14,11 @@ Once you've made a change, a plan that isn't safely in its own file is also kept
 | Key | Then |
 |-|-|
 | `w` walk | Arrows step, and Space makes her next stop. `,` and `.` replay her walk. Tab picks the next voter, `n` adds one and `x` deletes one. |
-| `f` furniture | Arrows nudge, `r` turns, and Tab or Shift-Tab picks another piece. |
-| `l` line | Arrows move the cursor. Space lays or lifts a waiting square, and `a` an aisle. |
+| `f` furniture | Arrows nudge, `r` turns, `x` takes the piece away, and Tab or Shift-Tab picks another piece. |
+| `l` line | Arrows move the cursor. Space lays or lifts a waiting square, and `a` an aisle. `s` puts up a screen. |
 | any time | `m` finds routes, `u` undoes, `p` shows the sheet, `?` explains the map and `q` quits. |
+
+A new screen is one square long, and is named Screen1, Screen2 and so on. Any piece can be taken away, except the only one for a listed stop, since the plan couldn't be opened without it. Walks stay as they were keyed until you mend them, and `u` brings the piece back.
 
 ## Finding routes
 After a nudge has broken some walks, press `m`. It mends each walk that doesn't pass, keeping what's still good of it, and adds a voter for each booth that no finished walk uses. Voters keep to the line and the aisles, and out of the booths' views and each other's way where they can. What they can't avoid is listed as a problem. One `u` takes it all back. NOTES.md says just how a route is chosen.
@@ -72,6 +74,12 @@ For `m`:
 - It leaves a walk failing only if no walk at all could pass, and a booth unused only if no walk at all could use it. The proof covers each time that it gives up. That a walk which it finds does pass, and that a new voter uses her booth, are checked on every call, and a miss would be a panic.
 - The squares that it takes to overlook a booth are exactly those with a clear view of one's surface. Keeping off them is only tested.
 
+For `s` and `x`:
+- Neither alters another piece, the order of the others, the tape or a walk.
+- `s` puts up a screen at the cursor exactly when there's room. It's one square long, faces south, comes last and has a name that no other piece has. That it's the first free name is only tested.
+- `x` takes away the selected piece unless it's the only one for a stop, and it never leaves a stop without one. That the saved plan can then be opened, and which piece is selected next, are only tested.
+- One `u` straight after either change gives back exactly the plan that there was, with the same piece selected.
+
 The proofs begin with a plan that has been read, and end with those findings. They share with the code its way of looking up what's on the floor at a square, which is only tested. They're about calls that return, so they don't rule out a panic. That only a desk or a screen is longer than one square is checked at run time.
 
 A save writes only the file that it's given, and a rescue only that file's rescue copies. Nothing else writes a file, and nothing removes one. It's only tested that they're given the plan's file, that a copy's name is spelled as above, and that they leave other people's text alone. The compiler checks that only src/storage.stet uses files. The limits in package.stet allow it any file, since they can't name just those beside the plan.
@@ -79,10 +87,10 @@ A save writes only the file that it's given, and a rescue only that file's rescu
 These are only tested:
 - The words, colors and marks that put the findings on the screen and the sheet, including that each problem is counted once, which booth and which box are shown as hers, and that the voter hides a box or sees into a booth from where she now stands.
 - Which route `m` chooses and what it keeps of the old one, which are compared with a plain model in small halls. So are the counts in its notice. The routes and walked squares on the sheet are only tested too.
-- The keys, undo, and reading and writing a plan's text.
+- Which key does what in each mode, any other undo, and reading and writing a plan's text.
 - Saving and the rescue copy, which are tried with a power cut or a disk failure at each point, a lost terminal, an edit by someone else and two copies at once. A kill or a power cut can lose changes since the last save, which comes every quarter of a second, or after a change that takes longer. Keys that are still waiting to be handled then are lost too. An editor's save can be lost if it lands in the instant before this program's does, in the plan or in a rescue copy.
 
-The geometry of a sight line is also compared with a plain model. test/evening.py mends the example hall in the built program, and works in one of 200 by 100 squares with 60 booths and 60 walks, where a change takes about a quarter of a second. There `m` has to find all 60 walks in 10 seconds, and takes under one. It also closes a real terminal on work that can't be saved.
+The geometry of a sight line is also compared with a plain model. test/evening.py mends the example hall in the built program, and works in one of 200 by 100 squares with 60 booths and 60 walks, where a change takes about a quarter of a second. There `m` has to find all 60 walks in 10 seconds, and takes under one. It also closes a real terminal on work that can't be saved. test/pieces.py puts up screens and takes pieces away in the large hall.
 
 ## The code
 | In src/ | What it has |
