@@ -59,30 +59,31 @@ Sight lines run between the centers of squares. Walls, screens and booths block 
 
 ## What's proved
 For the plan as it stands after any change:
-- A booth is listed as overlooked exactly when a waiting, staff or walking square has a clear view of its surface. The square in front of it is left out only of the walk of a voter who marks there, or is about to, each time that she comes onto it.
-- A booth's onlookers are exactly those who have such a view, each with the right role, name and square. The square that's picked to name one by is their nearest to the booth.
+- A booth is listed as overlooked exactly when a waiting, staff or walking square has a clear view of its surface. Walking squares are doorways, aisles and saved walks, so other floor counts as empty. A voter on the square in front of a booth doesn't count against it, so long as she only ever comes there to mark.
+- A booth's onlookers are exactly those who have such a view. Each has the right role and name, and is placed at the nearest square that they can see it from.
 - A box is listed as unwatched exactly when no member of staff has a clear view of it, and the staff who are found for it are exactly those who have one.
 - A saved walk passes exactly when it starts at an entrance, keeps out of walls and furniture, makes each stop in order and ends at an exit. A stop is made from the front of a desk or a booth, or from any side of a box. A broken walk is blamed on its first wrong step, for a true reason.
 - The crossings that are found are exactly the squares of the map where a way out meets the line.
 - Each other problem is listed exactly when it's there too: a crossing, a failed walk, no walk at all, a booth that no finished walk uses, and any part of a piece on the line or an aisle.
-- The squares that are picked to mark a problem are every square of a crossing, one of the piece at fault, or one of the failed walk. They're all on the map, and only "no walk at all" has none.
-- No furniture is in a wall, in a doorway or on other furniture. A piece is moved, or tape is laid, exactly when there's room for it. That alters no other piece or square, no walk, and never a wall or a door.
-- A booth's problem gives a cause only if no walk at all could use it. That it's the right cause, and that one is always given then, are only tested.
+- Each problem but "no walk at all" has a place on the map: every square of a crossing, a square of the piece at fault, or a square of the failed walk.
+- No furniture is in a wall, in a doorway or on other furniture, and a move is refused only if it would be. Tape is refused only on a wall or a door, so it can go under furniture.
+- A move alters just one piece, and tape just one square. Neither alters a walk. That it's the selected piece or square, and that the piece goes the way you asked, are only tested.
+- When an unused booth's problem gives a cause, no walk at all could use that booth. That it's the right cause, and that every such booth gets one, are only tested.
 
 For `m`:
 - It never alters a finished walk, the furniture or the tape, and every voter keeps her name and her place in the list.
-- It leaves a walk failing only if no walk at all could pass, and a booth unused only if no walk at all could use it. The proof covers each time that it gives up. That a walk which it finds does pass, and that a new voter uses her booth, are checked on every call, and a miss would be a panic.
-- The squares that it takes to overlook a booth are exactly those with a clear view of one's surface. Keeping off them is only tested.
+- It leaves a walk failing only if no walk at all could pass, and a booth unused only if no walk at all could use it. What's proved is that it never gives up too soon. That a walk which it finds does pass, and that a new voter uses her booth, are checked on every call, and a miss would be a panic.
+- It can find exactly the squares that have a clear view into some booth. That its routes go by those squares, and keep off them where they can, is only tested.
 
 For `s` and `x`:
 - Neither alters another piece, the order of the others, the tape or a walk.
 - `s` puts up a screen at the cursor exactly when there's room. It's one square long, faces south, comes last and has a name that no other piece has. That it's the first free name is only tested.
 - `x` takes away the selected piece unless it's the only one for a stop, and it never leaves a stop without one. That the saved plan can then be opened, and which piece is selected next, are only tested.
-- One `u` straight after either change gives back exactly the plan that there was, with the same piece selected.
+- One `u` straight after either change gives back exactly the plan that there was, with the same piece selected. That a piece which comes back still fits is checked on every call, and a miss would be a panic.
 
-The proofs begin with a plan that has been read, and end with those findings. They share with the code its way of looking up what's on the floor at a square, which is only tested. They're about calls that return, so they don't rule out a panic. That only a desk or a screen is longer than one square is checked at run time.
+These proofs don't cover reading the plan or showing the findings. They also take on trust the program's way of looking up what's on the floor at a square, which is only tested. None of them rules out a panic, where the program meets a fault of its own and gives no answer. That only a desk or a screen is longer than one square is checked at run time.
 
-A save writes only the file that it's given, and a rescue only that file's rescue copies. Nothing else writes a file, and nothing removes one. It's only tested that they're given the plan's file, that a copy's name is spelled as above, and that they leave other people's text alone. The compiler checks that only src/storage.stet uses files. The limits in package.stet allow it any file, since they can't name just those beside the plan.
+A save writes only the file that it's given, and a rescue only that file's rescue copies. Nothing else writes a file, and nothing removes one. That much is checked by the compiler or proved. It's only tested that the file they're given is the plan's, that a copy's name is spelled as above, and that they leave other people's text alone. The limits in package.stet let only src/storage.stet use files, but allow it any file, since they can't name just those beside the plan.
 
 These are only tested:
 - The words, colors and marks that put the findings on the screen and the sheet, including that each problem is counted once, which booth and which box are shown as hers, and that the voter hides a box or sees into a booth from where she now stands.
