@@ -62,6 +62,25 @@ pub const face_to_face = annex
   .replace("5,3 facing north", "5,3 facing east")
   .replace("7,3 facing north", "7,3 facing west")
 
+// There's floor outside its doors.
+pub const porch = """
+  title Porch
+  map
+  ###########
+  #.........#
+  #.........#
+  #E#######X#
+  ...........
+  end
+  desk Check at 2,2 facing south length 1
+  booth 1 at 5,2 facing south
+  booth 2 at 7,2 facing south
+  staff Jo at 9,2
+  box Main at 10,2
+  stops desk booth box
+
+  """
+
 const school_file: [u8] = embed "../examples/school.plan"
 pub const school: Text = school_file.utf8_lossy()
 

@@ -1,6 +1,6 @@
 // A Session runs the view with no terminal.
 import ./furniture { Piece }
-import ./halls { annex, face_to_face, school, tidy, walked_annex }
+import ./halls { annex, face_to_face, porch, school, tidy, walked_annex }
 import ./plan_file
 import ./route_model as model
 import ./wording
@@ -226,6 +226,40 @@ fn problems_of(app: App) -> List<Text> {
 }
 
 fn saved(app: App) -> Text { plan_file.format(app.survey.plan) }
+
+test "m keeps voters indoors between their stops, though each then passes the other's booth" {
+  var app = App.new(plan_file.parse(porch))
+  _ = type_keys(edit app, "m")
+  expect saved(app).ends_with("walk Ada from 2,4 ^*>>>*>>>>>*v\nwalk Bea from 2,4 ^*>>>>>*>>>*v\n")
+  expect problems_of(app) == [
+    "Booth 1 is overlooked by Bea's walk at 5,3.",
+    "Booth 2 is overlooked by Ada's walk at 7,3.",
+  ]
+}
+
+test "a walk through a doorway between stops is a problem, but it's finished, so m leaves it" {
+  adas = "walk Ada from 2,4 ^*>>>*<<<vv>>>>>>>>^^*v\n"
+  var app = App.new(plan_file.parse(porch + adas))
+  expect problems_of(app)
+    == ["Ada goes through the doorway at 2,4 between her stops.", "No finished walk uses booth 2."]
+  _ = type_keys(edit app, "m")
+  expect saved(app).ends_with(adas + "walk Bea from 2,4 ^*>>>>>*>>>*v\n")
+}
+
+test "a voter with no other way goes through a doorway, and the sheet marks the first" {
+  var app = App.new(plan_file.parse(porch + "screen Wall at 6,2 facing east length 2"))
+  _ = type_keys(edit app, "m")
+  expect saved(app).ends_with("""
+    walk Ada from 2,4 ^*>>>*<<<vv>>>>>>>>^^*v
+    walk Bea from 2,4 ^*vv>>>>>>>>^^<<<*>>>*v
+
+    """)
+  expect problems_of(app) == [
+    "Ada goes through the doorway at 2,4 between her stops.",
+    "Bea goes through the doorway at 2,4 between her stops.",
+  ]
+  expect sheet.text(app.survey.value).contains("\n4 ██!N██████████████EX██ ! 1, 2\n")
+}
 
 test "a row of three screens makes a booth private, and one u takes down only the last" {
   var app = App.new(plan_file.parse(school))
