@@ -163,7 +163,7 @@ test "a new way in keeps off her last stop, though her way out isn't found yet" 
 }
 
 test "in any cramped hall, m does just what a plain model does" (seed: u64) {
-  plan = model.cramped(seed)
+  plan = if each(false, true) { model.drafty(seed) } else { model.cramped(seed) }
   done = mend(Survey.new(plan))
   expected = model.mended(plan)
   expect plan_file.format(Plan { ..plan, walks: done.walks }) == plan_file.format(expected)

@@ -157,7 +157,8 @@ fn rerouted(plan: Plan, before: Walk, entrance: Square, her_booth: Piece?) -> Wa
     her_line = line + way_in(walk)
     harmful = exposed + if index == 0 { ways_out } else if index == count { her_line } else { [] }
     harmful_last = if index > 0 and index == count - 1 { harmful + her_line } else { harmful }
-    for direction in best_moves(room, walk.end(), ends, tape, harmful, harmful_last) {
+    doorways = floor.filter(square => 0 < index < count and room.hall.ground(square).is_door())
+    for direction in best_moves(room, walk.end(), ends, tape, doorways, harmful, harmful_last) {
       walk.go(direction)
     }
 
@@ -183,13 +184,20 @@ fn chosen_piece(plan: Plan, floor: [Square], stop: Stop, near: Square) -> Piece 
   panic("there's a piece")
 }
 
-// A rank has the four counts and then the moves, so the least is the best.
-fn rank_after(rank: [Int], move: Int, is_on_tape: Bool, is_harmful: Bool) -> List<Int> {
+// A rank has the five counts and then the moves, so the least is the best.
+fn rank_after(
+  rank: [Int],
+  move: Int,
+  is_doorway: Bool,
+  is_on_tape: Bool,
+  is_harmful: Bool,
+) -> List<Int> {
   var next = copy rank
-  if not is_on_tape and is_harmful { next[0] += 1 }
-  if not is_on_tape { next[1] += 1 }
-  next[2] += 1
-  if rank.size > 4 and rank[rank.size - 1] != move { next[3] += 1 }
+  if is_doorway { next[0] += 1 }
+  if not is_on_tape and is_harmful { next[1] += 1 }
+  if not is_on_tape { next[2] += 1 }
+  next[3] += 1
+  if rank.size > 5 and rank[rank.size - 1] != move { next[4] += 1 }
   next + [move]
 }
 
@@ -199,33 +207,35 @@ fn best_moves(
   start: Square,
   ends: [Square],
   tape: Ground,
+  doorways: [Square],
   harmful: [Square],
   harmful_last: [Square],
 ) -> List<Direction> {
   if ends.has(start) { return [] }
   var best = Map<(Square, Int), List<Int>>(), whole = List<List<Int>>()
   var pending = Deque<(Square, List<Int>)>()
-  pending.push_back((start, [0, 0, 0, 0]))
+  pending.push_back((start, [0, 0, 0, 0, 0]))
   while pending.pop_front() is some((here, rank)) {
     for move, direction in Direction.all {
       next = here.toward(direction)
       if not is_open(room, next) { continue }
       is_on_tape = room.hall.ground(next) == tape
       if ends.has(next) {
-        whole.push(rank_after(rank, move, is_on_tape, harmful_last.has(next)))
+        whole.push(rank_after(rank, move, doorways.has(next), is_on_tape, harmful_last.has(next)))
       }
 
-      longer = rank_after(rank, move, is_on_tape, harmful.has(next))
+      longer = rank_after(rank, move, doorways.has(next), is_on_tape, harmful.has(next))
       if best.get((next, move)) is some(known) and known <= longer { continue }
       best[(next, move)] = longer
       pending.push_back((next, longer))
     }
   }
 
-  (whole.min() else panic("there's a way"))[4..].map(move => Direction.all[move])
+  (whole.min() else panic("there's a way"))[5..].map(move => Direction.all[move])
 }
 
 const grounds: List<Ground> = [:wall, :wall, :waiting, :waiting, :aisle, :aisle, :entrance, :exit]
+const doors: List<Ground> = [:entrance, :exit, :two_way_door]
 const kinds: List<Kind> = [:booth, :booth, :booth, :desk, :box, :screen]
 
 // Returns a cramped hall, where some voters wandered and then some of the furniture was moved.
@@ -272,6 +282,22 @@ pub fn cramped(seed: u64) -> Plan {
   }
 
   plan
+}
+
+// Returns a cramped hall where about a third of the bare floor has become doorways.
+pub fn drafty(seed: u64) -> Plan {
+  var rng = random.new(seed)
+  plan = cramped(seed)
+  var hall = copy plan.room.hall
+  for square in all_squares(plan.room.hall) {
+    if plan.room.is_bare(square) and rng.below(3) == 0 {
+      hall.set_ground(square, pick(edit rng, doors))
+    }
+  }
+
+  var room = Room.new(hall)
+  for piece in plan.room.pieces { room.add(piece) }
+  Plan { ..plan, room }
 }
 
 fn pick<T: Copy>(edit rng: random.Rng, choices: [T]) -> T { choices[rng.below(choices.size)] }

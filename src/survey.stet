@@ -6,6 +6,7 @@ import ./grid { Square }
 import ./plan { Plan }
 import ./reach { Cause, Reach, no_walk_could_use }
 import ./route { Outcome, is_outcome_of, passes }
+import ./walk { Step }
 import ./watching { Onlooker, are_guards, are_onlookers, is_private, is_watched, marks_at }
 
 // A number is a position among the plan's pieces, or for `failed_walk` among its walks.
@@ -121,9 +122,19 @@ pub fn Survey.problems(self) -> List<Problem> {
 spec fn is_ready(plan: Plan) -> Bool {
   plan.walks.size > 0
     and (every walk in plan.walks { passes(plan.room, plan.stops, walk.steps) })
+    and (every walk in plan.walks { stays_indoors(plan, walk.steps) })
     and (every piece in plan.room.pieces { piece.kind is not :booth or is_private(plan, piece) })
     and (every piece in plan.room.pieces { piece.kind is not :box or is_watched(plan, piece) })
     and every square: Square { not is_crossing(plan, square) }
+}
+
+// Whether she comes onto no doorway between any two of her stops, when she may have a ballot.
+spec fn stays_indoors(plan: Plan, steps: [Step]) -> Bool {
+  every before in 0..steps.size, after in 0..steps.size, index in before + 1..after {
+    if steps[before].is_stop and steps[after].is_stop and not steps[index].is_stop {
+      plan.room.hall.ground(steps[index].at) is :floor | :waiting | :aisle
+    }
+  }
 }
 
 proof fn no_problem_means_ready(plan: Plan) {
