@@ -17,11 +17,13 @@
 11. `m` never alters a finished walk, the furniture or the tape, and removes no voter.
 12. Neither putting up a screen nor taking a piece away alters another piece, the tape or a walk.
 13. One `u` after either of those changes gives back exactly the plan that there was before it.
+14. The sheet never says "No problems remain" while a walk goes through a doorway between stops.
 
 ## Other rules
 - Walking squares are doorways, marked aisles, and every square of every saved walk. Other floor counts as empty, so the sheet also complains of a booth that no finished walk uses.
 - The square where a voter stands to mark doesn't count against that booth. It does count against other booths, and so does the rest of her walk against all of them. Anyone who comes onto that square and leaves it without marking counts too, even if she marks there at another time. If two booths open onto it and her stop could be at either, nobody knows which she uses, so it counts against both, and she's taken to have used neither.
-- The line is the waiting squares, and each walk's way in as far as its first stop, since a queue backs up along that. The exit is each walk's way out, from its last stop to the door. They cross on any square that's in both. Her way between two stops may cut through the line, or go through any door, and that isn't a problem. A way in is part of the line only for crossings: it doesn't hide a box.
+- The line is the waiting squares, and each walk's way in as far as its first stop, since a queue backs up along that. The exit is each walk's way out, from its last stop to the door. They cross on any square that's in both. Her way between two stops may cut through the line, and that isn't a problem. A way in is part of the line only for crossings: it doesn't hide a box.
+- A finished walk that steps onto a doorway of any kind, after her first stop and before her last, is a problem. It names her and the first such square, and is marked there. The walk still counts as finished. A first stop may be made from a doorway, but the step onto one for any later stop counts.
 - Nobody's body ever hides a marking surface, but a waiting square does hide a box from staff, which is the cautious side of each.
 - A walk that's broken or unfinished still counts as walking squares, so blocking it can't make a booth look private. Only a square that's under a wall, a screen or a booth stops counting.
 - Furniture may be moved across the line or an aisle, but it's a problem if it stays there.
@@ -52,14 +54,15 @@
 - Any other stop moves to the piece nearest its square that she can reach and use for it, except that a booth which no finished walk uses comes first. Nearest counts columns plus rows, to the nearest square of a long desk, and a tie goes to the first in the plan.
 - A stop that she never made is measured from where she then stands. A booth that no finished walk uses comes first for it too, even if her unfinished walk ends in front of another.
 - She's sent to a square that two booths share only if she can reach no other booth for that stop.
-- A stretch that's still clear, and whose ends stay, is kept step for step. If it's unfinished, she goes on from its end, even if that's an exit.
+- A stretch that's still clear, and whose ends stay, is kept step for step, even through a doorway. If it's unfinished, she goes on from its end, even if that's an exit.
 - Then each booth that no finished walk uses gets a new voter, in the plan's order and named as by `n`, if any walk could use it. She marks there at the first stop that allows it. A walk counts as finished as soon as it's mended or added.
 - New stretches are found in walking order. Each ends at her stop if that stays, or else at any square for using the chosen piece, or at any exit. Her tape is the waiting squares on her way in, and the aisles after that. A stretch is chosen by these, in turn:
-  1. The fewest steps off her tape that would overlook a booth or make a crossing. If she can't avoid one she still goes, and it's listed.
-  2. The fewest steps off her tape.
-  3. The fewest steps.
-  4. The fewest turns between those new steps.
-  5. Up, right, down, left, at the first step that differs.
+  1. Between two stops, the fewest steps onto doorways. If there's no other way to the chosen piece she still goes, and it's listed.
+  2. The fewest steps off her tape that would overlook a booth or make a crossing. If she can't avoid one she still goes, and it's listed.
+  3. The fewest steps off her tape.
+  4. The fewest steps.
+  5. The fewest turns between those new steps.
+  6. Up, right, down, left, at the first step that differs.
 - For that choice, crossings go by the waiting squares, the finished walks, and what's kept or found of hers. The square of her last stop is part of her way out. A step onto any square with a view into a booth overlooks it, even if it's overlooked already, or she'll mark there at a later stop.
 - A notice counts the walks that were mended, added and left failing. One `u` takes back the whole of one `m`, and an `m` that alters nothing isn't a change. If the selected voter's walk was mended, she's shown at its start.
 - Under each finished walk, the sheet lists her entrance, turns, stops and exit, with a `*` for each stop, so two stops on one square are `2,5**`. Its map marks the bare floor that any walk covers, as the screen does.

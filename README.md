@@ -21,7 +21,7 @@ Once you've made a change, a plan that isn't safely in its own file is also kept
 A new screen is one square long, and is named Screen1, Screen2 and so on. Any piece can be taken away, except the only one for a listed stop, since the plan couldn't be opened without it. Walks stay as they were keyed until you mend them, and `u` brings the piece back.
 
 ## Finding routes
-After a nudge has broken some walks, press `m`. It mends each walk that doesn't pass, keeping what's still good of it, and adds a voter for each booth that no finished walk uses. Voters keep to the line and the aisles, and out of the booths' views and each other's way where they can. What they can't avoid is listed as a problem. One `u` takes it all back. NOTES.md says just how a route is chosen.
+After a nudge has broken some walks, press `m`. It mends each walk that doesn't pass, keeping what's still good of it, and adds a voter for each booth that no finished walk uses. Between their stops, voters keep out of doorways if there's any other way. They keep to the line and the aisles, and out of the booths' views and each other's way where they can. What they can't avoid is listed as a problem. One `u` takes it all back. NOTES.md says just how a route is chosen.
 
 A booth may be private only because of a route, so tape the routes. The sheet marks the walked squares, and lists each finished walk's entrance, turns, stops and exit, as in `2,7 2,5* 3,5 3,2 5,2* 6,2 6,5 10,5* 10,7`. If no walk could use a booth, its problem says why.
 
@@ -49,6 +49,7 @@ A booth may be private only because of a route, so tape the routes. The sheet ma
     walk Ada from 2,5 ^^*^>>>>*>>vv*v
 
 - The map has `#` wall, `.` floor, `E` entrance, `X` exit, `D` a door for both, `w` waiting and `:` aisle.
+- Draw a doorway between two rooms as floor. `E`, `X` and `D` lead out of the polling place, so a finished walk that steps onto one between her first stop and her last is a problem.
 - A place is column,row, from 1,1 at the top left. Each name is one word.
 - A voter stands on the side that a desk or a booth is `facing`, and on any side of a box. A desk or a screen that faces north or south runs east from its place, and otherwise runs south.
 - `stops` lists them in order. Each is a piece's name, or `desk`, `booth` or `box` for any of that kind. Every walk also begins at an entrance and ends at an exit.
@@ -64,8 +65,8 @@ For the plan as it stands after any change:
 - A box is listed as unwatched exactly when no member of staff has a clear view of it, and the staff who are found for it are exactly those who have one.
 - A saved walk passes exactly when it starts at an entrance, keeps out of walls and furniture, makes each stop in order and ends at an exit. A stop is made from the front of a desk or a booth, or from any side of a box. A broken walk is blamed on its first wrong step, for a true reason.
 - The crossings that are found are exactly the squares of the map where a way out meets the line.
-- Each other problem is listed exactly when it's there too: a crossing, a failed walk, no walk at all, a booth that no finished walk uses, and any part of a piece on the line or an aisle.
-- Each problem but "no walk at all" has a place on the map: every square of a crossing, a square of the piece at fault, or a square of the failed walk.
+- Each other problem is listed exactly when it's there too: a crossing, a failed walk, a finished walk that steps onto a doorway between her stops, no walk at all, a booth that no finished walk uses, and any part of a piece on the line or an aisle.
+- Each problem but "no walk at all" has a place on the map: every square of a crossing, a square of the piece at fault, the first such doorway, or a square of the failed walk.
 - No furniture is in a wall, in a doorway or on other furniture, and a move is refused only if it would be. Tape is refused only on a wall or a door, so it can go under furniture.
 - A move alters just one piece, and tape just one square. Neither alters a walk. That it's the selected piece or square, and that the piece goes the way you asked, are only tested.
 - When an unused booth's problem gives a cause, no walk at all could use that booth. That it's the right cause, and that every such booth gets one, are only tested.

@@ -1,4 +1,4 @@
-import ./halls { annex, face_to_face, school, walked_annex }
+import ./halls { annex, face_to_face, porch, school, walked_annex }
 import ./plan_file
 import ./route_model as model
 
@@ -98,6 +98,10 @@ test "a square that two booths share is her last resort" {
   third = "booth 3 at 9,2 facing east\nwalk Bea from 2,7 ^^*>>>>>>>^^>^*v*<vv>vv\n"
   plan = after_m(shared + third)
   expect plan.walks[0].steps.filter(step => step.is_stop).map(step => "{step.at}")[1] == "10,2"
+}
+
+test "a stretch that's kept stays as it is, even through a doorway" {
+  expect walks_after_m(porch + "walk Ada from 2,4 ^*v^>>>*")[0] == "Ada from 2,4 ^*v^>>>*>>>>>*v"
 }
 
 test "a long desk is as near as its nearest square" {

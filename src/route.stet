@@ -159,3 +159,31 @@ pub fn replay(room: Room, stops: [Stop], walk: Walk) -> Outcome {
     :unfinished
   }
 }
+
+// Whether this step takes her onto a doorway, after her first stop and before her last.
+pub spec fn is_doorway_step(room: Room, steps: [Step], index: Int) -> Bool {
+  not steps[index].is_stop
+    and room.hall.ground(steps[index].at) is :entrance | :exit | :two_way_door
+    and (any before in 0..index { steps[before].is_stop })
+    and any after in index + 1..steps.size { steps[after].is_stop }
+}
+
+pub spec fn is_first_doorway_step(room: Room, steps: [Step], index: Int) -> Bool {
+  is_doorway_step(room, steps, index)
+    and every earlier in 0..index { not is_doorway_step(room, steps, earlier) }
+}
+
+// Returns the first doorway that she steps onto between her stops.
+pub fn doorway_between_stops(room: Room, steps: [Step]) -> Square? {
+  claim match result {
+    some(square) => any index in 0..steps.size {
+      is_first_doorway_step(room, steps, index) and steps[index].at == square
+    }
+    none => every index in 0..steps.size { not is_doorway_step(room, steps, index) }
+  }
+
+  first = try steps.find_where(step => step.is_stop)
+  last = try steps.find_last_where(step => step.is_stop)
+  between = steps[first..last]
+  between.first_where(step => not step.is_stop and room.hall.ground(step.at).is_door())?.at
+}

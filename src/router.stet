@@ -129,8 +129,8 @@ fn Router.walk_along(self, traffic: Traffic, name: Str, entrance: Square, course
   walk
 }
 
-// Where a step comes in her walk.
-type Part = way_in | between_stops | way_out
+// Where a step comes in her walk. The step onto her last stop is both between stops and leaving.
+type Part = way_in | between_stops | onto_last_stop | way_out
 
 // Returns her steps to her aim, when she has made that many stops.
 fn Router.new_stretch(
@@ -151,7 +151,7 @@ fn Router.new_stretch(
   }
 
   // Her way out begins on the square of her last stop, unless that's the head of the line.
-  last_part = if made > 0 and made == stop_count - 1 { :way_out } else { part }
+  last_part = if made > 0 and made == stop_count - 1 { :onto_last_stop } else { part }
   goals = @ends(traffic, made, from, aim)
     .map(at => Goal { at, footing: @footing(traffic, hers, last_part, at) })
   search.best_way(@plan.room.hall, from, goals, square => {
@@ -167,14 +167,19 @@ fn Router.footing(
   square: Square,
 ) -> Footing {
   ground = @plan.room.hall.ground(square)
-  if ground == if part is :way_in { :waiting } else { :aisle } { return :on_tape }
+  if ground == if part is :way_in { :waiting } else { :aisle } { return Footing {} }
   crosses = match part {
     :way_in => traffic.ways_out.has(square) or hers.has(square)
     :between_stops => false
-    :way_out => ground is :waiting or traffic.ways_in.has(square) or hers.has(square)
+    :onto_last_stop | :way_out =>
+      ground is :waiting or traffic.ways_in.has(square) or hers.has(square)
   }
 
-  if crosses or @exposed.has(square) { :harmful } else { :off_tape }
+  Footing {
+    is_doorway: ground.is_door() and part is :between_stops | :onto_last_stop,
+    is_harmful: crosses or @exposed.has(square),
+    is_off_tape: true,
+  }
 }
 
 // Returns the squares where the stretch may end.

@@ -3,21 +3,22 @@ import ./grid { Direction, Square }
 import ./hall { Hall }
 import ./layer { Layer }
 
-// What it means to step onto a square. A harmful step is off her tape too.
-pub type Footing = on_tape | off_tape | harmful
+// What counts against a step onto a square.
+pub data Footing { is_doorway: Bool = false, is_harmful: Bool = false, is_off_tape: Bool = false }
 
 // A square where she may end, and what it means for her last step to be onto it.
 pub data Goal { at: Square, footing: Footing }
 
 // These are compared in turn.
-type Cost { harmful: Int = 0, off_tape: Int = 0, steps: Int = 0, turns: Int = 0 }
+type Cost { doorways: Int = 0, harmful: Int = 0, off_tape: Int = 0, steps: Int = 0, turns: Int = 0 }
 
 Cost is Ordered
 
 fn Cost.with_step(self, footing: Footing) -> Cost {
   Cost {
-    harmful: @harmful + Int(footing is :harmful),
-    off_tape: @off_tape + Int(footing is not :on_tape),
+    doorways: @doorways + Int(footing.is_doorway),
+    harmful: @harmful + Int(footing.is_harmful),
+    off_tape: @off_tape + Int(footing.is_off_tape),
     steps: @steps + 1,
     turns: @turns,
   }
@@ -42,8 +43,8 @@ fn Onward.best(self, heading: Direction?) -> (Cost, Direction)? {
 type Lead { cost: Cost, at: Square }
 
 // This is Dijkstra's algorithm, run back from the goals, so that ties can then be broken going
-// forward. A square's costs only depend on those of squares with fewer harmful steps, steps off the
-// tape or steps, so turns can't unsettle it.
+// forward. A square's costs only depend on those of squares that are cheaper before turns are
+// counted, so turns can't unsettle it.
 type Search { onward: Layer<Onward>, leads: Heap<Lead> = Heap() }
 
 fn is_cheaper(a: Lead, b: Lead) -> Bool { a.cost < b.cost }

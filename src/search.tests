@@ -1,6 +1,19 @@
 import random
 
-// In `rows`, she starts at S and may end at any G. A : is tape, a ! is harmful and a # is blocked.
+const off_tape = Footing { is_off_tape: true }
+const harmful = Footing { ..off_tape, is_harmful: true }
+const doorway = Footing { ..off_tape, is_doorway: true }
+
+const all_footings: List<Footing> = [
+  Footing {},
+  off_tape,
+  harmful,
+  doorway,
+  Footing { ..doorway, is_harmful: true },
+]
+
+// In `rows`, she starts at S and may end at any G. A : is tape, a ! is harmful, a D is a doorway
+// and a # is blocked.
 fn way_across(rows: [Str]) -> Text? {
   var symbols = Map<Square, Char>()
   for row, line in rows {
@@ -14,7 +27,7 @@ fn way_across(rows: [Str]) -> Text? {
   moves = try best_way(
     Hall.new(rows[0].size, rows.size),
     start,
-    goals.map(at => Goal { at, footing: :off_tape }),
+    goals.map(at => Goal { at, footing: off_tape }),
     square => footing_of(symbols[square]),
   )
   moves.map(move => "{move.arrow}").join("")
@@ -22,9 +35,15 @@ fn way_across(rows: [Str]) -> Text? {
 
 table footing_of(symbol: Char) -> Footing? {
   '#'  => none
-  ':'  => :on_tape
-  '!'  => :harmful
-  else => :off_tape
+  ':'  => Footing {}
+  '!'  => harmful
+  'D'  => doorway
+  else => off_tape
+}
+
+test "she takes any harmful steps to avoid a doorway, and as few doorways as she has to" {
+  expect way_across(["SDG", "!#!", "!!!"]) == "vv>>^^"
+  expect way_across(["SDDG", "!##!", "!D!!"]) == "vv>>>^^"
 }
 
 test "she goes any distance to avoid a harmful step, and takes one if she has to" {
@@ -58,8 +77,9 @@ fn best_of_all(
     if goal.at != here { continue }
     footings = squares[1..].map(square => if square == here { goal.footing } else { floor[square] })
     counts: List<Int> = [
-      footings.count(footing => footing is :harmful),
-      footings.count(footing => footing is not :on_tape),
+      footings.count(footing => footing.is_doorway),
+      footings.count(footing => footing.is_harmful),
+      footings.count(footing => footing.is_off_tape),
       moves.size,
       max(moves.chunks_by(move => move).size - 1, 0),
     ]
@@ -85,7 +105,7 @@ test "on any small floor, no other way is better" (seed: u64) {
   for row in 1..=hall.rows {
     for column in 1..=hall.columns {
       if row + column == 2 or rng.below(6) > 0 {
-        floor[Square { column, row }] = Footing.all.get(rng.below(6)) else :off_tape
+        floor[Square { column, row }] = all_footings.get(rng.below(8)) else off_tape
       }
     }
   }
@@ -93,10 +113,10 @@ test "on any small floor, no other way is better" (seed: u64) {
   squares = floor.keys()
   start = squares[rng.below(squares.size)]
   goals = List.filled_by(1 + rng.below(3), _ => {
-    Goal { at: squares[rng.below(squares.size)], footing: Footing.all[rng.below(3)] }
+    Goal { at: squares[rng.below(squares.size)], footing: all_footings[rng.below(5)] }
   })
 
   found = best_way(hall, start, goals, square => floor.get(square))
   expected = best_of_all(floor, goals, [start], [])
-  expect found.map(moves => moves.map(move => Int(move))) == expected.map(rank => copy rank[4..])
+  expect found.map(moves => moves.map(move => Int(move))) == expected.map(rank => copy rank[5..])
 }

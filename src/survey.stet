@@ -5,17 +5,18 @@ import ./furniture { Piece, occupies }
 import ./grid { Square }
 import ./plan { Plan }
 import ./reach { Cause, Reach, no_walk_could_use }
-import ./route { Outcome, is_outcome_of, passes }
+import ./route { Outcome, is_doorway_step, is_first_doorway_step, is_outcome_of, passes }
 import ./walk { Step }
 import ./watching { Onlooker, are_guards, are_onlookers, is_private, is_watched, marks_at }
 
-// A number is a position among the plan's pieces, or for `failed_walk` among its walks.
+// A number is a position among the plan's pieces, or among its walks if it's a walk's problem.
 pub type Problem =
   | overlooked(Size)
   | unwatched(Size)
   | untried(Size)
   | in_the_way(Size)
   | crossing
+  | through_doorway(Size)
   | failed_walk(Size)
   | no_walk
 
@@ -92,6 +93,11 @@ pub spec fn remains(plan: Plan, problem: Problem) -> Bool {
     :untried(index) => pieces[index].kind is :booth and not has_a_voter(plan, pieces[index])
     :in_the_way(index) => covers_tape(plan, pieces[index])
     :crossing => any square: Square { is_crossing(plan, square) }
+    :through_doorway(index) => {
+      steps = plan.walks[index].steps
+      passes(plan.room, plan.stops, steps)
+        and any step in 0..steps.size { is_doorway_step(plan.room, steps, step) }
+    }
     :failed_walk(index) => not passes(plan.room, plan.stops, plan.walks[index].steps)
     :no_walk => plan.walks.size == 0
   }
@@ -143,7 +149,10 @@ proof fn no_problem_means_ready(plan: Plan) {
   // The prover tries only the problems that are mentioned.
   if (every problem: Problem { not remains(plan, problem) }) {
     prove not remains(plan, :no_walk) and not remains(plan, :crossing)
-    prove every index in 0..plan.walks.size { not remains(plan, :failed_walk(index)) }
+    prove every index in 0..plan.walks.size {
+      not remains(plan, :failed_walk(index)) and not remains(plan, :through_doorway(index))
+    }
+
     prove every index in 0..plan.room.pieces.size {
       not remains(plan, :overlooked(index)) and not remains(plan, :unwatched(index))
     }
@@ -155,22 +164,30 @@ fn possible_problems(pieces: Size, walks: Size) -> List<Problem> {
 
   overlooked = List.filled_by(pieces, index => Problem.overlooked(index))
   unwatched = List.filled_by(pieces, index => Problem.unwatched(index))
+  through_doorway = List.filled_by(walks, index => Problem.through_doorway(index))
   failed = List.filled_by(walks, index => Problem.failed_walk(index))
   in_the_way = List.filled_by(pieces, index => Problem.in_the_way(index))
   untried = List.filled_by(pieces, index => Problem.untried(index))
   prove every index in 0..pieces { overlooked.has(:overlooked(index)) }
   prove every index in 0..pieces { unwatched.has(:unwatched(index)) }
+  prove every index in 0..walks { through_doorway.has(:through_doorway(index)) }
   prove every index in 0..walks { failed.has(:failed_walk(index)) }
   prove every index in 0..pieces { in_the_way.has(:in_the_way(index)) }
   prove every index in 0..pieces { untried.has(:untried(index)) }
 
-  overlooked + unwatched + [Problem.crossing, Problem.no_walk] + failed + in_the_way + untried
+  overlooked
+    + unwatched
+    + through_doorway
+    + [Problem.crossing, Problem.no_walk]
+    + failed
+    + in_the_way
+    + untried
 }
 
 spec fn is_possible(problem: Problem, pieces: Int, walks: Int) -> Bool {
   match problem {
     :overlooked(index) | :unwatched(index) | :in_the_way(index) | :untried(index) => index < pieces
-    :failed_walk(index) => index < walks
+    :through_doorway(index) | :failed_walk(index) => index < walks
     :crossing | :no_walk => true
   }
 }
@@ -187,6 +204,8 @@ fn Survey.has(self, problem: Problem) -> Bool {
       @plan.room.pieces[index].kind is :booth and not @is_tried(@plan.room.pieces[index])
     :in_the_way(index) => @is_in_the_way(@plan.room.pieces[index])
     :crossing => not @crossings.is_empty()
+    :through_doorway(index) => @outcomes[index] is :finished
+      and route.doorway_between_stops(@plan.room, @plan.walks[index].steps) is not none
     :failed_walk(index) => @outcomes[index] is not :finished
     :no_walk => @plan.walks.is_empty()
   }
@@ -223,6 +242,10 @@ pub fn Survey.squares_of(self, problem: Problem) -> List<Square> {
     :overlooked(index) | :unwatched(index) | :untried(index) | :in_the_way(index) =>
       result.size == 1 and occupies(@plan.room.pieces[index], result[0])
     :crossing => every square: Square { result.has(square) == is_crossing(@plan, square) }
+    :through_doorway(index) => result.size == 1 and any step in 0..@plan.walks[index].steps.size {
+      is_first_doorway_step(@plan.room, @plan.walks[index].steps, step)
+        and @plan.walks[index].steps[step].at == result[0]
+    }
     :failed_walk(index) => result.size == 1
       and any step in @plan.walks[index].steps { step.at == result[0] }
     :no_walk => result.is_empty()
@@ -233,6 +256,10 @@ pub fn Survey.squares_of(self, problem: Problem) -> List<Square> {
       [@plan.room.pieces[index].at]
     }
     :crossing => @crossings.keys()
+    :through_doorway(index) => [
+      route.doorway_between_stops(@plan.room, @plan.walks[index].steps)
+        else panic("she goes through a doorway"),
+    ]
     :failed_walk(index) => {
       walk = @plan.walks[index]
       :broken(step, _) = @outcomes[index] else return [walk.end()]

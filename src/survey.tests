@@ -36,3 +36,33 @@ test "a hall isn't ready until a finished walk has used each booth" {
   expect problems_in(tidy.replace("walk Ada", "note")) == [:no_walk, :untried(2)]
   expect problems_in(tidy.replace("vv*v", "vv*")) == [:failed_walk(0), :untried(2)]
 }
+
+// Desk A is used from the door at 2,2 and box B from the one at 4,2, and both from plain floor too.
+const doors = """
+  title Doors
+  map
+  .....
+  ED.?X
+  .....
+  end
+  desk A at 2,1 facing south length 2
+  box B at 4,3
+  staff Jo at 5,3
+  stops A B
+
+  """
+
+test "a step onto any kind of doorway counts from her first stop until her last, and no other" {
+  plan = doors.replace("?", each("E", "X", "D"))
+  for (moves, marked) in [
+    (">*>v*^>>", ""),
+    (">>*>*>", "4,2"),
+    (">>*<>><v*^>>", "2,2"),
+    (">*><>v*^>>", "2,2"),
+    (">>*>*<", ""),  // It's unfinished, which is its problem.
+  ] {
+    surveyed = Survey.new(plan_file.parse("{plan}walk Ada from 1,2 {moves}"))
+    doorways = surveyed.problems().filter(problem => problem is :through_doorway(_))
+    expect doorways.map(problem => "{surveyed.squares_of(problem)[0]}").join(" ") == marked
+  }
+}

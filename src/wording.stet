@@ -121,6 +121,10 @@ pub fn problem(survey: Survey, found: Problem) -> Text {
     }
     :in_the_way(index) => "The line or an aisle is blocked by {pieces[index].label()}."
     :crossing => "The line crosses the way out at {listed(survey.crossings.map(at => "({at})"))}."
+    :through_doorway(index) => {
+      doorway = survey.squares_of(found)[0]
+      "{survey.plan.walks[index].name} goes through the doorway at {doorway} between her stops."
+    }
     :failed_walk(index) => "{survey.plan.walks[index].name} {outcome(survey, index)}."
     :no_walk => "Nobody has walked through yet."
   }
