@@ -57,6 +57,11 @@ pub const walked_annex = annex + """
 
   """
 
+// Anyone at desk Late stands straight behind the voter in booth 1.
+pub const two_desk_annex = annex
+  .replace("booth 1 at 5,3", "booth 1 at 5,4")
+  .replace("stops", "desk Late at 4,2 facing east length 1\nstops")
+
 // Both booths open onto 6,3.
 pub const face_to_face = annex
   .replace("5,3 facing north", "5,3 facing east")

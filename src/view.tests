@@ -1,6 +1,6 @@
 // A Session runs the view with no terminal.
 import ./furniture { Piece }
-import ./halls { annex, face_to_face, porch, school, tidy, walked_annex }
+import ./halls { annex, face_to_face, porch, school, tidy, two_desk_annex, walked_annex }
 import ./plan_file
 import ./route_model as model
 import ./wording
@@ -259,6 +259,25 @@ test "a voter with no other way goes through a doorway, and the sheet marks the 
     "Bea goes through the doorway at 2,4 between her stops.",
   ]
   expect sheet.text(app.survey.value).contains("\n4 ██!N██████████████EX██ ! 1, 2\n")
+}
+
+test "a second desk is a problem until someone is walked to it, and m adds nobody for it" {
+  var app = App.new(plan_file.parse(two_desk_annex))
+  expect app.survey.problems() == [:no_walk, :untried(2), :untried(3)]
+  expect type_keys(edit app, "m").contains("Walks: 0 mended, 2 added, 0 left failing.")
+  expect problems_of(app) == ["No finished walk uses desk Late."]
+
+  app = App.new(plan_file.parse(saved(app) + "walk Cleo from 2,7 ^^>^^>>^*"))
+  _ = type_keys(edit app, "m")
+  expect saved(app).ends_with("walk Cleo from 2,7 ^^>^^>>^*v*>vv>>>>*vv\n")
+  expect problems_of(app) == ["Booth 1 is overlooked by Cleo's walk at 5,2."]
+}
+
+test "a desk that no stop allows needn't be used, and a second box has to be" {
+  expect screen_after("m", two_desk_annex.replace("desk booth box", "Check booth box"))
+    .contains("No problems remain")
+  expect problems_of(App.new(plan_file.parse(walked_annex + "box Second at 8,6")))
+    == ["No finished walk uses box Second."]
 }
 
 test "a row of three screens makes a booth private, and one u takes down only the last" {
