@@ -5,7 +5,9 @@ import ./furniture { Piece, occupies }
 import ./grid { Square }
 import ./plan { Plan }
 import ./reach { Cause, Reach, no_walk_could_use }
-import ./route { Outcome, is_doorway_step, is_first_doorway_step, is_outcome_of, passes }
+import ./route {
+  Outcome, is_doorway_step, is_first_doorway_step, is_outcome_of, makes_a_stop_at, passes, serves,
+}
 import ./walk { Step }
 import ./watching { Onlooker, are_guards, are_onlookers, is_private, is_watched, marks_at }
 
@@ -131,7 +133,17 @@ spec fn is_ready(plan: Plan) -> Bool {
     and (every walk in plan.walks { stays_indoors(plan, walk.steps) })
     and (every piece in plan.room.pieces { piece.kind is not :booth or is_private(plan, piece) })
     and (every piece in plan.room.pieces { piece.kind is not :box or is_watched(plan, piece) })
+    and (every piece in plan.room.pieces { is_walked_to_if_usable(plan, piece) })
     and every square: Square { not is_crossing(plan, square) }
+}
+
+// Whether some walk makes a stop at the piece, whatever its kind, if any voter might.
+spec fn is_walked_to_if_usable(plan: Plan, piece: Piece) -> Bool {
+  every stop in plan.stops, square: Square {
+    if serves(stop, piece, square) {
+      any walk in plan.walks { makes_a_stop_at(plan.stops, walk.steps, piece) }
+    }
+  }
 }
 
 // Whether she comes onto no doorway between any two of her stops, when she may have a ballot.
