@@ -17,10 +17,11 @@
 11. `m` never alters a finished walk, the furniture or the tape, and removes no voter.
 12. Neither putting up a screen nor taking a piece away alters another piece, the tape or a walk.
 13. One `u` after either of those changes gives back exactly the plan that there was before it.
-14. The sheet never says "No problems remain" while a walk goes through a doorway between stops.
+14. The sheet never says "No problems remain" while a walk goes through a doorway between stops, or a desk or a box that voters may use is untried.
 
 ## Other rules
 - Walking squares are doorways, marked aisles, and every square of every saved walk. Other floor counts as empty, so the sheet also complains of a booth that no finished walk uses.
+- Once any walk is finished, a desk or a box that a listed stop allows is a problem if no finished walk makes a stop at it. A stop that could be at two desks or two boxes counts for both. `m` adds no voter for this.
 - The square where a voter stands to mark doesn't count against that booth. It does count against other booths, and so does the rest of her walk against all of them. Anyone who comes onto that square and leaves it without marking counts too, even if she marks there at another time. If two booths open onto it and her stop could be at either, nobody knows which she uses, so it counts against both, and she's taken to have used neither.
 - The line is the waiting squares, and each walk's way in as far as its first stop, since a queue backs up along that. The exit is each walk's way out, from its last stop to the door. They cross on any square that's in both. Her way between two stops may cut through the line, and that isn't a problem. A way in is part of the line only for crossings: it doesn't hide a box.
 - A finished walk that steps onto a doorway of any kind, after her first stop and before her last, is a problem. It names her and the first such square, and is marked there. The walk still counts as finished. A first stop may be made from a doorway, but the step onto one for any later stop counts.

@@ -23,7 +23,7 @@ A new screen is one square long, and is named Screen1, Screen2 and so on. Any pi
 ## Finding routes
 After a nudge has broken some walks, press `m`. It mends each walk that doesn't pass, keeping what's still good of it, and adds a voter for each booth that no finished walk uses. Between their stops, voters keep out of doorways if there's any other way. They keep to the line and the aisles, and out of the booths' views and each other's way where they can. What they can't avoid is listed as a problem. One `u` takes it all back. NOTES.md says just how a route is chosen.
 
-A booth may be private only because of a route, so tape the routes. The sheet marks the walked squares, and lists each finished walk's entrance, turns, stops and exit, as in `2,7 2,5* 3,5 3,2 5,2* 6,2 6,5 10,5* 10,7`. If no walk could use a booth, its problem says why.
+A booth may be private only because of a route, so tape the routes. The sheet marks the walked squares, and lists each finished walk's entrance, turns, stops and exit, as in `2,7 2,5* 3,5 3,2 5,2* 6,2 6,5 10,5* 10,7`. If no walk could use a booth, its problem says why. `m` adds no voter for a second desk or box, so if one is listed as unused, walk someone as far as her stop there and press `m` again.
 
 ## Writing a plan
 
@@ -65,7 +65,8 @@ For the plan as it stands after any change:
 - A box is listed as unwatched exactly when no member of staff has a clear view of it, and the staff who are found for it are exactly those who have one.
 - A saved walk passes exactly when it starts at an entrance, keeps out of walls and furniture, makes each stop in order and ends at an exit. A stop is made from the front of a desk or a booth, or from any side of a box. A broken walk is blamed on its first wrong step, for a true reason.
 - The crossings that are found are exactly the squares of the map where a way out meets the line.
-- Each other problem is listed exactly when it's there too: a crossing, a failed walk, a finished walk that steps onto a doorway between her stops, no walk at all, a booth that no finished walk uses, and any part of a piece on the line or an aisle.
+- Each other problem is listed exactly when it's there too: a crossing, a failed walk, a finished walk that steps onto a doorway between her stops, no walk at all, a booth that no finished walk uses, and any part of a piece on the line or an aisle. Once any walk is finished, so is a desk or a box that a stop allows and no finished walk stops at.
+- No problems remain only if no walk steps onto a doorway between her stops, and some finished walk stops at each desk, booth and box that voters may use.
 - Each problem but "no walk at all" has a place on the map: every square of a crossing, a square of the piece at fault, the first such doorway, or a square of the failed walk.
 - No furniture is in a wall, in a doorway or on other furniture, and a move is refused only if it would be. Tape is refused only on a wall or a door, so it can go under furniture.
 - A move alters just one piece, and tape just one square. Neither alters a walk. That it's the selected piece or square, and that the piece goes the way you asked, are only tested.

@@ -92,7 +92,7 @@ pub spec fn remains(plan: Plan, problem: Problem) -> Bool {
   is_possible(problem, pieces.size, plan.walks.size) and match problem {
     :overlooked(index) => pieces[index].kind is :booth and not is_private(plan, pieces[index])
     :unwatched(index) => pieces[index].kind is :box and not is_watched(plan, pieces[index])
-    :untried(index) => pieces[index].kind is :booth and not has_a_voter(plan, pieces[index])
+    :untried(index) => needs_a_voter(plan, pieces[index]) and not has_a_voter(plan, pieces[index])
     :in_the_way(index) => covers_tape(plan, pieces[index])
     :crossing => any square: Square { is_crossing(plan, square) }
     :through_doorway(index) => {
@@ -105,9 +105,21 @@ pub spec fn remains(plan: Plan, problem: Problem) -> Bool {
   }
 }
 
-spec fn has_a_voter(plan: Plan, booth: Piece) -> Bool {
+// Every booth does. Once any walk is finished, so does each desk or box that a stop allows.
+spec fn needs_a_voter(plan: Plan, piece: Piece) -> Bool {
+  piece.kind is :booth
+    or ((any stop in plan.stops { stop.accepts(piece) })
+      and any walk in plan.walks { passes(plan.room, plan.stops, walk.steps) })
+}
+
+spec fn has_a_voter(plan: Plan, piece: Piece) -> Bool {
   any walk in plan.walks {
-    passes(plan.room, plan.stops, walk.steps) and marks_at(plan, walk.value, booth)
+    passes(plan.room, plan.stops, walk.steps)
+      and if piece.kind is :booth {
+        marks_at(plan, walk.value, piece)
+      } else {
+        makes_a_stop_at(plan.stops, walk.steps, piece)
+      }
   }
 }
 
@@ -166,7 +178,9 @@ proof fn no_problem_means_ready(plan: Plan) {
     }
 
     prove every index in 0..plan.room.pieces.size {
-      not remains(plan, :overlooked(index)) and not remains(plan, :unwatched(index))
+      not remains(plan, :overlooked(index))
+        and not remains(plan, :unwatched(index))
+        and not remains(plan, :untried(index))
     }
   }
 }
@@ -213,7 +227,7 @@ fn Survey.has(self, problem: Problem) -> Bool {
     :overlooked(index) => @audiences[index] is :booth(onlookers) and not onlookers.is_empty()
     :unwatched(index) => @audiences[index] is :box(guards) and guards.is_empty()
     :untried(index) =>
-      @plan.room.pieces[index].kind is :booth and not @is_tried(@plan.room.pieces[index])
+      @must_be_tried(@plan.room.pieces[index]) and not @is_tried(@plan.room.pieces[index])
     :in_the_way(index) => @is_in_the_way(@plan.room.pieces[index])
     :crossing => not @crossings.is_empty()
     :through_doorway(index) => @outcomes[index] is :finished
@@ -231,14 +245,26 @@ fn Survey.is_in_the_way(self, piece: Piece) -> Bool {
   )
 }
 
-// Until someone has walked to a booth and out again, the squares that its voters need aren't known.
-fn Survey.is_tried(self, booth: Piece) -> Bool {
-  claim result == has_a_voter(@plan, booth)
+fn Survey.must_be_tried(self, piece: Piece) -> Bool {
+  claim result == needs_a_voter(@plan, piece)
+
+  piece.kind is :booth
+    or (@plan.stops.any(stop => stop.accepts(piece)) and @outcomes.has(:finished))
+}
+
+// Until someone has walked to a piece and out again, the squares that its voters need aren't known.
+fn Survey.is_tried(self, piece: Piece) -> Bool {
+  claim result == has_a_voter(@plan, piece)
 
   for index, walk in @plan.walks {
-    if @outcomes[index] is :finished and watching.uses_booth(@plan, walk.value, booth) {
-      return true
+    if @outcomes[index] is not :finished { continue }
+    is_hers = if piece.kind is :booth {
+      watching.uses_booth(@plan, walk.value, piece)
+    } else {
+      route.visits(@plan.stops, walk.steps, piece)
     }
+
+    if is_hers { return true }
   }
 
   false

@@ -1,4 +1,4 @@
-import ./halls { tidy }
+import ./halls { tidy, two_desk_annex }
 import ./plan_file
 
 fn problems_in(text: Str) -> List<Problem> { Survey.new(plan_file.parse(text)).problems() }
@@ -65,4 +65,38 @@ test "a step onto any kind of doorway counts from her first stop until her last,
     doorways = surveyed.problems().filter(problem => problem is :through_doorway(_))
     expect doorways.map(problem => "{surveyed.squares_of(problem)[0]}").join(" ") == marked
   }
+}
+
+// Ada can use both desks from 2,2, and both boxes from 4,2.
+const pairs = """
+  title Pairs
+  map
+  .....
+  E...X
+  .....
+  end
+  desk A at 2,1 facing south length 1
+  desk B at 2,3 facing north length 1
+  box C at 4,1
+  box D at 4,3
+  staff Jo at 3,1
+  walk Ada from 1,2 >*>>*>
+
+  """
+
+test "a stop that could be at two desks or two boxes counts for both" {
+  expect problems_in(pairs + "stops desk box") == []
+}
+
+test "a stop counts only for the pieces that it allows" {
+  twice = pairs.replace(">*>>*>", ">*>*>*>") + "desk E at 3,3 facing north length 1\n"
+  expect problems_in(twice + "stops A desk box").filter(each => each is :untried(_))
+    == [:untried(1)]
+}
+
+test "an unfinished walk neither tries a desk nor makes it a problem" {
+  bea = "walk Bea from 2,7 ^^>^^>>^*"
+  expect not problems_in(two_desk_annex + bea).has(:untried(5))
+  expect problems_in(two_desk_annex + "walk Ada from 2,7 ^^*>^^>>*>vv>>>>*vv\n" + bea)
+    .has(:untried(5))
 }

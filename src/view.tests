@@ -270,7 +270,7 @@ test "a second desk is a problem until someone is walked to it, and m adds nobod
   app = App.new(plan_file.parse(saved(app) + "walk Cleo from 2,7 ^^>^^>>^*"))
   _ = type_keys(edit app, "m")
   expect saved(app).ends_with("walk Cleo from 2,7 ^^>^^>>^*v*>vv>>>>*vv\n")
-  expect problems_of(app) == ["Booth 1 is overlooked by Cleo's walk at 5,2."]
+  expect problems_of(app) == ["Booth 1 is overlooked by Cleo's walk at 5,3."]
 }
 
 test "a desk that no stop allows needn't be used, and a second box has to be" {
