@@ -461,6 +461,27 @@ test "the furniture's hints and the help have x" {
   expect screen_after("?").contains("press x to take the selected piece out")
 }
 
+fn annex_with_booths(first: Str, second: Str) -> Text {
+  walked_annex.replace("booth 1 ", "booth {first} ").replace("booth 2 ", "booth {second} ")
+}
+
+test "a booth whose name isn't a mark gets a letter, on the screen and the sheet" {
+  (first, second, drawn) = each(("10", "11", "a^• b^"), ("C", "D", "C^• a^"), ("10", "a", "b^• a^"))
+  expect screen_after(each("", "p"), annex_with_booths(first, second)).contains("3 ██· • · {drawn}")
+}
+
+test "the furniture list and the line for a piece that's moved give a mark that isn't the name" {
+  var app = App.new(plan_file.parse(annex_with_booths("10", "a")))
+  expect sheet.text(app.survey.value).contains("""
+    [ ] booth 10 (b on the map) at 5,3, facing north: private
+    [ ] booth a at 7,3, facing north: private
+    """)
+  expect type_keys(edit app, "f\t\t")
+    .contains("Moving booth 10 (b on the map) at 5,3, facing north")
+  expect type_keys(edit app, "\tv").contains("Moving booth a at 7,4, facing north")
+  expect saved(app).contains("booth 10 at 5,3 facing north\nbooth a at 7,4 facing north\n")
+}
+
 test "p shows the sheet, which scrolls, and Esc goes back" {
   expect screen_after("frp").contains("3 ██! D^· · !^· • ██ ! 1, 2")
   expect not screen_after("p", size: (80, 10)).contains("WALKS")
