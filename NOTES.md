@@ -18,6 +18,7 @@
 12. Neither putting up a screen nor taking a piece away alters another piece, the tape or a walk.
 13. One `u` after either of those changes gives back exactly the plan that there was before it.
 14. The sheet never says "No problems remain" while a walk goes through a doorway between stops, or a desk or a box that voters may use is untried.
+15. No booth is drawn as a desk, and with up to 50 booths no two have the same mark.
 
 ## Other rules
 - Walking squares are doorways, marked aisles, and every square of every saved walk. Other floor counts as empty, so the sheet also complains of a booth that no finished walk uses.
@@ -29,6 +30,8 @@
 - A walk that's broken or unfinished still counts as walking squares, so blocking it can't make a booth look private. Only a square that's under a wall, a screen or a booth stops counting.
 - Furniture may be moved across the line or an aisle, but it's a problem if it stays there.
 - The sheet marks a piece's problem at its top or left end, and a failed walk where it breaks or is left unfinished. A hand-written walk that leaves the map is blocked at its edge, and crosses nothing beyond it.
+- A booth whose name is one digit or one English letter, other than D, keeps that as its mark. Each other booth, in the plan's order, gets the first mark that no booth has, from a to z and then A to Z without D. After those it's `?`. Marks aren't saved, so taking a booth away can change another's.
+- The screen and the sheet use the same marks, though on the sheet a problem's `!` covers its booth's mark. The sheet's furniture list, and the line that says which piece is being moved, give any mark that isn't the name.
 - If the selected voter is still in the doorway, `n` moves her to the next entrance in place of adding another.
 - Stepping the way that a saved walk already goes leaves it alone. Any other step replaces the rest of it.
 - If a voter marks at several booths, the screen calls hers the one where she's marking or will mark next, and after that the last.

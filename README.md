@@ -51,6 +51,7 @@ A booth may be private only because of a route, so tape the routes. The sheet ma
 - The map has `#` wall, `.` floor, `E` entrance, `X` exit, `D` a door for both, `w` waiting and `:` aisle.
 - Draw a doorway between two rooms as floor. `E`, `X` and `D` lead out of the polling place, so a finished walk that steps onto one between her first stop and her last is a problem.
 - A place is column,row, from 1,1 at the top left. Each name is one word.
+- A booth is drawn by its name if that's one digit or one English letter, other than D. Any other gets a spare letter, which the sheet's furniture list gives, as in "booth 10 (a on the map)".
 - A voter stands on the side that a desk or a booth is `facing`, and on any side of a box. A desk or a screen that faces north or south runs east from its place, and otherwise runs south.
 - `stops` lists them in order. Each is a piece's name, or `desk`, `booth` or `box` for any of that kind. Every walk also begins at an entrance and ends at an exit.
 - The program writes the `walk` lines. In them, `*` is a stop.
@@ -71,6 +72,7 @@ For the plan as it stands after any change:
 - No furniture is in a wall, in a doorway or on other furniture, and a move is refused only if it would be. Tape is refused only on a wall or a door, so it can go under furniture.
 - A move alters just one piece, and tape just one square. Neither alters a walk. That it's the selected piece or square, and that the piece goes the way you asked, are only tested.
 - When an unused booth's problem gives a cause, no walk at all could use that booth. That it's the right cause, and that every such booth gets one, are only tested.
+- No booth's mark is D, and with up to 50 booths, no two with different names have the same mark. Which letter each gets, and that the screen and the sheet draw it, are only tested.
 
 For `m`:
 - It never alters a finished walk, the furniture or the tape, and every voter keeps her name and her place in the list.
@@ -104,5 +106,5 @@ The geometry of a sight line is also compared with a plain model. test/evening.p
 | mending, legs, router, search | What `m` does: which walks it takes, what it keeps of each, and how it finds the rest |
 | survey | A plan with every verdict on it |
 | plan_file, storage | The plan's text, its file and its rescue copies |
-| wording, picture, sheet | Words and maps, and the setup sheet |
+| wording, marks, picture, sheet | Words, the booths' marks and maps, and the setup sheet |
 | app, view, scene, panels, main | The interface |

@@ -294,7 +294,7 @@ pub fn App.put_up_screen(edit self) {
 
   pieces = @survey.plan.room.pieces
   screen = Piece { kind: :screen, name: unused_screen_name(pieces), at: @focus.cursor }
-  if @change(:insert(pieces.size, screen)) { @tell("Put up {wording.placement(screen)}.") }
+  if @change(:insert(pieces.size, screen)) { @tell("Put up {screen.label()} at {screen.at}.") }
 }
 
 spec fn is_new_screen(piece: Piece, others: [Piece], at: Square) -> Bool {

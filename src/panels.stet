@@ -25,7 +25,10 @@ pub fn heading(app: App, problems: [Problem]) {
 pub fn status(app: App) {
   match app.focus.mode {
     :voter => progress(app)
-    :furniture => ui.label("Moving {wording.placement(app.selected_piece())}", style: strong)
+    :furniture => {
+      placement = wording.placement(app.survey.plan.room.pieces, app.focus.piece)
+      ui.label("Moving {placement}", style: strong)
+    }
     :line => ui.label("Marking the floor at {app.focus.cursor}", style: strong)
   }
 }

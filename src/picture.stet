@@ -3,6 +3,7 @@ import extra/tui { Frame, Style }
 import ./furniture { Piece }
 import ./grid { Square }
 import ./hall { Ground, Hall }
+import ./marks
 import ./room { Room }
 import ./walk { Step }
 
@@ -26,11 +27,12 @@ table ground_tile(ground: Ground) -> Tile {
   :aisle        => Tile { glyph: "::", style: Style { dim: true } }
 }
 
-fn piece_tile(piece: Piece) -> Tile {
+fn piece_tile(pieces: [Piece], index: Size) -> Tile {
+  piece = pieces[index]
   match piece.kind {
     :desk => Tile { glyph: "D{piece.facing.arrow}", style: Style { color: :blue, bold: true } }
     :booth => Tile {
-      glyph: "{initial(piece)}{piece.facing.arrow}",
+      glyph: "{marks.of_booth(pieces, index)}{piece.facing.arrow}",
       style: Style { color: :cyan, bold: true },
     }
     :box => Tile { glyph: "[]", style: Style { color: :magenta, bold: true } }
@@ -42,14 +44,9 @@ fn piece_tile(piece: Piece) -> Tile {
   }
 }
 
-// Only ASCII is sure to be one character wide.
-fn initial(piece: Piece) -> Str {
-  if piece.name.is_ascii() { piece.name.first_bytes(1) } else { "B" }
-}
-
 pub fn room_tile(room: Room, square: Square) -> Tile {
   index = room.piece_at(square) else return ground_tile(room.hall.ground(square))
-  piece_tile(room.pieces[index])
+  piece_tile(room.pieces, index)
 }
 
 // Tape, doors and furniture are drawn as themselves, even where someone walks.

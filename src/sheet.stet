@@ -35,8 +35,8 @@ fn details(survey: Survey, problems: [Problem]) -> Text {
   }
 
   lines += ["", "FURNITURE (at column,row)"]
-  for index, piece in plan.room.pieces {
-    lines.push("[ ] {wording.placement(piece)}{verdict(survey.audiences[index])}")
+  for index, audience in survey.audiences {
+    lines.push("[ ] {wording.placement(plan.room.pieces, index)}{verdict(audience)}")
   }
 
   lines += ["", "WALKS (to {plan.stops.map(stop => stop.label(plan.room)).join(", then ")})"]

@@ -471,6 +471,15 @@ test "a booth whose name isn't a mark gets a letter, on the screen and the sheet
   expect screen_after(each("", "p"), annex_with_booths(first, second)).contains("3 ██· • · {drawn}")
 }
 
+test "once the letters have run out, a booth is drawn as ?" {
+  booths = List.filled_by(54, index => "booth B{index} at {index + 1},1 facing north\n").join("")
+  plan = "title Row\nmap\n{".".repeat(55)}D\nend\n{booths}booth c at 55,1 facing north\nstops booth"
+  expect screen_after("", plan, (200, 24))
+    .lines()[3]
+    .replace("^", "")
+    .starts_with("1 abdefghijklmnopqrstuvwxyzABCEFGHIJKLMNOPQRSTUVWXYZ????cIO")
+}
+
 test "the furniture list and the line for a piece that's moved give a mark that isn't the name" {
   var app = App.new(plan_file.parse(annex_with_booths("10", "a")))
   expect sheet.text(app.survey.value).contains("""

@@ -1,0 +1,55 @@
+// The character that stands for each booth on the map.
+import ./furniture { Piece }
+
+// D is left out, since it stands for a desk.
+const letters: [u8] = "abcdefghijklmnopqrstuvwxyzABCEFGHIJKLMNOPQRSTUVWXYZ"
+
+// Returns a booth's name, if that will do as its mark.
+fn own_mark(piece: Piece) -> u8? {
+  [symbol] = piece.name.bytes else return none
+  if piece.kind is :booth and (symbol.is_digit() or letters.has(symbol)) { symbol } else { none }
+}
+
+fn needs_letter(piece: Piece) -> Bool { piece.kind is :booth and own_mark(piece) is none }
+
+// Returns the letters that aren't any booth's name.
+fn spare_letters(pieces: [Piece]) -> List<u8> {
+  claim are_spare(result, pieces)
+
+  var spare = copy letters
+  for index, piece in pieces {
+    invariant are_spare(spare, pieces[..index])
+
+    if own_mark(piece) is some(own) and spare.find(own) is some(at) { _ = spare.remove(at) }
+  }
+
+  spare
+}
+
+spec fn are_spare(spare: [u8], pieces: [Piece]) -> Bool {
+  (every letter in spare { letter.is_letter() and letter != 'D' })
+    and (every later in 0..spare.size, earlier in 0..later { spare[earlier] != spare[later] })
+    and (every piece in pieces, letter in spare { own_mark(piece) != letter })
+    and spare.size + pieces.count(piece => piece.kind is :booth)
+      >= 51 + pieces.count(piece => needs_letter(piece))
+}
+
+// Booths that can't go by their names take the spare letters, in the plan's order.
+pub fn of_booth(pieces: [Piece], index: Size) -> Char {
+  require index < pieces.size and pieces[index].kind is :booth
+
+  claim result != 'D'
+
+  if own_mark(pieces[index]) is some(own) { return Char(own) }
+  earlier = pieces[..index].count(piece => needs_letter(piece))
+  Char(spare_letters(pieces).get(earlier) else '?')
+}
+
+// With up to 50 booths, no two have the same mark.
+pub proof fn booths_are_told_apart(pieces: [Piece], first: Size, second: Size) {
+  require pieces.count(piece => piece.kind is :booth) <= 50
+  require first < second < pieces.size and pieces[first].name != pieces[second].name
+  require pieces[first].kind is :booth and pieces[second].kind is :booth
+
+  claim of_booth(pieces, first) != of_booth(pieces, second)
+}
