@@ -71,6 +71,25 @@ test "no key, in any mode, leaves an old notice on the screen" {
   expect app.notice != "An old notice"
 }
 
+const replaced_notice = "Ada's finished walk was replaced. Repeating u brings it back."
+
+test "the screen says that her finished walk was replaced, until u has brought it back" {
+  var app = App.new(plan_file.parse(walked_annex))
+  expect type_keys(edit app, "^v^>").contains(replaced_notice)
+  expect not type_keys(edit app, "\t").contains("replaced")
+  expect type_keys(edit app, "\t").contains(replaced_notice)
+  expect type_keys(edit app, "uu").contains(replaced_notice)
+
+  screen = type_keys(edit app, "u")
+  expect screen.contains("No problems remain") and not screen.contains("replaced")
+  expect app.survey.plan == plan_file.parse(walked_annex)
+}
+
+test "that isn't said once m or the arrows have finished her new walk" {
+  expect not screen_after("^v^>{each("m", "<^ >^^^>> >vvv>>>> vv")}.", walked_annex)
+    .contains("replaced")
+}
+
 test "a map that doesn't fit follows the voter" {
   wide = "title Wide\nmap\nD{".".repeat(99)}\nend\nbox A at 100,1\nstops A\nwalk Ada from 1,1"
   screen = screen_after(">".repeat(97), wide)
