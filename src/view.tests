@@ -4,6 +4,7 @@ import ./furniture { Piece }
 import ./halls { annex, face_to_face, porch, school, tidy, two_desk_annex, walked_annex }
 import ./plan_file
 import ./route_model as model
+import ./walk { Walk }
 import ./wording
 
 // In `keys`, ^ > v and < stand for the arrow keys.
@@ -714,6 +715,44 @@ test "whatever is typed, the plan can be saved and read back, and undo restores 
 
   for _ in choices { app.undo() }
   expect app.survey.plan == original
+}
+
+// Whether her walk isn't finished, and repeating u would give her back a finished one in its place.
+fn has_lost_her_walk(take app: App, name: Str) -> Bool {
+  var later: Walk? = none
+  app.notice.clear()
+  while app.notice.is_empty() {
+    index = app.survey.plan.walks.find_where(each => each.name == name) else return false
+    walk = copy app.survey.plan.walks[index].value
+    if app.survey.outcomes[index] is :finished { return later is not none and later != walk }
+    later = walk
+    app.undo()
+  }
+
+  false
+}
+
+const walking_keys = "^>v<^>v< ,..\t\tnxuuumwwf"
+
+test "whatever is typed, a walk is said to be replaced just while u would bring it back" (
+  seed: u64,
+) {
+  var rng = random.new(seed)
+  var app = App.new(plan_file.parse(walked_annex))
+  for _ in 0..30 {
+    if rng.below(10) == 0 { app.replay_by(99) }
+    choice = rng.below(walking_keys.size)
+    notice = type_keys(edit app, walking_keys[choice..choice + 1]).lines()[21]
+    if not app.notice.is_empty() {
+      expect notice == app.notice
+    } else if app.focus.mode is :voter
+        and app.walk_so_far() is some(hers)
+        and has_lost_her_walk(app, hers.name) {
+      expect notice == replaced_notice.replace("Ada", hers.name)
+    } else {
+      expect notice == ""
+    }
+  }
 }
 
 fn unsaved_app() -> App {
