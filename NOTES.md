@@ -2,6 +2,7 @@
 
 ## Open questions about the spec
 1. Should `x` take away the only piece that a listed stop can be made at, such as the one ballot box, or a booth that the stops name? The ticket makes no exception. But a plan whose stop has no piece can't be opened, so saving it would lock volunteers out of the evening's work, against rule 7. For now that piece stays, and a notice says why. To let it go, either such a plan has to open, with a new problem for the stop, or the stop has to go too.
+2. If a replaced walk is finished again, and `u` then takes that back, should the screen again say that her finished walk was replaced? The ticket has that last until her walk is finished again, and doesn't mention undoing. For now it's said again, since her walk is unfinished once more and quitting would lose the old one.
 
 ## Rules that must always hold
 1. A booth is called private only if no waiting, staff or walking square has a clear view of its marking surface.
@@ -34,6 +35,7 @@
 - The screen and the sheet use the same marks, though on the sheet a problem's `!` covers its booth's mark. The sheet's furniture list, and the line that says which piece is being moved, give any mark that isn't the name.
 - If the selected voter is still in the doorway, `n` moves her to the next entrance in place of adding another.
 - Stepping the way that a saved walk already goes leaves it alone. Any other step replaces the rest of it.
+- If a step turns a finished walk into an unfinished one, even by going on from her exit, the screen says that her finished walk was replaced, and that repeating `u` brings it back. It says so whenever she's the one being walked and there's no other notice, until her walk is finished again, by any means, or the program ends. A walk that furniture had already broken doesn't count as finished.
 - If a voter marks at several booths, the screen calls hers the one where she's marking or will mark next, and after that the last.
 - While walking, her own box comes first beside the map, then her booth, then the other boxes. It's chosen as her booth is, except that a stop that could be at two boxes is at the one that's first in the plan. If her walk uses no box yet, or while furniture or the line is moved, the nearest comes first.
 - The rest of that panel gives way before the first verdict loses a word. If the staff who can see a box are too many to name in the whole panel, they're counted, as in "40 staff can see box Main".

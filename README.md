@@ -18,6 +18,8 @@ Once you've made a change, a plan that isn't safely in its own file is also kept
 | `l` line | Arrows move the cursor. Space lays or lifts a waiting square, and `a` an aisle. `s` puts up a screen. |
 | any time | `m` finds routes, `u` undoes, `p` shows the sheet, `?` explains the map and `q` quits. |
 
+A step that leaves her saved walk replaces the rest of it. If that walk was finished, the screen says so until it's finished again, and repeating `u` brings the old one back.
+
 A new screen is one square long, and is named Screen1, Screen2 and so on. Any piece can be taken away, except the only one for a listed stop, since the plan couldn't be opened without it. Walks stay as they were keyed until you mend them, and `u` brings the piece back.
 
 ## Finding routes
@@ -92,7 +94,7 @@ A save writes only the file that it's given, and a rescue only that file's rescu
 These are only tested:
 - The words, colors and marks that put the findings on the screen and the sheet, including that each problem is counted once, which booth and which box are shown as hers, and that the voter hides a box or sees into a booth from where she now stands.
 - Which route `m` chooses and what it keeps of the old one, which are compared with a plain model in small halls. So are the counts in its notice. The routes and walked squares on the sheet are only tested too.
-- Which key does what in each mode, any other undo, and reading and writing a plan's text.
+- Which key does what in each mode, any other undo, the reminder that a finished walk was replaced, and reading and writing a plan's text.
 - Saving and the rescue copy, which are tried with a power cut or a disk failure at each point, a lost terminal, an edit by someone else and two copies at once. A kill or a power cut can lose changes since the last save, which comes every quarter of a second, or after a change that takes longer. Keys that are still waiting to be handled then are lost too. An editor's save can be lost if it lands in the instant before this program's does, in the plan or in a rescue copy.
 
 The geometry of a sight line is also compared with a plain model. test/evening.py mends the example hall in the built program, and works in one of 200 by 100 squares with 60 booths and 60 walks, where a change takes about a quarter of a second. There `m` has to find all 60 walks in 10 seconds, and takes under one. It also closes a real terminal on work that can't be saved. test/pieces.py puts up screens and takes pieces away in the large hall.

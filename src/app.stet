@@ -31,7 +31,7 @@ pub data Focus {
 pub data SaveFailure { reason: Text, rescue: RescueOutcome }
 pub type RescueOutcome = not_needed | kept(name: Text) | failed(reason: Text)
 
-type Undo { change: Change, focus: Focus }
+type Undo { change: Change, focus: Focus, replaced: Set<Text> }
 
 // The whole App is copied at each key, so what's large is Frozen.
 pub type App {
@@ -42,6 +42,7 @@ pub type App {
   pub save_failure: SaveFailure? = none,
   pub readonly has_made_change: Bool = false,  // even one that has been undone
   history: List<Frozen<Undo>> = [],
+  replaced: Set<Text> = Set(),  // the voters whose finished walks gave way to unfinished ones
 }
 
 pub fn App.new(take plan: Plan) -> App {
@@ -61,8 +62,15 @@ fn App.change(edit self, take change: Change) -> ignorable Bool {
     return false
   }
 
-  @history.push(Frozen.of(Undo { change: reverse, focus: @focus }))
+  @history.push(Frozen.of(Undo { change: reverse, focus: @focus, replaced: @replaced }))
+  @replaced.retain(name => is_still_walking(@survey.value, name))
   true
+}
+
+// Whether there's a voter of that name, and her walk isn't finished.
+fn is_still_walking(survey: Survey, name: Str) -> Bool {
+  survey.plan.walks.find_where(walk => walk.name == name) is some(index)
+    and survey.outcomes[index] is not :finished
 }
 
 pub fn App.undo(edit self) {
@@ -83,6 +91,7 @@ pub fn App.undo(edit self) {
   last = @history.pop() else return @tell("There's nothing to undo.")
   _ = @apply(last.change) catch _ { panic("what was there before still fits") }
   @focus = last.focus
+  @replaced = last.replaced
 }
 
 fn App.apply(edit self, take change: Change) -> Change {
@@ -94,6 +103,18 @@ fn App.apply(edit self, take change: Change) -> Change {
 }
 
 fn App.tell(edit self, message: Str) { @notice = message }
+
+// Returns the last key's notice, or else a reminder that lasts until her walk is finished again.
+pub fn App.notice_to_show(self) -> Text {
+  if @notice.is_empty()
+      and @focus.mode is :voter
+      and @survey.plan.walks.get(@focus.walk) is some(walk)
+      and @replaced.has(walk.name) {
+    return "{walk.name}'s finished walk was replaced. Repeating u brings it back."
+  }
+
+  @notice
+}
 
 // Returns the selected walk, as far as where the voter now stands.
 pub fn App.walk_so_far(self) -> Walk? {
@@ -204,10 +225,14 @@ fn App.take_step(edit self, take walk: Walk) {
 
 fn App.replace_walk(edit self, take walk: Walk) {
   last = walk.steps.size - 1
+  was_finished = @survey.outcomes[@focus.walk] is :finished
   var walks = copy @survey.plan.walks
   walks[@focus.walk] = Frozen.of(walk)
   @change(:walks(walks))
   @focus.step = last
+  if was_finished and @survey.outcomes[@focus.walk] is not :finished {
+    @replaced.add(@survey.plan.walks[@focus.walk].name)
+  }
 }
 
 // Moves her along her saved walk without changing it, until it ends or is broken.

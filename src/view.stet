@@ -120,7 +120,7 @@ fn show_hall(edit app: App) {
     ui.column(height: :fill, () => panels.problem_list(app, problems))
   })
 
-  ui.label(app.notice, style: Style { color: :yellow, bold: true })
+  ui.label(app.notice_to_show(), style: Style { color: :yellow, bold: true })
   key_line(mode_keys(app.focus.mode))
   key_line("w walk|f furniture|l line|m mend|u undo|p setup sheet|? help|q quit")
 }

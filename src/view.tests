@@ -91,6 +91,15 @@ test "that isn't said once m or the arrows have finished her new walk" {
     .contains("replaced")
 }
 
+test "it's said after a step past her exit too, and after u takes back what ended it" {
+  expect screen_after("{".".repeat(21)}^", walked_annex).contains(replaced_notice)
+  expect screen_after("^v^{each("m", "x")}u", walked_annex).contains(replaced_notice)
+}
+
+test "it isn't said of a new voter with her name, or of a walk that furniture had broken" {
+  expect not screen_after(each("^v^xn^", "f>w,v^"), walked_annex).contains("replaced")
+}
+
 test "a map that doesn't fit follows the voter" {
   wide = "title Wide\nmap\nD{".".repeat(99)}\nend\nbox A at 100,1\nstops A\nwalk Ada from 1,1"
   screen = screen_after(">".repeat(97), wide)
