@@ -199,6 +199,18 @@ test "the help explains m, and still fits the screen" {
   expect screen.contains("press m to") and screen.contains("the setup sheet is printed.")
 }
 
+test "m can leave a problem that a walk by hand cures, and the help says so" {
+  var app = App.new(plan_file.parse(walked_annex))
+  _ = type_keys(edit app, "{select(7, 3)}>>m")
+  expect saved(app).ends_with("walk Bea from 2,7 ^^*>>>>^^^>>>*>v*^<<<vvv>>>vv\n")
+  expect app.survey.problems() == [:overlooked(3)]
+  expect type_keys(edit app, "w\t^^ >>>>>^^^>> <<vvv>>> vv").contains("No problems remain")
+
+  screen = screen_after("?")
+  expect screen.contains("one stretch at a time")
+  expect screen.contains("walking her by hand may still cure a problem")
+}
+
 test "a nudge only rechecks, m mends, and one u takes back all that m did" {
   var app = App.new(plan_file.parse(school))
   screen = type_keys(edit app, "f\t\t\t\t\t>")
