@@ -62,9 +62,9 @@
 - She's sent to a square that two booths share only if she can reach no other booth for that stop.
 - A stretch that's still clear, and whose ends stay, is kept step for step, even through a doorway. If it's unfinished, she goes on from its end, even if that's an exit.
 - Then each booth that no finished walk uses gets a new voter, in the plan's order and named as by `n`, if any walk could use it. She marks there at the first stop that allows it. A walk counts as finished as soon as it's mended or added.
-- New stretches are found in walking order. Each ends at her stop if that stays, or else at any square for using the chosen piece, or at any exit. Her tape is the waiting squares on her way in, and the aisles after that. A stretch is chosen by these, in turn:
+- New stretches are found one at a time, in walking order. Each ends at her stop if that stays, or else at any square for using the chosen piece, or at any exit. Her tape is the waiting squares on her way in, and the aisles after that. A stretch is chosen by these, in turn:
   1. Between two stops, the fewest steps onto doorways. If there's no other way to the chosen piece she still goes, and it's listed.
-  2. The fewest steps off her tape that would overlook a booth or make a crossing. If she can't avoid one she still goes, and it's listed.
+  2. The fewest steps off her tape that would overlook a booth or make a crossing. If this stretch can't do without one she still goes, and it's listed.
   3. The fewest steps off her tape.
   4. The fewest steps.
   5. The fewest turns between those new steps.

@@ -23,7 +23,9 @@ A step that leaves her saved walk replaces the rest of it. If that walk was fini
 A new screen is one square long, and is named Screen1, Screen2 and so on. Any piece can be taken away, except the only one for a listed stop, since the plan couldn't be opened without it. Walks stay as they were keyed until you mend them, and `u` brings the piece back.
 
 ## Finding routes
-After a nudge has broken some walks, press `m`. It mends each walk that doesn't pass, keeping what's still good of it, and adds a voter for each booth that no finished walk uses. Between their stops, voters keep out of doorways if there's any other way. They keep to the line and the aisles, and out of the booths' views and each other's way where they can. What they can't avoid is listed as a problem. One `u` takes it all back. NOTES.md says just how a route is chosen.
+After a nudge has broken some walks, press `m`. It mends each walk that doesn't pass, keeping what's still good of it, and adds a voter for each booth that no finished walk uses. One `u` takes it all back.
+
+A stretch is a voter's way to her next stop, or to the exit. In a new one, she keeps out of doorways between her stops if there's any other way. After that, she keeps to the line and the aisles, and out of the booths' views and other voters' way where she can. `m` chooses one stretch at a time, so walking her by hand may still cure a problem that's listed. NOTES.md says just how a route is chosen.
 
 A booth may be private only because of a route, so tape the routes. The sheet marks the walked squares, and lists each finished walk's entrance, turns, stops and exit, as in `2,7 2,5* 3,5 3,2 5,2* 6,2 6,5 10,5* 10,7`. If no walk could use a booth, its problem says why. `m` adds no voter for a second desk or box, so if one is listed as unused, walk someone as far as her stop there and press `m` again.
 

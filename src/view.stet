@@ -24,6 +24,7 @@ const help = """
 
   Or press m to have the routes found. It mends each walk that fails, and adds a
   voter for each booth that has none. The sheet lists the routes, for taping.
+  m picks one stretch at a time, so walking her by hand may still cure a problem.
 
   {picture.legend}
   @ the voter   • a walked square   ░░ floor with a view into the booth
