@@ -1,8 +1,7 @@
 # Notes
 
 ## Open questions about the spec
-1. Should `x` take away the only piece that a listed stop can be made at, such as the one ballot box, or a booth that the stops name? The ticket makes no exception. But a plan whose stop has no piece can't be opened, so saving it would lock volunteers out of the evening's work, against rule 7. For now that piece stays, and a notice says why. To let it go, either such a plan has to open, with a new problem for the stop, or the stop has to go too.
-2. If a replaced walk is finished again, and `u` then takes that back, should the screen again say that her finished walk was replaced? The ticket has that last until her walk is finished again, and doesn't mention undoing. For now it's said again, since her walk is unfinished once more and quitting would lose the old one.
+1. If a replaced walk is finished again, and `u` then takes that back, should the screen again say that her finished walk was replaced? The ticket has that last until her walk is finished again, and doesn't mention undoing. For now it's said again, since her walk is unfinished once more and quitting would lose the old one.
 
 ## Rules that must always hold
 1. A booth is called private only if no waiting, staff or walking square has a clear view of its marking surface.
@@ -27,6 +26,7 @@
 - The square where a voter stands to mark doesn't count against that booth. It does count against other booths, and so does the rest of her walk against all of them. Anyone who comes onto that square and leaves it without marking counts too, even if she marks there at another time. If two booths open onto it and her stop could be at either, nobody knows which she uses, so it counts against both, and she's taken to have used neither.
 - The line is the waiting squares, and each walk's way in as far as its first stop, since a queue backs up along that. The exit is each walk's way out, from its last stop to the door. They cross on any square that's in both. Her way between two stops may cut through the line, and that isn't a problem. A way in is part of the line only for crossings: it doesn't hide a box.
 - A finished walk that steps onto a doorway of any kind, after her first stop and before her last, is a problem. It names her and the first such square, and is marked there. The walk still counts as finished. A first stop may be made from a doorway, but the step onto one for any later stop counts.
+- Someone at exactly 45 degrees to a booth doesn't overlook it, even at the voter's shoulder.
 - Nobody's body ever hides a marking surface, but a waiting square does hide a box from staff, which is the cautious side of each.
 - A walk that's broken or unfinished still counts as walking squares, so blocking it can't make a booth look private. Only a square that's under a wall, a screen or a booth stops counting.
 - Furniture may be moved across the line or an aisle, but it's a problem if it stays there.
@@ -50,16 +50,17 @@
 ### Screens, and taking a piece away
 - `s`, while moving the line's cursor, puts up a screen there. It's one square long, faces south and comes last in the plan. Its name is the first of Screen1, Screen2 and so on that no piece of any kind has, and a notice gives it. The mode and the cursor stay.
 - As with a nudge, it's refused in a wall, in a doorway or on furniture. It may stand on tape or on a walk, which is then a problem.
-- `x`, while moving furniture, takes away the selected piece, unless it's the only one for a listed stop. The next in the plan is then selected, or the first if it was the last. A notice names what went. A walk that used it stays as it was keyed.
+- `x`, while moving furniture, takes away the selected piece. The next in the plan is then selected, or the first if it was the last. A notice names what went. A walk that used it stays as it was keyed.
+- `x` refuses the only piece for a listed stop, since the plan couldn't be opened without it, and a notice says why.
 - Each is one change. Undoing an `x` puts the piece back at its old place in the plan's order, and selects it.
 
 ### Finding routes
 - `m` mends each walk that doesn't pass, in the plan's order. Nudging alone only rechecks. A stretch is her way from her entrance or a stop to the next stop or the exit.
 - She keeps her entrance if a walk from it could pass, or else takes the first that will do, by row and then column. If none will, her walk is left alone.
-- Her stops are matched to the listed ones in order. One stays if she can still reach its square and make it there. A stop too many is dropped, with the stretches on both sides of it.
+- Her stops are matched to the listed ones in order. One stays if she can still reach its square and make it there, even on a square that two booths share. A stop too many is dropped, with the stretches on both sides of it.
 - Any other stop moves to the piece nearest its square that she can reach and use for it, except that a booth which no finished walk uses comes first. Nearest counts columns plus rows, to the nearest square of a long desk, and a tie goes to the first in the plan.
 - A stop that she never made is measured from where she then stands. A booth that no finished walk uses comes first for it too, even if her unfinished walk ends in front of another.
-- She's sent to a square that two booths share only if she can reach no other booth for that stop.
+- A stop that moves, or that she never made, is put on a square that two booths share only if she can reach no other booth for it.
 - A stretch that's still clear, and whose ends stay, is kept step for step, even through a doorway. If it's unfinished, she goes on from its end, even if that's an exit.
 - Then each booth that no finished walk uses gets a new voter, in the plan's order and named as by `n`, if any walk could use it. She marks there at the first stop that allows it. A walk counts as finished as soon as it's mended or added.
 - New stretches are found one at a time, in walking order. Each ends at her stop if that stays, or else at any square for using the chosen piece, or at any exit. Her tape is the waiting squares on her way in, and the aisles after that. A stretch is chosen by these, in turn:

@@ -61,7 +61,7 @@ A booth may be private only because of a route, so tape the routes. The sheet ma
 - The program writes the `walk` lines. In them, `*` is a stop.
 
 ## What counts as a clear view
-Sight lines run between the centers of squares. Walls, screens and booths block them, and desks and boxes don't. A marking surface can be seen from less than 45 degrees either side of straight in front, even through a gap between two corners. Staff need more than that to watch a box: a corner blocks their view, and so does a waiting square. NOTES.md says which squares count as walking squares, and what a crossing is.
+Sight lines run between the centers of squares. Walls, screens and booths block them, and desks and boxes don't. A marking surface can be seen from less than 45 degrees either side of straight in front, even through a gap between two corners. Someone at exactly 45 degrees doesn't overlook the booth, even at the voter's shoulder. Staff need more than that to watch a box: a corner blocks their view, and so does a waiting square. NOTES.md says which squares count as walking squares, and what a crossing is.
 
 ## What's proved
 For the plan as it stands after any change:

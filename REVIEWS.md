@@ -1,4 +1,5 @@
 # Reviews
+Of the things to decide below, only 5 is still open. NOTES.md has the rules that settled the rest.
 
 ## 2027-01-09, at 5e7fa90, after `s` and `x`
 No bug was found.

@@ -100,6 +100,11 @@ test "a square that two booths share is her last resort" {
   expect plan.walks[0].steps.filter(step => step.is_stop).map(step => "{step.at}")[1] == "10,2"
 }
 
+test "a stop that she can still make stays, even on a square that two booths share" {
+  expect walks_after_m(walked_annex + "booth 3 at 4,2 facing east")[0]
+    == "Ada from 2,7 ^^*>>>>^^^<*>vvv>>>>*vv"
+}
+
 test "a stretch that's kept stays as it is, even through a doorway" {
   expect walks_after_m(porch + "walk Ada from 2,4 ^*v^>>>*")[0] == "Ada from 2,4 ^*v^>>>*>>>>>*v"
 }

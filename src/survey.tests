@@ -1,4 +1,4 @@
-import ./halls { tidy, two_desk_annex }
+import ./halls { tidy, two_desk_annex, walked_annex }
 import ./plan_file
 
 fn problems_in(text: Str) -> List<Problem> { Survey.new(plan_file.parse(text)).problems() }
@@ -99,4 +99,10 @@ test "an unfinished walk neither tries a desk nor makes it a problem" {
   expect not problems_in(two_desk_annex + bea).has(:untried(5))
   expect problems_in(two_desk_annex + "walk Ada from 2,7 ^^*>^^>>*>vv>>>>*vv\n" + bea)
     .has(:untried(5))
+}
+
+test "someone at exactly 45 degrees doesn't overlook a booth, even at the voter's shoulder" {
+  plan = walked_annex.replace("^^*>^^^>>*", "^^*>>>>^^^<*")
+  expect problems_in(plan.replace("###########\n#...", "###########\n#..w")) == []
+  expect problems_in(plan.replace("###########\n#....", "###########\n#...w")) == [:overlooked(2)]
 }
