@@ -99,7 +99,7 @@ These are only tested:
 - Which key does what in each mode, any other undo, the reminder that a finished walk was replaced, and reading and writing a plan's text.
 - Saving and the rescue copy, which are tried with a power cut or a disk failure at each point, a lost terminal, an edit by someone else and two copies at once. A kill or a power cut can lose changes since the last save, which comes every quarter of a second, or after a change that takes longer. Keys that are still waiting to be handled then are lost too. An editor's save can be lost if it lands in the instant before this program's does, in the plan or in a rescue copy.
 
-The geometry of a sight line is also compared with a plain model. test/evening.py mends the example hall in the built program, and works in one of 200 by 100 squares with 60 booths and 60 walks, where a change takes about a quarter of a second. There `m` has to find all 60 walks in 10 seconds, and takes under one. It also closes a real terminal on work that can't be saved. test/pieces.py puts up screens and takes pieces away in the large hall.
+The geometry of a sight line is also compared with a plain model. test/evening.py mends the example hall in the built program, and works in one of 200 by 100 squares with 60 booths and 60 walks, where a change takes about a quarter of a second. There `m` has to find all 60 walks in 10 seconds, and takes under one. It also closes a real terminal on work that can't be saved. test/pieces.py puts up screens and takes pieces away in the large hall, and test/doorways.py splits it with a wall that has one doorway.
 
 ## The code
 | In src/ | What it has |
