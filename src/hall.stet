@@ -47,6 +47,7 @@ pub fn Hall.set_ground(edit self, square: Square, ground: Ground) {
 pub fn Hall.squares(self) -> List<Square> {
   claim every square: Square { result.has(square) == @has(square) }
 
+  // `stet prove --prune` removes these invariants, but a clean checkout needs them.
   var all = List<Square>()
   for row in 1..@rows + 1 {
     invariant every square: Square { all.has(square) == (@has(square) and square.row < row) }

@@ -174,10 +174,7 @@ pub fn visits(stops: [Stop], steps: [Step], piece: Piece) -> Bool {
   claim result == makes_a_stop_at(stops, steps, piece)
 
   var made: Size = 0
-  for index, step in steps {
-    invariant made == steps[..index].count(earlier => earlier.is_stop)
-    invariant every earlier in 0..index { not is_stop_at(stops, steps, earlier, piece) }
-
+  for step in steps {
     if not step.is_stop { continue }
     if stops.get(made) is some(stop) and stop.is_served(piece, step.at) { return true }
     made += 1
