@@ -1,9 +1,7 @@
+import ./driver { open }
 import ./halls { tidy }
-import ./plan_file
 
 const adas_moves = "^^*^>>>>*>>vv*v"
-
-fn open(text: Str = tidy) -> App { App.new(plan_file.parse(text)) }
 
 fn App.walk_along(edit self, moves: Str) {
   for symbol in moves.chars {

@@ -1,5 +1,5 @@
+import ./driver { open }
 import ./halls { rearranged, tidy }
-import ./plan_file
 
 // Returns each line that a panel shows, after the name of its color if it has one.
 fn shown(panel: fn(edit ui.ViewProvider)) -> List<Text> {
@@ -44,9 +44,7 @@ const hall = """
   """
 
 // Returns the app with Bea at the end of these moves.
-fn after(moves: Str, more: Str = "") -> App {
-  App.new(plan_file.parse("{hall}\nwalk Bea from 1,5 {moves}\n{more}"))
-}
+fn after(moves: Str, more: Str = "") -> App { open("{hall}\nwalk Bea from 1,5 {moves}\n{more}") }
 
 test "every box and every onlooker is shown, with the nearest box first" {
   expect views_of(after(">>>>>>^^^^")) == [
@@ -82,7 +80,7 @@ test "she's said to see into a booth only from a square that has a view of it" {
   expect not views_of(app).any(line => line.contains("From here"))
 
   // Cleo passes through the square where Ada marks.
-  app = App.new(plan_file.parse(tidy + "walk Cleo from 2,5 ^^^>>>>>"))
+  app = open(tidy + "walk Cleo from 2,5 ^^^>>>>>")
   app.replay_by(9)
   expect views_of(app)[1..] == ["RED Her booth, 1, is overlooked by", "- Cleo's walk at 6,2"]
 }
@@ -104,13 +102,13 @@ test "in any hall, the screen counts and lists every problem" (seed: u64) {
 }
 
 test "a stop isn't ticked because she has reached the exit" {
-  app = App.new(plan_file.parse(tidy.replace("^^*^>>>>*>>vv*v", "^^*^>>>>>>vvv")))
+  app = open(tidy.replace("^^*^>>>>*>>vv*v", "^^*^>>>>>>vvv"))
   expect shown((edit provider) => with ui.View = edit provider { status(app) })
     == ["Ada at 8,5, step 13/13 GREEN ✓ desk Register next: a booth a box out"]
 }
 
 test "at her second booth, the screen says who can see into that one" {
-  var app = App.new(plan_file.parse("""
+  var app = open("""
     title Two ballots
     map
     #######
@@ -123,7 +121,7 @@ test "at her second booth, the screen says who can see into that one" {
     staff Jo at 5,4
     stops 1 2
     walk Ada from 1,2 >>*>v>*
-    """))
+    """)
   app.replay_by(99)
   expect views_of(app) == ["RED Her booth, 2, is overlooked by", "- Jo (staff) at 5,4"]
 }
@@ -142,7 +140,7 @@ test "at every step, her booth is where she's marking or will mark next, or else
   }
 
   hers.push(order[2])
-  var app = App.new(plan_file.parse("""
+  var app = open("""
     title Three ballots
     map
     D....
@@ -153,7 +151,7 @@ test "at every step, her booth is where she's marking or will mark next, or else
     booth 3 at 4,2 facing north
     stops {stops.join(" ")}
     walk Ada from 1,1 {moves}>
-    """))
+    """)
   app.replay_by(-99)
   for booth in hers {
     expect views_of(app)[0].contains("Her booth, {booth},")
@@ -190,7 +188,7 @@ test "at every step, her box is where she's stopping or will stop next, or else 
     if stops[made] == ["A", "B", "C"][end - 2] { used.push((moves.size, stops[made])) }
   }
 
-  var app = App.new(plan_file.parse("""
+  var app = open("""
     title Several boxes
     map
     .....
@@ -203,7 +201,7 @@ test "at every step, her box is where she's stopping or will stop next, or else 
     box C at 4,3
     stops {stops.join(" ")}
     walk Ada from 1,2 {moves}
-    """))
+    """)
   app.replay_by(-99)
   for step in 0..=moves.size {
     nearest = ["A", "A", "B", "Twin", "Twin"][app.center().column - 1]

@@ -1,5 +1,5 @@
+import ./driver { open }
 import ./halls { tidy }
-import ./plan_file
 
 // These are spelled out here, so that a change to the scene's own styles is noticed.
 fn letter_for(style: Style) -> Str {
@@ -28,8 +28,6 @@ fn colors_of(app: App) -> Text {
 
   rows.join("\n")
 }
-
-fn open(text: Str) -> App { App.new(plan_file.parse(text)) }
 
 test "with no problems nothing is red, and the voter and her way so far are green" {
   var app = open(tidy)

@@ -1,26 +1,13 @@
-// A Session runs the view with no terminal.
 import random
+import ./driver {
+  cursor_to, open, panel_after, saved, screen_after, select, type_keys, worded_problems,
+}
 import ./furniture { Piece }
 import ./halls { annex, face_to_face, porch, school, tidy, two_desk_annex, walked_annex }
 import ./plan_file
 import ./route_model as model
 import ./walk { Walk }
 import ./wording
-
-// In `keys`, ^ > v and < stand for the arrow keys.
-fn type_keys(edit app: App, keys: Str, size: (Int, Int) = (80, 24)) -> Text {
-  var session = ui.Session.new(size)
-  session.send_keys(
-    keys.replace("^", "\x1b[A").replace("v", "\x1b[B").replace(">", "\x1b[C").replace("<", "\x1b[D")
-  )
-  frame = session.render((edit provider) => with ui.View = edit provider { show(edit app) })
-  frame.text()
-}
-
-fn screen_after(keys: Str, plan: Str = tidy, size: (Int, Int) = (80, 24)) -> Text {
-  var app = App.new(plan_file.parse(plan))
-  type_keys(edit app, keys, size)
-}
 
 test "the screen shows the hall, the voter, her stops and who can see" {
   screen = screen_after("....")
@@ -64,7 +51,7 @@ test "a notice lasts until the next key" {
 test "Shift-Tab ends a notice too" { expect not screen_after("f^^\x1b[Z").contains("no room") }
 
 test "no key, in any mode, leaves an old notice on the screen" {
-  var app = App.new(plan_file.parse(tidy))
+  var app = open(tidy)
   app.set_mode(each(Mode.all))
   app.notice = "An old notice"
   key = each(all_keys.char_list().map(char => "{char}") + ["\r", "\x1b[Z", "\x1b[1;2A"])
@@ -75,7 +62,7 @@ test "no key, in any mode, leaves an old notice on the screen" {
 const replaced_notice = "Ada's finished walk was replaced. Repeating u brings it back."
 
 test "the screen says that her finished walk was replaced, until u has brought it back" {
-  var app = App.new(plan_file.parse(walked_annex))
+  var app = open(walked_annex)
   expect type_keys(edit app, "^v^>").contains(replaced_notice)
   expect not type_keys(edit app, "\t").contains("replaced")
   expect type_keys(edit app, "\t").contains(replaced_notice)
@@ -118,7 +105,7 @@ test "the keys replay her walk both ways, and pick or delete one voter of severa
   expect screen_after("\t", two_voters).contains("Bea at 5,3, step 9/9")
   expect screen_after("\t\t", two_voters).contains("Ada at 2,5, step 0/15")
 
-  var app = App.new(plan_file.parse(two_voters))
+  var app = open(two_voters)
   expect type_keys(edit app, "\tx").contains("Bea's walk was deleted.")
   expect app.survey.plan.walks == plan_file.parse(tidy).walks
 }
@@ -200,7 +187,7 @@ test "the help explains m, and still fits the screen" {
 }
 
 test "m can leave a problem that a walk by hand cures, and the help says so" {
-  var app = App.new(plan_file.parse(walked_annex))
+  var app = open(walked_annex)
   _ = type_keys(edit app, "{select(7, 3)}>>m")
   expect saved(app).ends_with("walk Bea from 2,7 ^^*>>>>^^^>>>*>v*^<<<vvv>>>vv\n")
   expect app.survey.problems() == [:overlooked(3)]
@@ -212,7 +199,7 @@ test "m can leave a problem that a walk by hand cures, and the help says so" {
 }
 
 test "a nudge only rechecks, m mends, and one u takes back all that m did" {
-  var app = App.new(plan_file.parse(school))
+  var app = open(school)
   screen = type_keys(edit app, "f\t\t\t\t\t>")
   expect screen.contains("Moving booth 1 at 16,3") and screen.contains("7 problems remain")
   nudged = copy app.survey.plan
@@ -227,12 +214,12 @@ test "a nudge only rechecks, m mends, and one u takes back all that m did" {
 }
 
 test "an m that alters nothing isn't a change" {
-  var app = App.new(plan_file.parse(annex))
+  var app = open(annex)
   expect type_keys(edit app, "mm").contains("Walks: 0 mended, 0 added, 0 left failing.\n")
   app.undo()
   expect app.survey.plan.walks == []
 
-  app = App.new(plan_file.parse(walked_annex + "screen Bar at 10,6 facing south length 1"))
+  app = open(walked_annex + "screen Bar at 10,6 facing south length 1")
   expect type_keys(edit app, "m").contains("Walks: 0 mended, 0 added, 2 left failing.")
   expect not app.has_made_change and type_keys(edit app, "u").contains("nothing to undo")
 }
@@ -258,22 +245,11 @@ test "the screen and the sheet say why no walk could use a booth, before m and a
   }
 }
 
-// Returns the keys that bring the line's cursor to this square, from any mode.
-fn cursor_to(column: Int, row: Int) -> Text {
-  "l{"<^".repeat(22)}{">".repeat(column - 1)}{"v".repeat(row - 1)}"
-}
-
-fn problems_of(app: App) -> List<Text> {
-  app.survey.problems().map(problem => wording.problem(app.survey.value, problem))
-}
-
-fn saved(app: App) -> Text { plan_file.format(app.survey.plan) }
-
 test "m keeps voters indoors between their stops, though each then passes the other's booth" {
-  var app = App.new(plan_file.parse(porch))
+  var app = open(porch)
   _ = type_keys(edit app, "m")
   expect saved(app).ends_with("walk Ada from 2,4 ^*>>>*>>>>>*v\nwalk Bea from 2,4 ^*>>>>>*>>>*v\n")
-  expect problems_of(app) == [
+  expect worded_problems(app) == [
     "Booth 1 is overlooked by Bea's walk at 5,3.",
     "Booth 2 is overlooked by Ada's walk at 7,3.",
   ]
@@ -281,22 +257,22 @@ test "m keeps voters indoors between their stops, though each then passes the ot
 
 test "a walk through a doorway between stops is a problem, but it's finished, so m leaves it" {
   adas = "walk Ada from 2,4 ^*>>>*<<<vv>>>>>>>>^^*v\n"
-  var app = App.new(plan_file.parse(porch + adas))
-  expect problems_of(app)
+  var app = open(porch + adas)
+  expect worded_problems(app)
     == ["Ada goes through the doorway at 2,4 between her stops.", "No finished walk uses booth 2."]
   _ = type_keys(edit app, "m")
   expect saved(app).ends_with(adas + "walk Bea from 2,4 ^*>>>>>*>>>*v\n")
 }
 
 test "a voter with no other way goes through a doorway, and the sheet marks the first" {
-  var app = App.new(plan_file.parse(porch + "screen Wall at 6,2 facing east length 2"))
+  var app = open(porch + "screen Wall at 6,2 facing east length 2")
   _ = type_keys(edit app, "m")
   expect saved(app).ends_with("""
     walk Ada from 2,4 ^*>>>*<<<vv>>>>>>>>^^*v
     walk Bea from 2,4 ^*vv>>>>>>>>^^<<<*>>>*v
 
     """)
-  expect problems_of(app) == [
+  expect worded_problems(app) == [
     "Ada goes through the doorway at 2,4 between her stops.",
     "Bea goes through the doorway at 2,4 between her stops.",
   ]
@@ -304,30 +280,30 @@ test "a voter with no other way goes through a doorway, and the sheet marks the 
 }
 
 test "a second desk is a problem until someone is walked to it, and m adds nobody for it" {
-  var app = App.new(plan_file.parse(two_desk_annex))
+  var app = open(two_desk_annex)
   expect app.survey.problems() == [:no_walk, :untried(2), :untried(3)]
   expect type_keys(edit app, "m").contains("Walks: 0 mended, 2 added, 0 left failing.")
-  expect problems_of(app) == ["No finished walk uses desk Late."]
+  expect worded_problems(app) == ["No finished walk uses desk Late."]
 
-  app = App.new(plan_file.parse(saved(app) + "walk Cleo from 2,7 ^^>^^>>^*"))
+  app = open(saved(app) + "walk Cleo from 2,7 ^^>^^>>^*")
   _ = type_keys(edit app, "m")
   expect saved(app).ends_with("walk Cleo from 2,7 ^^>^^>>^*v*>vv>>>>*vv\n")
-  expect problems_of(app) == ["Booth 1 is overlooked by Cleo's walk at 5,3."]
+  expect worded_problems(app) == ["Booth 1 is overlooked by Cleo's walk at 5,3."]
 }
 
 test "a desk that no stop allows needn't be used, and a second box has to be" {
   expect screen_after("m", two_desk_annex.replace("desk booth box", "Check booth box"))
     .contains("No problems remain")
-  expect problems_of(App.new(plan_file.parse(walked_annex + "box Second at 8,6")))
+  expect worded_problems(open(walked_annex + "box Second at 8,6"))
     == ["No finished walk uses box Second."]
 }
 
 test "a row of three screens makes a booth private, and one u takes down only the last" {
-  var app = App.new(plan_file.parse(school))
+  var app = open(school)
   var screen = type_keys(edit app, "{cursor_to(8, 5)}s>s")
   expect screen.contains("Put up screen Screen2 at 9,5.")
   expect screen.contains("Marking the floor at 9,5")
-  expect problems_of(app).has("Booth 2 is overlooked by Ada's walk at 11,9.")
+  expect worded_problems(app).has("Booth 2 is overlooked by Ada's walk at 11,9.")
   with_two = copy app.survey.plan
 
   screen = type_keys(edit app, ">s")
@@ -339,9 +315,9 @@ test "a row of three screens makes a booth private, and one u takes down only th
 }
 
 test "a new screen blocks a walk without altering it, until m mends it" {
-  var app = App.new(plan_file.parse(walked_annex))
+  var app = open(walked_annex)
   _ = type_keys(edit app, "{cursor_to(4, 2)}s")
-  expect problems_of(app).has("Ada is blocked by screen Screen1 at 4,2.")
+  expect worded_problems(app).has("Ada is blocked by screen Screen1 at 4,2.")
   expect app.survey.plan
     == plan_file.parse(walked_annex + "screen Screen1 at 4,2 facing south length 1")
 
@@ -356,24 +332,24 @@ test "a new screen takes the first name that no piece of any kind has" {
 }
 
 test "a new screen can be nudged and turned like any other" {
-  var app = App.new(plan_file.parse(walked_annex))
+  var app = open(walked_annex)
   _ = type_keys(edit app, "{cursor_to(4, 6)}sf>r")
   expect saved(app).contains("screen Screen1 at 5,6 facing west length 1")
 }
 
 test "a screen isn't put up in a wall, in a doorway or on furniture, and that isn't a change" {
   (column, row, obstacle) = each((1, 1, "a wall"), (2, 7, "a doorway"), (8, 4, "staff Jo"))
-  var app = App.new(plan_file.parse(walked_annex))
+  var app = open(walked_annex)
   expect type_keys(edit app, "{cursor_to(column, row)}s")
     .contains("There's no room: {obstacle} is in the way.")
   expect not app.has_made_change and type_keys(edit app, "u").contains("nothing to undo")
 }
 
 test "a screen on the line leaves the tape under it, and is a problem" {
-  var app = App.new(plan_file.parse(annex))
+  var app = open(annex)
   _ = type_keys(edit app, "{cursor_to(2, 6)}s")
   expect app.survey.plan.room.hall == plan_file.parse(annex).room.hall
-  expect problems_of(app).has("The line or an aisle is blocked by screen Screen1.")
+  expect worded_problems(app).has("The line or an aisle is blocked by screen Screen1.")
 }
 
 test "the line's hints and the help have s" {
@@ -382,11 +358,8 @@ test "the line's hints and the help have s" {
   expect screen_after("?").contains("press s to put up a screen")
 }
 
-// Returns the keys that select the piece on this square, from any mode.
-fn select(column: Int, row: Int) -> Text { "{cursor_to(column, row)}f" }
-
 test "a screen's name is used again once it's taken away, and the new one comes last" {
-  var app = App.new(plan_file.parse(school))
+  var app = open(school)
   expect type_keys(edit app, "{cursor_to(8, 5)}s>s>s<fx").contains("Took away screen Screen2.")
   _ = type_keys(edit app, "{cursor_to(6, 3)}s")
   expect sheet.text(app.survey.value).contains("""
@@ -398,7 +371,7 @@ test "a screen's name is used again once it's taken away, and the new one comes 
 }
 
 test "x selects the next piece or the first, and u puts each back in its place and selects it" {
-  var app = App.new(plan_file.parse(school))
+  var app = open(school)
   var screen = type_keys(edit app, "{select(17, 8)}x")
   expect screen.contains("Took away screen Tall. Press u to bring it back.")
   expect screen.contains("Moving screen Spare") and screen.contains("3 problems remain")
@@ -412,9 +385,9 @@ test "x selects the next piece or the first, and u puts each back in its place a
 }
 
 test "a walk that used a booth which is taken away stays as it was keyed, until m mends it" {
-  var app = App.new(plan_file.parse(walked_annex))
+  var app = open(walked_annex)
   _ = type_keys(edit app, "{select(7, 3)}x")
-  expect problems_of(app) == ["Bea can't use a booth from 7,2."]
+  expect worded_problems(app) == ["Bea can't use a booth from 7,2."]
   expect app.survey.plan == plan_file.parse(walked_annex.replace("booth 2 at 7,3 facing north", ""))
 
   expect type_keys(edit app, "m").contains("No problems remain")
@@ -422,9 +395,9 @@ test "a walk that used a booth which is taken away stays as it was keyed, until 
 }
 
 test "the box is unwatched once the only helper has gone home" {
-  var app = App.new(plan_file.parse(walked_annex))
+  var app = open(walked_annex)
   _ = type_keys(edit app, "{select(8, 4)}x")
-  expect problems_of(app) == ["No staff can see box Main."]
+  expect worded_problems(app) == ["No staff can see box Main."]
 }
 
 test "a desk, a booth or a box can go if no stop is for it, or if another would do" {
@@ -434,14 +407,14 @@ test "a desk, a booth or a box can go if no stop is for it, or if another would 
     ("box Extra at 5,6", "box Extra"),
   )
   plan = walked_annex.replace("desk booth box", each("desk booth box", "Check 1 Main", "Check"))
-  var app = App.new(plan_file.parse(plan + piece))
+  var app = open(plan + piece)
   expect type_keys(edit app, "{select(5, 6)}x").contains("Took away {label}.")
   expect app.survey.plan == plan_file.parse(plan)
 }
 
 test "the only piece for a stop stays selected where it is, and that isn't a change" {
   (column, row, label) = each((2, 4, "desk Check"), (5, 3, "booth 1"), (10, 4, "box Main"))
-  var app = App.new(plan_file.parse(walked_annex.replace("desk booth box", "desk 1 box")))
+  var app = open(walked_annex.replace("desk booth box", "desk 1 box"))
   screen = type_keys(edit app, "{select(column, row)}x")
   expect screen.contains("A stop needs {label}, and no other will do, so it stays.")
   expect screen.contains("Moving {label}")
@@ -449,7 +422,7 @@ test "the only piece for a stop stays selected where it is, and that isn't a cha
 }
 
 test "taking away all that can go leaves a plan that can be opened" {
-  var app = App.new(plan_file.parse(school))
+  var app = open(school)
   _ = type_keys(edit app, "f{"x\t".repeat(30)}m")
   expect app.survey.plan.room.pieces.map(piece => piece.kind) == [:desk, :booth, :box]
   expect plan_file.parse(saved(app)) == app.survey.plan
@@ -491,7 +464,7 @@ fn can_be_opened(text: Str) -> Bool {
 }
 
 test "x while walking deletes the voter, and no piece" {
-  var app = App.new(plan_file.parse(walked_annex))
+  var app = open(walked_annex)
   _ = type_keys(edit app, "x")
   expect app.survey.plan.walks.map(walk => copy walk.name) == ["Bea"]
   expect app.survey.plan.room == plan_file.parse(walked_annex).room
@@ -522,7 +495,7 @@ test "once the letters have run out, a booth is drawn as ?" {
 }
 
 test "the furniture list and the line for a piece that's moved give a mark that isn't the name" {
-  var app = App.new(plan_file.parse(annex_with_booths("10", "a")))
+  var app = open(annex_with_booths("10", "a"))
   expect sheet.text(app.survey.value).contains("""
     [ ] booth 10 (b on the map) at 5,3, facing north: private
     [ ] booth a at 7,3, facing north: private
@@ -568,7 +541,7 @@ test "whatever booths are called, each has a mark of its own, which the sheet gi
     expect Set.of(marks).size == booths.size and not marks.has("?")
   }
 
-  list = sheet.text(App.new(plan_file.parse(plan)).survey.value)
+  list = sheet.text(open(plan).survey.value)
   var free = own_marks[10..].char_list().map(letter => "{letter}")
   free.retain(letter => not booths.any(booth => booth.0 == letter))
   for index, (name, column) in booths {
@@ -608,22 +581,13 @@ test "many boxes don't push her booth off the screen" {
   expect screen.contains("No staff can see box B0") and screen.contains("Booth 1 is private")
 }
 
-// Returns the words beside the map on 80 columns, run together however they're wrapped.
-fn panel_after(edit app: App, keys: Str, height: Int = 24) -> Text {
-  map_width = min(picture.full_size(app.survey.plan.room.hall).0, 50)
-  rows = type_keys(edit app, keys, (80, height)).lines().map(line => line.char_list())
-  top = if app.save_failure is none { 2 } else { 3 }
-  beside = rows[top..].map(row => row[min(map_width, row.size)..].map(char => "{char}").join(""))
-  beside.join(" ").words().list().join(" ")
-}
-
 // Nobody uses box Postal, and ten walks pass booth 1.
 fn crowded_school() -> App {
   moves = "^<<<^^^^*>>>>>>>>>>>^^^*vvv>>>>v*^<<<vv<<<<<<<<<<<<<<<"
   walks =
     "Ada Bea Cy Di Ed Flo Gus Hal Ivy Jan".words().map(name => "walk {name} from 7,12 {moves}\n")
   hall = school.cut_text("walk Ada").0.replace("15,3 facing north", "15,3 facing south")
-  App.new(plan_file.parse("{hall}box Postal at 12,4\n{walks.join("")}"))
+  open("{hall}box Postal at 12,4\n{walks.join("")}")
 }
 
 test "her own box comes first at every step, though another is nearer" {
@@ -659,7 +623,7 @@ const two_boxes = """
   """
 
 test "the screen follows her from one box to the next, and a new voter is shown the nearest" {
-  var app = App.new(plan_file.parse(two_boxes))
+  var app = open(two_boxes)
   for step in 0..=26 {
     expect app.focus.step == step
     expect panel_after(edit app, "")
@@ -684,7 +648,7 @@ test "however many can see her box or her booth, the screen says whether her box
   surname = if has_long_names { "-Featherstonehaugh" } else { "" }
   names = List.filled_by(staff, index => "S{index}{surname}")
   floor = ".".repeat(29)
-  var app = App.new(plan_file.parse("""
+  var app = open("""
     title Crowd
     map
     {".{floor}\n".repeat(hall_rows - 2)}D{floor}
@@ -696,7 +660,7 @@ test "however many can see her box or her booth, the screen says whether her box
     stops booth box
     walk Ada from 1,{hall_rows - 1} >>*{">".repeat(26)}*
     {List.filled_by(voters, index => "walk V{index}{surname} from 1,{hall_rows - 1} >>>\n").join("")}
-    """))
+    """)
   if is_unsaved { app.save_failure = unsaved_app().save_failure }
   app.replay_by(-99)
   panel = panel_after(edit app, "")
@@ -709,7 +673,7 @@ test "however many can see her box or her booth, the screen says whether her box
 
 test "on a short screen, a verdict that just fills the panel keeps its last letter" {
   name = "M".repeat(each(1..=31))
-  var app = App.new(plan_file.parse(school.replace("box Main", "box {name}")))
+  var app = open(school.replace("box Main", "box {name}"))
   expect panel_after(edit app, "", each(9..=14)).starts_with("No staff can see box {name}")
 }
 
@@ -729,7 +693,7 @@ test "whatever is typed, the plan can be saved and read back, and undo restores 
   var app = App.new(original)
   for choice in choices {
     _ = type_keys(edit app, all_keys[choice..choice + 1], (columns, rows))
-    reopened = App.new(plan_file.parse(plan_file.format(app.survey.plan)))
+    reopened = open(plan_file.format(app.survey.plan))
     expect reopened.survey.plan == app.survey.plan
     expect reopened.survey.problems() == app.survey.problems()
   }
@@ -759,7 +723,7 @@ test "whatever is typed, a walk is said to be replaced just while u would bring 
   seed: u64,
 ) {
   var rng = random.new(seed)
-  var app = App.new(plan_file.parse(walked_annex))
+  var app = open(walked_annex)
   for _ in 0..30 {
     if rng.below(10) == 0 { app.replay_by(99) }
     choice = rng.below(walking_keys.size)
@@ -777,7 +741,7 @@ test "whatever is typed, a walk is said to be replaced just while u would bring 
 }
 
 fn unsaved_app() -> App {
-  var app = App.new(plan_file.parse(tidy))
+  var app = open(tidy)
   app.save_failure = SaveFailure { reason: "the disk is full", rescue: :kept("hall.plan.rescue") }
   app
 }

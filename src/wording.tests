@@ -1,13 +1,9 @@
+import ./driver { open, worded_problems }
 import ./halls { annex, tidy }
 import ./plan_file
 
-fn problems_in(text: Str) -> List<Text> {
-  surveyed = Survey.new(plan_file.parse(text))
-  surveyed.problems().map(found => problem(surveyed, found))
-}
-
 test "each onlooker is named for what they are, at their square nearest to the booth" {
-  problems = problems_in("""
+  problems = worded_problems(open("""
     title Test
     map
     w.....X
@@ -24,7 +20,7 @@ test "each onlooker is named for what they are, at their square nearest to the b
     walk Ada from 1,5 >^^^>>
     walk Bea from 1,5 >^>>>
     walk Cleo from 1,5 >>
-    """)
+    """))
   expect problems[0]
     == "Booth 1 is overlooked by Jo (staff) at 3,1, Kit (staff) at 3,3, "
       + "the line at 4,3, a doorway at 7,1, an aisle at 5,3, Ada's walk at 4,2 and Bea's walk at 4,4."
@@ -40,12 +36,12 @@ test "each way that a walk can fail has its own words" {
     ("2,5 ^^*^>>>>*>v**", "makes a stop too many at 7,3"),
     ("2,5 ^^*", "ends at 2,3, unfinished"),
   ] {
-    expect problems_in("{tidy}walk Bea from {walk}") == ["Bea {words}."]
+    expect worded_problems(open("{tidy}walk Bea from {walk}")) == ["Bea {words}."]
   }
 }
 
 test "a blocked line and a hall with no walk are named" {
-  expect problems_in(tidy.replace("walk Ada", "note") + "box B at 2,4") == [
+  expect worded_problems(open(tidy.replace("walk Ada", "note") + "box B at 2,4")) == [
     "Nobody has walked through yet.",
     "The line or an aisle is blocked by box B.",
     "No finished walk uses booth 1: nobody can reach its front.",
@@ -60,7 +56,8 @@ test "each reason that no walk could use a booth has its own words" {
     ("2,4 facing south", "2,4 facing west", "a desk can't be reached from there"),
     ("staff Jo at 8,4", "staff Jo at 10,6", "no exit can be reached from there"),
   ] {
-    expect problems_in(annex.replace(before, after)).has("No finished walk uses booth 1: {words}.")
+    expect worded_problems(open(annex.replace(before, after)))
+      .has("No finished walk uses booth 1: {words}.")
   }
 }
 
