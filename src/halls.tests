@@ -1,5 +1,6 @@
 // Plans that several modules' tests share.
 import random
+import system { FakeDisk }
 import ./furniture { Piece }
 import ./grid { Direction, Square }
 import ./hall { Tape }
@@ -30,6 +31,9 @@ pub const tidy = """
 
   """
 
+// Bea has been added to that, and is still in the doorway.
+pub const with_bea = tidy + "walk Bea from 2,5\n"
+
 // Nobody has walked through this yet.
 pub const annex = """
   title Annex
@@ -56,6 +60,9 @@ pub const walked_annex = annex + """
   walk Bea from 2,7 ^^*>>>>^^^>*>>>v*<vv>vv
 
   """
+
+// A screen cuts off its only exit, so no walk could pass.
+pub const barred_annex = walked_annex + "screen Bar at 10,6 facing south length 1"
 
 // Anyone at desk Late stands straight behind the voter in booth 1.
 pub const two_desk_annex = annex
@@ -88,6 +95,15 @@ pub const porch = """
 
 const school_file: [u8] = embed "../examples/school.plan"
 pub const school: Text = school_file.utf8_lossy()
+
+// Returns a plan's line for a screen that's one square long.
+pub fn screen_at(square: Str) -> Text { "screen At{square} at {square} facing south length 1\n" }
+
+pub fn disk_with_plan() -> FakeDisk {
+  var disk = FakeDisk.new()
+  disk.files["hall.plan"] = copy tidy.bytes
+  disk
+}
 
 const tapes: List<Tape> = [:floor, :waiting, :aisle]
 

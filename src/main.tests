@@ -3,15 +3,7 @@ import sockets { FakeSignals }
 import system { FakeDisk, FakeEnv, FakeLog, FakeStdin, FakeStdout }
 import tasks
 import unix { FakeTerminal }
-import ./halls { annex, tidy, walked_annex }
-
-const with_bea = tidy + "walk Bea from 2,5\n"
-
-fn disk_with_plan() -> FakeDisk {
-  var disk = FakeDisk.new()
-  disk.files["hall.plan"] = copy tidy.bytes
-  disk
-}
+import ./halls { annex, barred_annex, disk_with_plan, tidy, walked_annex, with_bea }
 
 with Env = FakeEnv { vars: Map(), arguments: ["hall.plan"] },
   Fs, Disk, FileInfo = disk_with_plan(),
@@ -86,10 +78,9 @@ test "the walks that m finds are saved" {
 
 test "an m that can mend nothing doesn't rewrite the plan" {
   run_as_written()
-  barred = walked_annex + "screen Bar at 10,6 facing south length 1"
-  Fs.files["hall.plan"] = copy barred.bytes
+  Fs.files["hall.plan"] = copy barred_annex.bytes
   Stdin.after(1s, "mq")
-  expect main() == 0 and Fs.files["hall.plan"] == barred
+  expect main() == 0 and Fs.files["hall.plan"] == barred_annex
 }
 
 test "a screen that's put up and a piece that's taken away are saved" {

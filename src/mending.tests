@@ -1,4 +1,4 @@
-import ./halls { annex, face_to_face, porch, school, walked_annex }
+import ./halls { annex, barred_annex, face_to_face, porch, school, screen_at, walked_annex }
 import ./plan_file
 import ./route_model as model
 
@@ -14,8 +14,6 @@ fn walks_after_m(text: Str) -> List<Text> {
     .filter_map(line => line.strip_prefix("walk "))
     .map(walk => copy walk)
 }
-
-fn screen_at(square: Str) -> Text { "screen Bar at {square} facing south length 1\n" }
 
 test "Ada follows a booth that's nudged and keeps her ways in and out, and Bea is added" {
   expect walks_after_m(school.replace("15,3", "16,3")) == [
@@ -74,7 +72,7 @@ test "a voter whose booth is out of reach goes to another" {
 }
 
 test "if no walk could pass, each is left alone" {
-  plan = plan_file.parse(walked_annex + screen_at("10,6"))
+  plan = plan_file.parse(barred_annex)
   expect mend(Survey.new(plan)) == Mending { walks: plan.walks, failing: 2 }
 }
 

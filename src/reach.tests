@@ -1,4 +1,4 @@
-import ./halls { annex, face_to_face }
+import ./halls { annex, face_to_face, screen_at }
 import ./plan_file
 
 fn causes(text: Str) -> List<Cause?> {
@@ -8,8 +8,6 @@ fn causes(text: Str) -> List<Cause?> {
     .filter(piece => piece.kind is :booth)
     .map(booth => reach.why_unusable(plan, booth))
 }
-
-fn screen_at(square: Str) -> Text { "screen At{square} at {square} facing south length 1\n" }
 
 test "both of the annex's booths could be used" { expect causes(annex) == [none, none] }
 

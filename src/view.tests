@@ -3,7 +3,9 @@ import ./driver {
   cursor_to, open, panel_after, saved, screen_after, select, type_keys, worded_problems,
 }
 import ./furniture { Piece }
-import ./halls { annex, face_to_face, porch, school, tidy, two_desk_annex, walked_annex }
+import ./halls {
+  annex, barred_annex, face_to_face, porch, school, tidy, two_desk_annex, walked_annex,
+}
 import ./plan_file
 import ./route_model as model
 import ./walk { Walk }
@@ -219,7 +221,7 @@ test "an m that alters nothing isn't a change" {
   app.undo()
   expect app.survey.plan.walks == []
 
-  app = open(walked_annex + "screen Bar at 10,6 facing south length 1")
+  app = open(barred_annex)
   expect type_keys(edit app, "m").contains("Walks: 0 mended, 0 added, 2 left failing.")
   expect not app.has_made_change and type_keys(edit app, "u").contains("nothing to undo")
 }
@@ -237,7 +239,7 @@ test "the screen and the sheet say why no walk could use a booth, before m and a
   expect screen_after(keys, annex.replace("desk booth box", "desk 1 box"))
     .contains("No finished walk uses booth 2: no stop is for it.")
 
-  barred = screen_after(keys, walked_annex + "screen Bar at 10,6 facing south length 1")
+  barred = screen_after(keys, barred_annex)
   shared = screen_after(keys, face_to_face)
   for (booth, other) in [(1, 2), (2, 1)] {
     expect barred.contains("uses booth {booth}: no exit can be reached from there.")
