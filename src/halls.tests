@@ -1,12 +1,5 @@
 // Plans that several modules' tests share.
-import random
 import system { FakeDisk }
-import ./furniture { Piece }
-import ./grid { Direction, Square }
-import ./hall { Tape }
-import ./plan { Plan }
-import ./plan_file
-import ./walk { Walk }
 
 // This has no problems.
 pub const tidy = """
@@ -103,44 +96,4 @@ pub fn disk_with_plan() -> FakeDisk {
   var disk = FakeDisk.new()
   disk.files["hall.plan"] = copy tidy.bytes
   disk
-}
-
-const tapes: List<Tape> = [:floor, :waiting, :aisle]
-
-// Returns one of two halls after a few careless changes. Its new walks may go anywhere, as a
-// hand-written one can.
-pub fn rearranged(seed: u64) -> Plan {
-  var rng = random.new(seed)
-  var plan = plan_file.parse(if rng.below(2) == 0 { tidy } else { school })
-  for number in 0..rng.below(12) {
-    hall = plan.room.hall
-    at = Square { column: 1 + rng.below(hall.columns), row: 1 + rng.below(hall.rows) }
-    match rng.below(4) {
-      0 => {
-        start = if rng.below(4) == 0 { at } else { hall.entrances()[0] }
-        plan.walks.push(Frozen.of(wandering(edit rng, "Voter{number}", start)))
-      }
-      1 => plan.room.lay_tape(at, tapes[rng.below(3)]) catch _ {}
-      else => {
-        index = rng.below(plan.room.pieces.size)
-        var piece = Piece { ..plan.room.pieces[index], at }
-        if piece.kind.has_front { piece.facing = Direction.all[rng.below(4)] }
-        plan.room.replace(index, piece) catch _ {}
-      }
-    }
-  }
-
-  plan
-}
-
-fn wandering(edit rng: random.Rng, name: Str, start: Square) -> Walk {
-  var walk = Walk.new(name, start)
-  for _ in 0..rng.below(20) {
-    match Direction.all.get(rng.below(5)) {
-      some(direction) => walk.go(direction)
-      none => walk.make_stop()
-    }
-  }
-
-  walk
 }

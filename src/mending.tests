@@ -1,6 +1,7 @@
 import ./halls { annex, barred_annex, face_to_face, porch, school, screen_at, walked_annex }
+import ./mending_model as model
 import ./plan_file
-import ./route_model as model
+import ./random_halls { cramped, drafty }
 
 fn after_m(text: Str) -> Plan {
   plan = plan_file.parse(text)
@@ -170,7 +171,7 @@ test "a new way in keeps off her last stop, though her way out isn't found yet" 
 }
 
 test "in any cramped hall, m does just what a plain model does" (seed: u64) {
-  plan = if each(false, true) { model.drafty(seed) } else { model.cramped(seed) }
+  plan = if each(false, true) { drafty(seed) } else { cramped(seed) }
   done = mend(Survey.new(plan))
   expected = model.mended(plan)
   expect plan_file.format(Plan { ..plan, walks: done.walks }) == plan_file.format(expected)
@@ -181,7 +182,7 @@ test "in any cramped hall, m does just what a plain model does" (seed: u64) {
 }
 
 test "m leaves undone only what can't be done, says why, and then has nothing to do" (seed: u64) {
-  before = model.cramped(seed)
+  before = cramped(seed)
   plan = Plan { ..before, walks: mend(Survey.new(before)).walks }
   surveyed = Survey.new(plan)
   for index, walk in before.walks {

@@ -1,5 +1,6 @@
 import ./driver { open }
-import ./halls { rearranged, tidy }
+import ./halls { tidy }
+import ./random_halls { rearranged }
 
 // Returns each line that a panel shows, after the name of its color if it has one.
 fn shown(panel: fn(edit ui.ViewProvider)) -> List<Text> {

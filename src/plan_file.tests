@@ -1,4 +1,5 @@
-import ./halls { rearranged, tidy }
+import ./halls { tidy }
+import ./random_halls { rearranged }
 
 const small =
   "title Room 4\nnote Mind the step.\nmap\n#E##\nXw..\n....\nend\nbox Main at 1,3\nstops box\n"

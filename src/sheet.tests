@@ -1,5 +1,6 @@
-import ./halls { annex, rearranged, tidy, walked_annex }
+import ./halls { annex, tidy, walked_annex }
 import ./plan_file
+import ./random_halls { rearranged }
 
 fn sheet_for(plan: Str) -> Text { text(Survey.new(plan_file.parse(plan))) }
 

@@ -1,5 +1,5 @@
-import ./halls { rearranged }
 import ./plan_file
+import ./random_halls { rearranged }
 
 // A plain model, which tries points along the line. It takes steps so small that it lands on every
 // edge that the line crosses, and between each two of them.

@@ -7,7 +7,7 @@ import ./halls {
   annex, barred_annex, face_to_face, porch, school, tidy, two_desk_annex, walked_annex,
 }
 import ./plan_file
-import ./route_model as model
+import ./random_halls { cramped }
 import ./walk { Walk }
 import ./wording
 
@@ -431,7 +431,7 @@ test "taking away all that can go leaves a plan that can be opened" {
 }
 
 test "in any hall, s or x alters just its own piece, and one u gives back the plan" (seed: u64) {
-  plan = model.cramped(seed)
+  plan = cramped(seed)
   pieces = plan.room.pieces
   for square in plan.room.hall.squares() {
     var app = App.new(plan)
