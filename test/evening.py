@@ -4,56 +4,21 @@
 It mends every problem in the example hall, works and finds routes in a hall the size of an arena,
 and closes the terminal on work that can't be saved.
 """
-import fcntl
 import os
 import pathlib
 import pty
 import select
 import shutil
 import signal
-import struct
-import subprocess
-import termios
+import sys
 import threading
 import time
 
-PROGRAM = os.environ["PROGRAM"]
-ARROWS = {"^": "\x1b[A", "v": "\x1b[B", ">": "\x1b[C", "<": "\x1b[D"}
+sys.dont_write_bytecode = True
+from arena import BOOTHS, write_arena
+from driver import ARROWS, PROGRAM, play, set_size, sheet
+
 SCHOOL = pathlib.Path(__file__).parent.parent / "examples/school.plan"
-
-
-def play(plan, keys):
-    """Types the keys, with ^ > v < for the arrows, and quits. Returns all that was shown."""
-    keyboard, terminal = pty.openpty()
-    fcntl.ioctl(terminal, termios.TIOCSWINSZ, struct.pack("4H", 24, 80, 0, 0))
-    program = subprocess.Popen([PROGRAM, plan], stdin=terminal, stdout=terminal)
-    os.close(terminal)
-
-    def read():
-        assert select.select([keyboard], [], [], 60)[0], "it stopped drawing"
-        try:
-            return os.read(keyboard, 65536)
-        except OSError:
-            return b""  # On Linux, this is how a read says that the program has closed the terminal.
-
-    try:
-        shown = b""
-        while b"quit" not in shown:
-            output = read()
-            assert output, shown
-            shown += output
-        os.write(keyboard, "".join(ARROWS.get(key, key) for key in keys + "q").encode())
-        while output := read():
-            shown += output
-        assert program.wait(60) == 0
-    finally:
-        program.kill()
-        os.close(keyboard)
-    return shown.decode()
-
-
-def sheet(plan):
-    return subprocess.run([PROGRAM, plan, "--sheet"], check=True, capture_output=True).stdout.decode()
 
 
 def mend_the_school():
@@ -70,65 +35,39 @@ def mend_the_school():
     assert "No problems remain" in sheet("school.plan"), sheet("school.plan")
 
 
-def write_arena(booths):
-    columns, rows = 200, 100
-    grid = [["#" if x in (0, columns - 1) or y in (0, rows - 1) else "." for x in range(columns)]
-            for y in range(rows)]
-    for y in range(60, 98, 4):
-        grid[y][10:60] = "w" * 50
-    grid[49][0], grid[49][-1] = "E", "X"
-    lines = ["title Arena", "map", *map("".join, grid), "end", "stops desk booth box"]
-    lines += ["desk Register at 2,49 facing south length 3", "box Main at 199,49"]
-    lines += [f"staff S{i} at {100 + 4 * i},80" for i in range(20)]
-    for i in range(booths):
-        column = 10 + 3 * i
-        lines.append(f"booth {i} at {column},10 facing south")  # These face the whole hall.
-        moves = ">*" + ">" * (column - 2) + "^" * 39 + "*" + "v" * 39 + ">" * (199 - column) + "*>"
-        lines.append(f"walk W{i} from 1,50 {moves}")
-    pathlib.Path("arena.plan").write_text("\n".join(lines))
-
-
 def work_in_an_arena():
-    booths = 60
-    write_arena(booths)
+    plan = write_arena()
     started = time.monotonic()
-    play("arena.plan", "n>>>>" + "fv")
+    play(plan, "n>>>>" + "fv")
     print(f"7 keys in the arena took {time.monotonic() - started:.1f} s")
-    walks = sheet("arena.plan").split("WALKS")[1]
-    assert walks.count("is blocked by desk Register") == booths + 1
+    walks = sheet(plan).split("WALKS")[1]
+    assert walks.count("is blocked by desk Register") == BOOTHS + 1
 
 
 def find_routes_in_the_arena(has_screens):
     """With a screen in front of the booths, most sight lines have to be traced to each of them."""
-    booths = 60
-    write_arena(booths)
-    plan = pathlib.Path("arena.plan")
-    lines = [line for line in plan.read_text().splitlines() if not line.startswith("walk ")]
-    if has_screens:
-        lines.append("screen Long at 9,12 facing south length 180")
-    plan.write_text("\n".join(lines))
-
+    screens = ["screen Long at 9,12 facing south length 180"] if has_screens else []
+    plan = write_arena(has_walks=False, more_furniture=screens)
     started = time.monotonic()
     shown = play(plan, "m")
     seconds = time.monotonic() - started
     print(f"m took {seconds:.1f} s in the arena")
     assert seconds < 10
-    assert shown.count("makes every stop in order") == booths and "No finished walk uses" not in sheet(plan)
+    assert shown.count("makes every stop in order") == BOOTHS and "No finished walk uses" not in sheet(plan)
 
     play(plan, "f^m")  # The desk is nudged away from every walk.
     assert "desk Register at 2,48" in plan.read_text()
-    assert sheet(plan).count("makes every stop in order") == booths
+    assert sheet(plan).count("makes every stop in order") == BOOTHS
 
 
 def saves_while_typing(plan, keys):
     """Types the keys all at once, as holding one down does. Returns how many saves were seen."""
-    path = pathlib.Path(plan)
-    versions = [path.read_text()]
+    versions = [plan.read_text()]
     is_over = threading.Event()
 
     def watch():
         while not is_over.wait(0.02):
-            if (text := path.read_text()) != versions[-1]:
+            if (text := plan.read_text()) != versions[-1]:
                 versions.append(text)
 
     watcher = threading.Thread(target=watch)
@@ -143,8 +82,7 @@ def saves_while_typing(plan, keys):
 
 def type_ahead_in_the_arena():
     for keys in ["l" + "> " * 8, "f" + "^" * 8, "n" + ">" * 8]:
-        write_arena(60)
-        assert saves_while_typing("arena.plan", keys) > 1, f"no save until the end of {keys}"
+        assert saves_while_typing(write_arena(), keys) > 1, f"no save until the end of {keys}"
 
 
 def wait_until(is_done):
@@ -161,7 +99,7 @@ def close_the_terminal_after(spoil):
     shutil.copy(SCHOOL, plan)
     pid, keyboard = pty.fork()
     if pid == 0:
-        fcntl.ioctl(0, termios.TIOCSWINSZ, struct.pack("4H", 24, 80, 0, 0))
+        set_size(0)
         os.execv(PROGRAM, [PROGRAM, plan])
 
     def read_until(text):
@@ -203,11 +141,10 @@ def replace_with_a_device(plan):
     os.replace("link", plan)
 
 
-if __name__ == "__main__":
-    mend_the_school()
-    work_in_an_arena()
-    for has_screens in [False, True]:
-        find_routes_in_the_arena(has_screens)
-    type_ahead_in_the_arena()
-    for spoil in [add_a_note, replace_with_a_pipe, replace_with_a_device]:
-        close_the_terminal_after(spoil)
+mend_the_school()
+work_in_an_arena()
+for has_screens in [False, True]:
+    find_routes_in_the_arena(has_screens)
+type_ahead_in_the_arena()
+for spoil in [add_a_note, replace_with_a_pipe, replace_with_a_device]:
+    close_the_terminal_after(spoil)
