@@ -1,7 +1,9 @@
+import ./driver { open, saved, type_keys, worded_problems }
 import ./halls { annex, barred_annex, face_to_face, porch, school, screen_at, walked_annex }
 import ./mending_model as model
 import ./plan_file
 import ./random_halls { cramped, drafty }
+import ./sheet
 
 fn after_m(text: Str) -> Plan {
   plan = plan_file.parse(text)
@@ -106,6 +108,40 @@ test "a stop that she can still make stays, even on a square that two booths sha
 
 test "a stretch that's kept stays as it is, even through a doorway" {
   expect walks_after_m(porch + "walk Ada from 2,4 ^*v^>>>*")[0] == "Ada from 2,4 ^*v^>>>*>>>>>*v"
+}
+
+test "m keeps voters indoors between their stops, though each then passes the other's booth" {
+  var app = open(porch)
+  _ = type_keys(edit app, "m")
+  expect saved(app).ends_with("walk Ada from 2,4 ^*>>>*>>>>>*v\nwalk Bea from 2,4 ^*>>>>>*>>>*v\n")
+  expect worded_problems(app) == [
+    "Booth 1 is overlooked by Bea's walk at 5,3.",
+    "Booth 2 is overlooked by Ada's walk at 7,3.",
+  ]
+}
+
+test "a walk through a doorway between stops is a problem, but it's finished, so m leaves it" {
+  adas = "walk Ada from 2,4 ^*>>>*<<<vv>>>>>>>>^^*v\n"
+  var app = open(porch + adas)
+  expect worded_problems(app)
+    == ["Ada goes through the doorway at 2,4 between her stops.", "No finished walk uses booth 2."]
+  _ = type_keys(edit app, "m")
+  expect saved(app).ends_with(adas + "walk Bea from 2,4 ^*>>>>>*>>>*v\n")
+}
+
+test "a voter with no other way goes through a doorway, and the sheet marks the first" {
+  var app = open(porch + "screen Wall at 6,2 facing east length 2")
+  _ = type_keys(edit app, "m")
+  expect saved(app).ends_with("""
+    walk Ada from 2,4 ^*>>>*<<<vv>>>>>>>>^^*v
+    walk Bea from 2,4 ^*vv>>>>>>>>^^<<<*>>>*v
+
+    """)
+  expect worded_problems(app) == [
+    "Ada goes through the doorway at 2,4 between her stops.",
+    "Bea goes through the doorway at 2,4 between her stops.",
+  ]
+  expect sheet.text(app.survey.value).contains("\n4 ██!N██████████████EX██ ! 1, 2\n")
 }
 
 test "a long desk is as near as its nearest square" {

@@ -1,4 +1,4 @@
-import ./driver { open }
+import ./driver { open, screen_after }
 import ./halls { tidy }
 
 // These are spelled out here, so that a change to the scene's own styles is noticed.
@@ -114,4 +114,19 @@ test "all of the selected piece is yellow, and so is the cursor" {
   app.set_mode(:line)
   app.move_cursor(:east)
   expect colors_of(app).lines()[2..4] == ["...Y.....", "........."]
+}
+
+test "the floor that has a view of the surface is shaded" {
+  expect screen_after("xn").contains("2 ██· · · · ░░· · ██")
+}
+
+test "a map that doesn't fit follows the voter" {
+  wide = "title Wide\nmap\nD{".".repeat(99)}\nend\nbox A at 100,1\nstops A\nwalk Ada from 1,1"
+  screen = screen_after(">".repeat(97), wide)
+  expect screen.contains("• @ · []") and screen.contains("95  97  99")
+}
+
+test "so does one that's too tall" {
+  tall = "title Tall\nmap\nD\n{".\n".repeat(59)}end\nbox A at 1,60\nstops A\nwalk Ada from 1,1"
+  expect screen_after("v".repeat(57), tall).contains("58 @\n59 ·\n60 []")
 }

@@ -1,3 +1,4 @@
+import ./driver { open, saved, screen_after, type_keys, worded_problems }
 import ./halls { tidy, two_desk_annex, walked_annex }
 import ./plan_file
 
@@ -99,6 +100,25 @@ test "an unfinished walk neither tries a desk nor makes it a problem" {
   expect not problems_in(two_desk_annex + bea).has(:untried(5))
   expect problems_in(two_desk_annex + "walk Ada from 2,7 ^^*>^^>>*>vv>>>>*vv\n" + bea)
     .has(:untried(5))
+}
+
+test "a second desk is a problem until someone is walked to it, and m adds nobody for it" {
+  var app = open(two_desk_annex)
+  expect app.survey.problems() == [:no_walk, :untried(2), :untried(3)]
+  expect type_keys(edit app, "m").contains("Walks: 0 mended, 2 added, 0 left failing.")
+  expect worded_problems(app) == ["No finished walk uses desk Late."]
+
+  app = open(saved(app) + "walk Cleo from 2,7 ^^>^^>>^*")
+  _ = type_keys(edit app, "m")
+  expect saved(app).ends_with("walk Cleo from 2,7 ^^>^^>>^*v*>vv>>>>*vv\n")
+  expect worded_problems(app) == ["Booth 1 is overlooked by Cleo's walk at 5,3."]
+}
+
+test "a desk that no stop allows needn't be used, and a second box has to be" {
+  expect screen_after("m", two_desk_annex.replace("desk booth box", "Check booth box"))
+    .contains("No problems remain")
+  expect worded_problems(open(walked_annex + "box Second at 8,6"))
+    == ["No finished walk uses box Second."]
 }
 
 test "someone at exactly 45 degrees doesn't overlook a booth, even at the voter's shoulder" {

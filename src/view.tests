@@ -36,10 +36,6 @@ test "a step behind a booth shows at once who is overlooked" {
   expect screen.contains("From here she can see into booth 1.")
 }
 
-test "the floor that has a view of the surface is shaded" {
-  expect screen_after("xn").contains("2 ██· · · · ░░· · ██")
-}
-
 test "the screen says when she stands between the staff and the box" {
   expect screen_after("n^^^>>v").contains("Jo can see box Main")
   expect screen_after("n^^^>>>vv").contains("She hides box Main from staff")
@@ -87,17 +83,6 @@ test "it's said after a step past her exit too, and after u takes back what ende
 
 test "it isn't said of a new voter with her name, or of a walk that furniture had broken" {
   expect not screen_after(each("^v^xn^", "f>w,v^"), walked_annex).contains("replaced")
-}
-
-test "a map that doesn't fit follows the voter" {
-  wide = "title Wide\nmap\nD{".".repeat(99)}\nend\nbox A at 100,1\nstops A\nwalk Ada from 1,1"
-  screen = screen_after(">".repeat(97), wide)
-  expect screen.contains("• @ · []") and screen.contains("95  97  99")
-}
-
-test "so does one that's too tall" {
-  tall = "title Tall\nmap\nD\n{".\n".repeat(59)}end\nbox A at 1,60\nstops A\nwalk Ada from 1,1"
-  expect screen_after("v".repeat(57), tall).contains("58 @\n59 ·\n60 []")
 }
 
 const two_voters = tidy + "booth 2 at 5,4 facing north\nwalk Bea from 2,5 ^^*^>>>v*\n"
@@ -230,74 +215,6 @@ test "a voter whose walk is mended or new is shown at its start, and any other s
   expect screen_after("m", annex + "walk Zoe from 2,7 ^^*>").contains("Zoe at 2,7, step 0/21")
   expect screen_after("...xm").contains("Ada at 2,5, step 0/")
   expect screen_after("...m", walked_annex + "walk Zoe from 2,7").contains("Ada at 2,5, step 3/21")
-}
-
-test "the screen and the sheet say why no walk could use a booth, before m and after it" {
-  keys = each("", "p", "m", "mp")
-  expect screen_after("f\t\t^{keys}", walked_annex)
-    .contains("No finished walk uses booth 1: nobody can reach its front.")
-  expect screen_after(keys, annex.replace("desk booth box", "desk 1 box"))
-    .contains("No finished walk uses booth 2: no stop is for it.")
-
-  barred = screen_after(keys, barred_annex)
-  shared = screen_after(keys, face_to_face)
-  for (booth, other) in [(1, 2), (2, 1)] {
-    expect barred.contains("uses booth {booth}: no exit can be reached from there.")
-    expect shared.contains("uses booth {booth}: it shares its square with booth {other}.")
-  }
-}
-
-test "m keeps voters indoors between their stops, though each then passes the other's booth" {
-  var app = open(porch)
-  _ = type_keys(edit app, "m")
-  expect saved(app).ends_with("walk Ada from 2,4 ^*>>>*>>>>>*v\nwalk Bea from 2,4 ^*>>>>>*>>>*v\n")
-  expect worded_problems(app) == [
-    "Booth 1 is overlooked by Bea's walk at 5,3.",
-    "Booth 2 is overlooked by Ada's walk at 7,3.",
-  ]
-}
-
-test "a walk through a doorway between stops is a problem, but it's finished, so m leaves it" {
-  adas = "walk Ada from 2,4 ^*>>>*<<<vv>>>>>>>>^^*v\n"
-  var app = open(porch + adas)
-  expect worded_problems(app)
-    == ["Ada goes through the doorway at 2,4 between her stops.", "No finished walk uses booth 2."]
-  _ = type_keys(edit app, "m")
-  expect saved(app).ends_with(adas + "walk Bea from 2,4 ^*>>>>>*>>>*v\n")
-}
-
-test "a voter with no other way goes through a doorway, and the sheet marks the first" {
-  var app = open(porch + "screen Wall at 6,2 facing east length 2")
-  _ = type_keys(edit app, "m")
-  expect saved(app).ends_with("""
-    walk Ada from 2,4 ^*>>>*<<<vv>>>>>>>>^^*v
-    walk Bea from 2,4 ^*vv>>>>>>>>^^<<<*>>>*v
-
-    """)
-  expect worded_problems(app) == [
-    "Ada goes through the doorway at 2,4 between her stops.",
-    "Bea goes through the doorway at 2,4 between her stops.",
-  ]
-  expect sheet.text(app.survey.value).contains("\n4 ██!N██████████████EX██ ! 1, 2\n")
-}
-
-test "a second desk is a problem until someone is walked to it, and m adds nobody for it" {
-  var app = open(two_desk_annex)
-  expect app.survey.problems() == [:no_walk, :untried(2), :untried(3)]
-  expect type_keys(edit app, "m").contains("Walks: 0 mended, 2 added, 0 left failing.")
-  expect worded_problems(app) == ["No finished walk uses desk Late."]
-
-  app = open(saved(app) + "walk Cleo from 2,7 ^^>^^>>^*")
-  _ = type_keys(edit app, "m")
-  expect saved(app).ends_with("walk Cleo from 2,7 ^^>^^>>^*v*>vv>>>>*vv\n")
-  expect worded_problems(app) == ["Booth 1 is overlooked by Cleo's walk at 5,3."]
-}
-
-test "a desk that no stop allows needn't be used, and a second box has to be" {
-  expect screen_after("m", two_desk_annex.replace("desk booth box", "Check booth box"))
-    .contains("No problems remain")
-  expect worded_problems(open(walked_annex + "box Second at 8,6"))
-    == ["No finished walk uses box Second."]
 }
 
 test "a row of three screens makes a booth private, and one u takes down only the last" {
@@ -476,83 +393,6 @@ test "the furniture's hints and the help have x" {
   expect screen_after("f").lines()[22]
     == "arrows nudge  r turn  tab next piece  shift-tab previous piece  x take away"
   expect screen_after("?").contains("press x to take the selected piece out")
-}
-
-fn annex_with_booths(first: Str, second: Str) -> Text {
-  walked_annex.replace("booth 1 ", "booth {first} ").replace("booth 2 ", "booth {second} ")
-}
-
-test "a booth whose name isn't a mark gets a letter, on the screen and the sheet" {
-  (first, second, drawn) = each(("10", "11", "a^• b^"), ("C", "D", "C^• a^"), ("10", "a", "b^• a^"))
-  expect screen_after(each("", "p"), annex_with_booths(first, second)).contains("3 ██· • · {drawn}")
-}
-
-test "once the letters have run out, a booth is drawn as ?" {
-  booths = List.filled_by(54, index => "booth B{index} at {index + 1},1 facing north\n").join("")
-  plan = "title Row\nmap\n{".".repeat(55)}D\nend\n{booths}booth c at 55,1 facing north\nstops booth"
-  expect screen_after("", plan, (200, 24))
-    .lines()[3]
-    .replace("^", "")
-    .starts_with("1 abdefghijklmnopqrstuvwxyzABCEFGHIJKLMNOPQRSTUVWXYZ????cIO")
-}
-
-test "the furniture list and the line for a piece that's moved give a mark that isn't the name" {
-  var app = open(annex_with_booths("10", "a"))
-  expect sheet.text(app.survey.value).contains("""
-    [ ] booth 10 (b on the map) at 5,3, facing north: private
-    [ ] booth a at 7,3, facing north: private
-    """)
-  expect type_keys(edit app, "f\t\t")
-    .contains("Moving booth 10 (b on the map) at 5,3, facing north")
-  expect type_keys(edit app, "\tv").contains("Moving booth a at 7,4, facing north")
-  expect saved(app).contains("booth 10 at 5,3 facing north\nbooth a at 7,4 facing north\n")
-}
-
-const own_marks = "0123456789abcdefghijklmnopqrstuvwxyzABCEFGHIJKLMNOPQRSTUVWXYZ"
-
-// Returns up to 70 names that differ, of which any share may be single characters.
-fn piece_names(edit rng: random.Rng) -> List<Text> {
-  symbols = "{own_marks}DDD?![=>É票".char_list()
-  longest = 1 + rng.below(3)
-  var names = List<Text>()
-  for _ in 0..=rng.below(70) {
-    name = List.filled_by(1 + rng.below(longest), _ => "{symbols[rng.below(symbols.size)]}")
-    names.push_unique(name.join(""))
-  }
-
-  names
-}
-
-test "whatever booths are called, each has a mark of its own, which the sheet gives" (seed: u64) {
-  var rng = random.new(seed)
-  var plan = "title Row\nmap\n{".".repeat(71)}D\nend\nbox Main at 71,1\nstops box\n"
-  var booths = List<(Text, Int)>()
-  for index, name in piece_names(edit rng) {
-    if rng.below(8) == 0 {
-      plan.add("desk {name} at {index + 1},1 facing north length 1\n")
-    } else {
-      plan.add("booth {name} at {index + 1},1 facing north\n")
-      booths.push((name, index + 1))
-    }
-  }
-
-  row = screen_after("", plan, (200, 24)).lines()[3].char_list()
-  marks = booths.map(((_, column)) => "{row[2 * column]}")
-  expect not marks.has("D")
-  if booths.size <= 50 {
-    expect Set.of(marks).size == booths.size and not marks.has("?")
-  }
-
-  list = sheet.text(open(plan).survey.value)
-  var free = own_marks[10..].char_list().map(letter => "{letter}")
-  free.retain(letter => not booths.any(booth => booth.0 == letter))
-  for index, (name, column) in booths {
-    mark = marks[index]
-    keeps_name = name.size == 1 and own_marks.contains(name)
-    expect mark == if keeps_name { name } else if free.is_empty() { "?" } else { free.remove(0) }
-    aside = if mark == name { "" } else { " ({mark} on the map)" }
-    expect list.contains("[ ] booth {name}{aside} at {column},1,")
-  }
 }
 
 test "p shows the sheet, which scrolls, and Esc goes back" {

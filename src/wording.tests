@@ -1,5 +1,5 @@
-import ./driver { open, worded_problems }
-import ./halls { annex, tidy }
+import ./driver { open, screen_after, worded_problems }
+import ./halls { annex, barred_annex, face_to_face, tidy, walked_annex }
 import ./plan_file
 
 test "each onlooker is named for what they are, at their square nearest to the booth" {
@@ -58,6 +58,21 @@ test "each reason that no walk could use a booth has its own words" {
   ] {
     expect worded_problems(open(annex.replace(before, after)))
       .has("No finished walk uses booth 1: {words}.")
+  }
+}
+
+test "the screen and the sheet say why no walk could use a booth, before m and after it" {
+  keys = each("", "p", "m", "mp")
+  expect screen_after("f\t\t^{keys}", walked_annex)
+    .contains("No finished walk uses booth 1: nobody can reach its front.")
+  expect screen_after(keys, annex.replace("desk booth box", "desk 1 box"))
+    .contains("No finished walk uses booth 2: no stop is for it.")
+
+  barred = screen_after(keys, barred_annex)
+  shared = screen_after(keys, face_to_face)
+  for (booth, other) in [(1, 2), (2, 1)] {
+    expect barred.contains("uses booth {booth}: no exit can be reached from there.")
+    expect shared.contains("uses booth {booth}: it shares its square with booth {other}.")
   }
 }
 
