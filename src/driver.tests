@@ -1,7 +1,7 @@
 // Opens a plan in the app, types into it and reads what it shows, for the tests of any module. A
 // Session runs the view with no terminal.
 import extra/term_ui as ui
-import ./app { App }
+import ./app { App, SaveFailure }
 import ./halls { tidy }
 import ./picture
 import ./plan_file
@@ -9,6 +9,8 @@ import ./view
 import ./wording
 
 pub fn open(plan: Str = tidy) -> App { App.new(plan_file.parse(plan)) }
+
+pub const disk_full = SaveFailure { reason: "the disk is full", rescue: :kept("hall.plan.rescue") }
 
 // Returns the screen after the keys. In `keys`, ^ > v and < stand for the arrow keys.
 pub fn type_keys(edit app: App, keys: Str, size: (Int, Int) = (80, 24)) -> Text {

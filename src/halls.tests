@@ -27,6 +27,9 @@ pub const tidy = """
 // Bea has been added to that, and is still in the doorway.
 pub const with_bea = tidy + "walk Bea from 2,5\n"
 
+// Bea has marked at a second booth, and got no further.
+pub const two_voters = tidy + "booth 2 at 5,4 facing north\nwalk Bea from 2,5 ^^*^>>>v*\n"
+
 // Nobody has walked through this yet.
 pub const annex = """
   title Annex

@@ -1,15 +1,14 @@
 import random
 import ./driver {
-  cursor_to, open, panel_after, saved, screen_after, select, type_keys, worded_problems,
+  cursor_to, disk_full, open, panel_after, saved, screen_after, select, type_keys, worded_problems,
 }
 import ./furniture { Piece }
 import ./halls {
-  annex, barred_annex, face_to_face, porch, school, tidy, two_desk_annex, walked_annex,
+  annex, barred_annex, face_to_face, porch, school, tidy, two_desk_annex, two_voters, walked_annex,
 }
 import ./plan_file
 import ./random_halls { cramped }
 import ./walk { Walk }
-import ./wording
 
 test "the screen shows the hall, the voter, her stops and who can see" {
   screen = screen_after("....")
@@ -28,17 +27,6 @@ test "the screen shows the hall, the voter, her stops and who can see" {
 test "the arrows and the space bar walk a new voter through" {
   screen = screen_after("n^^ ^>>>> >>vv v")
   expect screen.contains("✓ a box  ✓ out") and screen.contains("Bea has voted.")
-}
-
-test "a step behind a booth shows at once who is overlooked" {
-  screen = screen_after("n^^^>>>>")
-  expect screen.contains("Booth 1 is overlooked by\n") and screen.contains("- Bea's walk at 6,2")
-  expect screen.contains("From here she can see into booth 1.")
-}
-
-test "the screen says when she stands between the staff and the box" {
-  expect screen_after("n^^^>>v").contains("Jo can see box Main")
-  expect screen_after("n^^^>>>vv").contains("She hides box Main from staff")
 }
 
 test "a notice lasts until the next key" {
@@ -85,8 +73,6 @@ test "it isn't said of a new voter with her name, or of a walk that furniture ha
   expect not screen_after(each("^v^xn^", "f>w,v^"), walked_annex).contains("replaced")
 }
 
-const two_voters = tidy + "booth 2 at 5,4 facing north\nwalk Bea from 2,5 ^^*^>>>v*\n"
-
 test "the keys replay her walk both ways, and pick or delete one voter of several" {
   expect screen_after("...,").contains("Ada at 2,3, step 2/15")
   expect screen_after("\t", two_voters).contains("Bea at 5,3, step 9/9")
@@ -95,20 +81,6 @@ test "the keys replay her walk both ways, and pick or delete one voter of severa
   var app = open(two_voters)
   expect type_keys(edit app, "\tx").contains("Bea's walk was deleted.")
   expect app.survey.plan.walks == plan_file.parse(tidy).walks
-}
-
-test "the booth that's shown is the selected voter's, and every walk is on the map" {
-  // Ada starts nearer to booth 2 than to her own.
-  screen = screen_after("", two_voters)
-  expect screen.contains("Her booth, 1, is private")
-    and not screen.contains("Booth 2 is overlooked by\n")
-  expect screen.contains("3 ██w D<· • 1^· • ██")
-  expect screen_after("\t", two_voters).contains("Her booth, 2, is overlooked by")
-}
-
-test "a voter who has no booth yet is shown the nearest" {
-  expect screen_after("n^", two_voters).contains("Booth 2 is overlooked by\n")
-  expect screen_after("n^^^>>>>>", two_voters).contains("Booth 1 is overlooked by\n")
 }
 
 test "the furniture that's selected first is the nearest" {
@@ -153,11 +125,6 @@ test "the line can be laid across the way out, and lifted again" {
   expect screen_after("l^>>>>>>  ").contains("No problems remain")
   expect screen_after("l^^^>>>>a").contains("- an aisle at 6,2")
   expect screen_after("l ").contains("a doorway is in the way.")
-}
-
-test "her booth stays on the screen while another is moved" {
-  screen = screen_after("f", tidy + "booth 2 at 3,4 facing west")
-  expect screen.contains("Her booth, 1, is private") and screen.contains("Booth 2 is overlooked by")
 }
 
 test "m mends and adds in every mode, and each mode's hints have it" {
@@ -413,112 +380,6 @@ test "a sheet's map that's too wide scrolls sideways" {
   expect screen_after("p{">".repeat(30)}", wide).contains("· !] ! 1")
 }
 
-test "many boxes don't push her booth off the screen" {
-  boxes = List.filled_by(30, i => "box B{i} at {i + 2},1\n").join("")
-  row = ".".repeat(30)
-  screen = screen_after(
-    "",
-    "title Many\nmap\nD{row}\n.{row}\nend\n{boxes}booth 1 at 5,2 facing south\nstops booth",
-  )
-  expect screen.contains("No staff can see box B0") and screen.contains("Booth 1 is private")
-}
-
-// Nobody uses box Postal, and ten walks pass booth 1.
-fn crowded_school() -> App {
-  moves = "^<<<^^^^*>>>>>>>>>>>^^^*vvv>>>>v*^<<<vv<<<<<<<<<<<<<<<"
-  walks =
-    "Ada Bea Cy Di Ed Flo Gus Hal Ivy Jan".words().map(name => "walk {name} from 7,12 {moves}\n")
-  hall = school.cut_text("walk Ada").0.replace("15,3 facing north", "15,3 facing south")
-  open("{hall}box Postal at 12,4\n{walks.join("")}")
-}
-
-test "her own box comes first at every step, though another is nearer" {
-  var app = crowded_school()
-  for step in 0..=54 {
-    expect app.focus.step == step
-    expect panel_after(edit app, "")
-      .starts_with("No staff can see box Main Her booth, 1, is overlooked by - ")
-    _ = type_keys(edit app, ".")
-  }
-}
-
-test "many onlookers don't cut the first verdict short" {
-  var app = crowded_school()
-  expect type_keys(edit app, "f\t\t\t").contains("Moving box Postal")
-  expect panel_after(edit app, "").starts_with("Priya and Tom can see box Postal Her booth, 1,")
-}
-
-const two_boxes = """
-  title Two boxes
-  map
-  ###########
-  #.........#
-  #.........#
-  #.........#
-  #E#######X#
-  end
-  box Left at 3,2
-  box Right at 9,2
-  staff Jo at 6,2
-  stops Right Left
-  walk Ada from 2,5 ^^>>>>>>>*<<<<<<*>>>>>>>vv
-  """
-
-test "the screen follows her from one box to the next, and a new voter is shown the nearest" {
-  var app = open(two_boxes)
-  for step in 0..=26 {
-    expect app.focus.step == step
-    expect panel_after(edit app, "")
-      .starts_with("Jo can see box {if step <= 10 { "Right" } else { "Left" }}")
-    _ = type_keys(edit app, ".")
-  }
-
-  expect panel_after(edit app, "n").starts_with("Jo can see box Left")
-}
-
-type Crowd = Int where 0 <= it <= 30
-type HallRows = Int where 4 <= it <= 30
-
-test "however many can see her box or her booth, the screen says whether her box is watched" (
-  staff: Crowd,
-  voters: Crowd,
-  hall_rows: HallRows,
-  has_long_names: Bool,
-  is_unsaved: Bool,
-) {
-  // All the staff can see the box, and every other voter goes past the booth.
-  surname = if has_long_names { "-Featherstonehaugh" } else { "" }
-  names = List.filled_by(staff, index => "S{index}{surname}")
-  floor = ".".repeat(29)
-  var app = open("""
-    title Crowd
-    map
-    {".{floor}\n".repeat(hall_rows - 2)}D{floor}
-    .{floor}
-    end
-    booth 1 at 3,{hall_rows} facing north
-    box Main{surname} at 30,{hall_rows - 1}
-    {List.filled_by(staff, index => "staff {names[index]} at {index + 1},1\n").join("")}
-    stops booth box
-    walk Ada from 1,{hall_rows - 1} >>*{">".repeat(26)}*
-    {List.filled_by(voters, index => "walk V{index}{surname} from 1,{hall_rows - 1} >>>\n").join("")}
-    """)
-  if is_unsaved { app.save_failure = unsaved_app().save_failure }
-  app.replay_by(-99)
-  panel = panel_after(edit app, "")
-  (who, some(_)) = panel.cut_text(" can see box Main{surname} ") else panic("it's cut: {panel}")
-
-  // The staff are counted only if their names might fill the panel by themselves.
-  named = if staff == 0 { "No staff" } else { wording.listed(names) }
-  expect who == named or (has_long_names and staff > 7 and who == "{staff} staff")
-}
-
-test "on a short screen, a verdict that just fills the panel keeps its last letter" {
-  name = "M".repeat(each(1..=31))
-  var app = open(school.replace("box Main", "box {name}"))
-  expect panel_after(edit app, "", each(9..=14)).starts_with("No staff can see box {name}")
-}
-
 // Choosing among a few keys often gets further than typing at random.
 const all_keys = "^>v<^>v<^>v<   ,.\t\tnxuwwfflrap?mls"
 
@@ -584,7 +445,7 @@ test "whatever is typed, a walk is said to be replaced just while u would bring 
 
 fn unsaved_app() -> App {
   var app = open(tidy)
-  app.save_failure = SaveFailure { reason: "the disk is full", rescue: :kept("hall.plan.rescue") }
+  app.save_failure = disk_full
   app
 }
 
