@@ -4,6 +4,7 @@ import ./grid { Direction, Square, clockwise }
 import ./hall { Tape }
 import ./mending
 import ./plan { Change, Needed, Plan, has_every_stop, is_needed }
+import ./reminder { Reminders }
 import ./room { Obstacle, is_vacant }
 import ./route
 import ./survey { Survey }
@@ -31,7 +32,7 @@ pub data Focus {
 pub data SaveFailure { reason: Text, rescue: RescueOutcome }
 pub type RescueOutcome = not_needed | kept(name: Text) | failed(reason: Text)
 
-type Undo { change: Change, focus: Focus, replaced: Set<Text> }
+type Undo { change: Change, focus: Focus, reminders: Reminders }
 
 // The whole App is copied at each key, so what's large is Frozen.
 pub type App {
@@ -41,8 +42,8 @@ pub type App {
   pub notice: Text = "",
   pub save_failure: SaveFailure? = none,
   pub readonly has_made_change: Bool = false,  // even one that has been undone
+  pub readonly reminders: Reminders = Reminders.new(),
   history: List<Frozen<Undo>> = [],
-  replaced: Set<Text> = Set(),  // the voters whose finished walks gave way to unfinished ones
 }
 
 pub fn App.new(take plan: Plan) -> App {
@@ -53,6 +54,7 @@ pub fn App.new(take plan: Plan) -> App {
 
 // Every change to the plan comes through here or through `undo`. Returns false if it's refused.
 fn App.change(edit self, take change: Change) -> ignorable Bool {
+  before = @survey
   reverse = @apply(change) catch refusal {
     @tell(match refusal {
       Obstacle(obstacle) => "There's no room: {obstacle} is in the way."
@@ -62,15 +64,9 @@ fn App.change(edit self, take change: Change) -> ignorable Bool {
     return false
   }
 
-  @history.push(Frozen.of(Undo { change: reverse, focus: @focus, replaced: @replaced }))
-  @replaced.retain(name => is_still_walking(@survey.value, name))
+  @history.push(Frozen.of(Undo { change: reverse, focus: @focus, reminders: @reminders }))
+  @reminders = @reminders.after_change(before.value, @survey.value)
   true
-}
-
-// Whether there's a voter of that name, and her walk isn't finished.
-fn is_still_walking(survey: Survey, name: Str) -> Bool {
-  survey.plan.walks.find_where(walk => walk.name == name) is some(index)
-    and survey.outcomes[index] is not :finished
 }
 
 pub fn App.undo(edit self) {
@@ -91,7 +87,7 @@ pub fn App.undo(edit self) {
   last = @history.pop() else return @tell("There's nothing to undo.")
   _ = @apply(last.change) catch _ { panic("what was there before still fits") }
   @focus = last.focus
-  @replaced = last.replaced
+  @reminders = last.reminders
 }
 
 fn App.apply(edit self, take change: Change) -> Change {
@@ -109,8 +105,8 @@ pub fn App.notice_to_show(self) -> Text {
   if @notice.is_empty()
       and @focus.mode is :voter
       and @survey.plan.walks.get(@focus.walk) is some(walk)
-      and @replaced.has(walk.name) {
-    return "{walk.name}'s finished walk was replaced. Repeating u brings it back."
+      and @reminders.about(walk.name) is some(reminder) {
+    return reminder
   }
 
   @notice
@@ -225,14 +221,10 @@ fn App.take_step(edit self, take walk: Walk) {
 
 fn App.replace_walk(edit self, take walk: Walk) {
   last = walk.steps.size - 1
-  was_finished = @survey.outcomes[@focus.walk] is :finished
   var walks = copy @survey.plan.walks
   walks[@focus.walk] = Frozen.of(walk)
   @change(:walks(walks))
   @focus.step = last
-  if was_finished and @survey.outcomes[@focus.walk] is not :finished {
-    @replaced.add(@survey.plan.walks[@focus.walk].name)
-  }
 }
 
 // Moves her along her saved walk without changing it, until it ends or is broken.
