@@ -100,18 +100,6 @@ fn App.apply(edit self, take change: Change) -> Change {
 
 fn App.tell(edit self, message: Str) { @notice = message }
 
-// Returns the last key's notice, or else a reminder that lasts until her walk is finished again.
-pub fn App.notice_to_show(self) -> Text {
-  if @notice.is_empty()
-      and @focus.mode is :voter
-      and @survey.plan.walks.get(@focus.walk) is some(walk)
-      and @reminders.about(walk.name) is some(reminder) {
-    return reminder
-  }
-
-  @notice
-}
-
 // Returns the selected walk, as far as where the voter now stands.
 pub fn App.walk_so_far(self) -> Walk? {
   var walk = copy (try @survey.plan.walks.get(@focus.walk)).value
@@ -245,6 +233,15 @@ pub fn App.set_mode(edit self, mode: Mode) {
 
 pub fn App.selected_piece(self) -> read Piece { @survey.plan.room.pieces[@focus.piece] }
 
+// Returns the square of whatever the arrow keys are moving.
+pub fn App.center(self) -> Square {
+  match @focus.mode {
+    :voter => @walk_so_far()?.end() else @survey.plan.room.hall.entrances()[0]
+    :furniture => @selected_piece().at
+    :line => @focus.cursor
+  }
+}
+
 pub fn App.select_piece_by(edit self, offset: Int) {
   @focus.piece = (@focus.piece + offset).floor_mod(@survey.plan.room.pieces.size)
 }
@@ -338,48 +335,4 @@ pub fn undo_takes_back(take app: App, is_screen: Bool) -> ProofOnly<Bool> {
       and app.survey.plan.room.pieces == before.room.pieces
       and app.focus == focus
   )
-}
-
-// Returns the square that the map should keep in sight.
-pub fn App.center(self) -> Square {
-  match @focus.mode {
-    :voter => @walk_so_far()?.end() else @survey.plan.room.hall.entrances()[0]
-    :furniture => @selected_piece().at
-    :line => @focus.cursor
-  }
-}
-
-// Returns the booth where the selected voter marks her ballot, if her walk has got to one.
-pub fn App.her_booth(self) -> Size? { @her_piece(:booth) }
-
-// Returns the box where she casts it, if her walk has got to one.
-pub fn App.her_box(self) -> Size? { @her_piece(:box) }
-
-fn App.her_piece(self, kind: Kind) -> Size? {
-  so_far = try @walk_so_far()
-  walk = @survey.plan.walks[@focus.walk].value
-  watching.piece_at_step(@survey.plan, walk, kind, so_far.steps.size - 1)
-}
-
-// Returns the booth whose view is shown: hers while she's walking, or else the nearest.
-pub fn App.booth_in_focus(self) -> Size? {
-  if @focus.mode is :voter and @her_booth() is some(booth) { return booth }
-  pieces = @survey.plan.room.pieces
-  center = @center()
-  nearest = try pieces.find_min_by(piece => (piece.kind is not :booth, piece.at.steps_to(center)))
-  if pieces[nearest].kind is :booth { nearest } else { none }
-}
-
-// Returns the labels of the booths that she overlooks from where she stands.
-pub fn App.booths_she_overlooks(self) -> List<Text> {
-  walk = @walk_so_far() else return []
-  her = Onlooker { at: walk.end(), role: :voter(walk.name) }
-  var labels = List<Text>()
-  for index, audience in @survey.audiences {
-    if audience is :booth(onlookers) and onlookers.has(her) {
-      labels.push(@survey.plan.room.pieces[index].label())
-    }
-  }
-
-  labels
 }

@@ -3,6 +3,7 @@ import extra/term_ui as ui
 import extra/tui { Run, Style }
 import ./app { App }
 import ./sight
+import ./spotlight
 import ./survey { Problem }
 import ./wording
 
@@ -63,7 +64,7 @@ fn progress(app: App) {
 pub fn views(app: App) {
   pieces = app.survey.plan.room.pieces
   center = app.center()
-  hers = if app.focus.mode is :voter { app.her_box() } else { none }
+  hers = if app.focus.mode is :voter { spotlight.her_box(app) } else { none }
   boxes = List
     .filled_by(pieces.size, index => Size(index))
     .filter(index => pieces[index].kind is :box)
@@ -91,10 +92,11 @@ pub fn views(app: App) {
 }
 
 fn booth_verdicts(app: App) {
-  if app.her_booth() is some(index) { booth_verdict(app, index) }
-  if app.booth_in_focus() is some(index) and app.her_booth() != index { booth_verdict(app, index) }
+  hers = spotlight.her_booth(app)
+  if hers is some(index) { booth_verdict(app, index) }
+  if spotlight.booth_in_focus(app) is some(index) and hers != index { booth_verdict(app, index) }
 
-  glimpsed = app.booths_she_overlooks()
+  glimpsed = spotlight.booths_she_overlooks(app)
   if not glimpsed.is_empty() {
     ui.label("")
     ui.text("From here she can see into {wording.listed(glimpsed)}.", style: bad)
@@ -125,7 +127,8 @@ fn box_verdict(app: App, index: Size, columns: Size, rows: Size) -> Run {
 fn booth_verdict(app: App, index: Size) {
   :booth(onlookers) = app.survey.audiences[index] else panic("it's a booth")
   booth = app.survey.plan.room.pieces[index]
-  name = if app.her_booth() == index { "Her booth, {booth.name}," } else { "Booth {booth.name}" }
+  is_hers = spotlight.her_booth(app) == index
+  name = if is_hers { "Her booth, {booth.name}," } else { "Booth {booth.name}" }
   ui.label("")
   if onlookers.is_empty() { return ui.text("{name} is private", style: good) }
   ui.text("{name} is overlooked by", style: bad)

@@ -5,6 +5,7 @@ import ./grid { Square }
 import ./picture { Tile }
 import ./room { Room }
 import ./sight
+import ./spotlight
 import ./survey { Problem }
 
 const alarm = Style { color: :red, bold: true, reverse: true }
@@ -29,7 +30,7 @@ fn overlay(app: App, problems: [Problem]) -> Map<Square, Tile> {
     if problem is not :untried(_) { alarming.append(survey.squares_of(problem)) }
   }
 
-  if app.booth_in_focus() is some(booth) and survey.audiences[booth] is :booth(onlookers) {
+  if spotlight.booth_in_focus(app) is some(booth) and survey.audiences[booth] is :booth(onlookers) {
     alarming.append(onlookers.map(person => person.at))
   }
 
@@ -53,7 +54,7 @@ fn restyle(edit tiles: Map<Square, Tile>, room: Room, square: Square, style: Sty
 pub fn draw(edit frame: Frame, app: App, problems: [Problem]) {
   room = app.survey.plan.room
   tiles = overlay(app, problems)
-  booth = app.booth_in_focus()
+  booth = spotlight.booth_in_focus(app)
   window = picture.window_around(room.hall, app.center(), frame)
   picture.draw(edit frame, room.hall, window, square => {
     if tiles.get(square) is some(tile) { return tile }

@@ -7,6 +7,7 @@ import ./panels
 import ./picture
 import ./scene
 import ./sheet
+import ./spotlight
 
 // The map scrolls sooner than leave less than this for what's beside and below it.
 const side_columns = 30
@@ -121,7 +122,7 @@ fn show_hall(edit app: App) {
     ui.column(height: :fill, () => panels.problem_list(app, problems))
   })
 
-  ui.label(app.notice_to_show(), style: Style { color: :yellow, bold: true })
+  ui.label(spotlight.notice(app), style: Style { color: :yellow, bold: true })
   key_line(mode_keys(app.focus.mode))
   key_line("w walk|f furniture|l line|m mend|u undo|p setup sheet|? help|q quit")
 }
