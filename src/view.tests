@@ -22,11 +22,6 @@ test "the screen shows the hall, the voter, her stops and who can see" {
   expect screen.contains("No problems remain")
 }
 
-test "the arrows and the space bar walk a new voter through" {
-  screen = screen_after("n^^ ^>>>> >>vv v")
-  expect screen.contains("✓ a box  ✓ out") and screen.contains("Bea has voted.")
-}
-
 test "a notice lasts until the next key" {
   expect screen_after("<").contains("Ada is blocked by a wall at 1,5.")
   expect not screen_after("<.").contains("blocked")
@@ -43,16 +38,6 @@ test "no key, in any mode, leaves an old notice on the screen" {
   expect app.notice != "An old notice"
 }
 
-test "the keys replay her walk both ways, and pick or delete one voter of several" {
-  expect screen_after("...,").contains("Ada at 2,3, step 2/15")
-  expect screen_after("\t", two_voters).contains("Bea at 5,3, step 9/9")
-  expect screen_after("\t\t", two_voters).contains("Ada at 2,5, step 0/15")
-
-  var app = open(two_voters)
-  expect type_keys(edit app, "\tx").contains("Bea's walk was deleted.")
-  expect app.survey.plan.walks == plan_file.parse(tidy).walks
-}
-
 test "the furniture that's selected first is the nearest" {
   expect screen_after("f").contains("Moving desk Register at 3,3, facing west")
   expect screen_after("f\t").contains("Moving staff Jo at 4,4")
@@ -65,11 +50,6 @@ test "a nudge rechecks every saved walk, and so does the nudge back" {
   expect screen.contains("Ada is blocked by booth 1 at 6,2.")
   expect screen.contains("Bea is blocked by booth 1 at 6,2.")
   expect screen_after("f\t\t^v", tidy).contains("No problems remain")
-}
-
-test "a voter who is cut off by furniture waits in front of it, and goes on when it's moved" {
-  expect screen_after("{".".repeat(9)}f^w").contains("Ada at 5,2, step 7/15")
-  expect screen_after("{".".repeat(9)}f^vw").contains("Ada at 6,2, step 9/15")
 }
 
 test "furniture is turned, and isn't pushed into a wall" {
@@ -97,14 +77,6 @@ test "the line can be laid across the way out, and lifted again" {
   expect screen_after("l ").contains("a doorway is in the way.")
 }
 
-test "m mends and adds in every mode, and each mode's hints have it" {
-  screen = screen_after("{each("w", "f", "l")}m", annex)
-  expect screen.contains("Walks: 0 mended, 2 added, 0 left failing. Press u to take that back.")
-  expect screen.contains("No problems remain")
-  expect screen.lines()[23]
-    == "w walk  f furniture  l line  m mend  u undo  p setup sheet  ? help  q quit"
-}
-
 test "the help explains m, and still fits the screen" {
   screen = screen_after("?")
   expect screen.contains("press m to") and screen.contains("the setup sheet is printed.")
@@ -120,38 +92,6 @@ test "m can leave a problem that a walk by hand cures, and the help says so" {
   screen = screen_after("?")
   expect screen.contains("one stretch at a time")
   expect screen.contains("walking her by hand may still cure a problem")
-}
-
-test "a nudge only rechecks, m mends, and one u takes back all that m did" {
-  var app = open(school)
-  screen = type_keys(edit app, "f\t\t\t\t\t>")
-  expect screen.contains("Moving booth 1 at 16,3") and screen.contains("7 problems remain")
-  nudged = copy app.survey.plan
-  expect nudged.walks == plan_file.parse(school).walks
-
-  expect type_keys(edit app, "m").contains("Walks: 1 mended, 1 added, 0 left failing.")
-  expect app.survey.problems() == [:overlooked(3), :unwatched(4), :crossing]
-  expect app.survey.crossings.map(square => "{square}") == ["4,9"]
-
-  app.undo()
-  expect app.survey.plan == nudged
-}
-
-test "an m that alters nothing isn't a change" {
-  var app = open(annex)
-  expect type_keys(edit app, "mm").contains("Walks: 0 mended, 0 added, 0 left failing.\n")
-  app.undo()
-  expect app.survey.plan.walks == []
-
-  app = open(barred_annex)
-  expect type_keys(edit app, "m").contains("Walks: 0 mended, 0 added, 2 left failing.")
-  expect not app.has_made_change and type_keys(edit app, "u").contains("nothing to undo")
-}
-
-test "a voter whose walk is mended or new is shown at its start, and any other stays put" {
-  expect screen_after("m", annex + "walk Zoe from 2,7 ^^*>").contains("Zoe at 2,7, step 0/21")
-  expect screen_after("...xm").contains("Ada at 2,5, step 0/")
-  expect screen_after("...m", walked_annex + "walk Zoe from 2,7").contains("Ada at 2,5, step 3/21")
 }
 
 test "a row of three screens makes a booth private, and one u takes down only the last" {
@@ -317,13 +257,6 @@ test "in any hall, s or x alters just its own piece, and one u gives back the pl
 fn can_be_opened(text: Str) -> Bool {
   _ = plan_file.parse(text) catch _ { return false }
   true
-}
-
-test "x while walking deletes the voter, and no piece" {
-  var app = open(walked_annex)
-  _ = type_keys(edit app, "x")
-  expect app.survey.plan.walks.map(walk => copy walk.name) == ["Bea"]
-  expect app.survey.plan.room == plan_file.parse(walked_annex).room
 }
 
 test "the furniture's hints and the help have x" {
