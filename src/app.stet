@@ -1,11 +1,12 @@
-// The state of the interface, and what a volunteer can do to it. It knows nothing of the screen.
-part app/walking, app/arranging
+// The state of the interface, which knows nothing of the screen. What a volunteer can do to the
+// plan is in the parts.
+part app/history, app/walking, app/arranging
 
 import ./furniture { Piece, unused_screen_name }
 import ./grid { Direction, Square, clockwise }
 import ./hall { Tape }
 import ./mending
-import ./plan { Change, Needed, Plan, has_every_stop, is_needed }
+import ./plan { Change, Needed, Plan, alters_only_pieces, has_every_stop, is_needed }
 import ./reminder { Reminders }
 import ./room { Obstacle, is_vacant }
 import ./route
@@ -33,8 +34,6 @@ pub data Focus {
 pub data SaveFailure { reason: Text, rescue: RescueOutcome }
 pub type RescueOutcome = not_needed | kept(name: Text) | failed(reason: Text)
 
-type Undo { change: Change, focus: Focus, reminders: Reminders }
-
 // The whole App is copied at each key, so what's large is Frozen.
 pub type App {
   pub readonly survey: Frozen<Survey>,
@@ -51,52 +50,6 @@ pub fn App.new(take plan: Plan) -> App {
   var app = App { survey: Frozen.of(Survey.new(plan)) }
   app.select_walk(0)
   app
-}
-
-// Every change to the plan comes through here or through `undo`. Returns false if it's refused.
-fn App.change(edit self, take change: Change) -> ignorable Bool {
-  before = @survey
-  reverse = @apply(change) catch refusal {
-    @tell(match refusal {
-      Obstacle(obstacle) => "There's no room: {obstacle} is in the way."
-      Needed(piece) => "A stop needs {piece.label}, and no other will do, so it stays."
-    })
-
-    return false
-  }
-
-  @history.push(Frozen.of(Undo { change: reverse, focus: @focus, reminders: @reminders }))
-  @reminders = @reminders.after_change(before.value, @survey.value)
-  true
-}
-
-pub fn App.undo(edit self) {
-  spec before = old @survey.plan
-
-  claim if (old @history).last() is some(latest) {
-    @focus == latest.focus and match latest.change {
-      :insert(index, piece) => alters_only_pieces(before, @survey.plan)
-        and @survey.plan.room.pieces
-          == before.room.pieces[..index] + [piece] + before.room.pieces[index..]
-      :remove(index) => alters_only_pieces(before, @survey.plan)
-        and @survey.plan.room.pieces
-          == before.room.pieces[..index] + before.room.pieces[index + 1..]
-      else => true
-    }
-  }
-
-  last = @history.pop() else return @tell("There's nothing to undo.")
-  _ = @apply(last.change) catch _ { panic("what was there before still fits") }
-  @focus = last.focus
-  @reminders = last.reminders
-}
-
-fn App.apply(edit self, take change: Change) -> Change {
-  var plan = copy @survey.plan
-  reverse = plan.apply(change)
-  @has_made_change = @has_made_change or plan != @survey.plan
-  @survey = Frozen.of(Survey.new(plan))
-  reverse
 }
 
 fn App.tell(edit self, message: Str) { @notice = message }
@@ -118,25 +71,4 @@ pub fn App.center(self) -> Square {
     :furniture => @selected_piece().at
     :line => @focus.cursor
   }
-}
-
-spec fn alters_only_pieces(before: Plan, after: Plan) -> Bool {
-  identical(after, Plan { ..before, room: after.room })
-    and identical(after.room.hall, before.room.hall)
-}
-
-// This is here to be proved: one u after either key's change gives back the plan that there was.
-pub fn undo_takes_back(take app: App, is_screen: Bool) -> ProofOnly<Bool> {
-  claim result
-
-  spec before = app.survey.plan
-  spec focus = app.focus
-  count = app.survey.plan.room.pieces.size
-  if is_screen { app.put_up_screen() } else { app.take_piece_away() }
-  if app.survey.plan.room.pieces.size != count { app.undo() }
-  proof_only(
-    alters_only_pieces(before, app.survey.plan)
-      and app.survey.plan.room.pieces == before.room.pieces
-      and app.focus == focus
-  )
 }

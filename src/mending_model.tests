@@ -1,6 +1,6 @@
 // A slow, plain version of m, written from the rules in NOTES.md. It shares only the proved rules
 // with the real one.
-import ./furniture { Kind, Piece }
+import ./furniture { Piece }
 import ./grid { Direction, Square }
 import ./hall { Ground, Hall }
 import ./plan { Plan }

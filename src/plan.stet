@@ -29,6 +29,11 @@ pub spec fn has_every_stop(plan: Plan) -> Bool {
   }
 }
 
+pub spec fn alters_only_pieces(before: Plan, after: Plan) -> Bool {
+  identical(after, Plan { ..before, room: after.room })
+    and identical(after.room.hall, before.room.hall)
+}
+
 // A piece that has to stay, since a plan can't be opened unless each stop has one.
 pub data Needed { label: Text }
 

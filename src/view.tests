@@ -1,9 +1,5 @@
-import ./driver {
-  cursor_to, disk_full, open, panel_after, saved, screen_after, select, type_keys, worded_problems,
-}
-import ./halls {
-  annex, barred_annex, face_to_face, porch, school, tidy, two_desk_annex, two_voters, walked_annex,
-}
+import ./driver { disk_full, open, saved, screen_after, select, type_keys }
+import ./halls { tidy, walked_annex }
 import ./plan_file
 
 // Choosing among a few keys often gets further than typing at random.

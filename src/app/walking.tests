@@ -1,4 +1,4 @@
-import ../driver { open, saved, screen_after, select, type_keys }
+import ../driver { open, screen_after, type_keys }
 import ../halls { annex, barred_annex, school, tidy, two_voters, walked_annex }
 import ../plan_file
 
