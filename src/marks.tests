@@ -1,5 +1,5 @@
 import random
-import ./driver { open, saved, screen_after, type_keys }
+import ./driver { open, saved, screen_after, select, type_keys }
 import ./halls { walked_annex }
 import ./sheet
 
@@ -31,6 +31,20 @@ test "the furniture list and the line for a piece that's moved give a mark that 
     .contains("Moving booth 10 (b on the map) at 5,3, facing north")
   expect type_keys(edit app, "\tv").contains("Moving booth a at 7,4, facing north")
   expect saved(app).contains("booth 10 at 5,3 facing north\nbooth a at 7,4 facing north\n")
+}
+
+test "taking a booth away can change another's letter, until it's undone" {
+  var app = open(annex_with_booths("10", "11"))
+  screen = type_keys(edit app, "{select(5, 3)}x")
+  expect screen.contains("3 ██· • · · • a^") and screen.contains("Moving booth 11 (a on the map)")
+  expect type_keys(edit app, "u").contains("3 ██· • · a^• b^")
+}
+
+test "on the sheet a problem's ! covers a booth's letter, which the furniture list still gives" {
+  unwalked = annex_with_booths("10", "11").cut_text("walk Ada").0
+  printed = sheet.text(open(unwalked).survey.value)
+  expect printed.contains("3 ██· · · !^· !^· · · ██")
+  expect printed.contains("booth 10 (a on the map)") and printed.contains("booth 11 (b on the map)")
 }
 
 const own_marks = "0123456789abcdefghijklmnopqrstuvwxyzABCEFGHIJKLMNOPQRSTUVWXYZ"

@@ -144,6 +144,18 @@ test "a voter with no other way goes through a doorway, and the sheet marks the 
   expect sheet.text(app.survey.value).contains("\n4 ██!N██████████████EX██ ! 1, 2\n")
 }
 
+test "the nearer box is chosen before the route, though only the farther is reached indoors" {
+  plan = porch.replace("booth 2 at 7,2 facing south", "").replace("Main at 10,2", "Main at 7,2")
+  var app = open(plan + "box Far at 3,2\nscreen Wall at 6,2 facing east length 2")
+  _ = type_keys(edit app, "m")
+  expect saved(app).ends_with("\n\nwalk Ada from 2,4 ^*>>>*<<<vv>>>>>>>>^^<<<*>>>v\n")
+  expect worded_problems(app) == [
+    "No staff can see box Far.",
+    "Ada goes through the doorway at 2,4 between her stops.",
+    "No finished walk uses box Far.",
+  ]
+}
+
 test "a long desk is as near as its nearest square" {
   expect walks_after_m("""
     title Desks

@@ -6,6 +6,13 @@ import ./plan_file
 
 const replaced_notice = "Ada's finished walk was replaced. Repeating u brings it back."
 
+test "the step that replaces her walk has a notice of its own, and the reminder follows" {
+  var app = open(walked_annex)
+  expect type_keys(edit app, "^>").lines()[21]
+    == "Ada goes a new way from here. Press u for the old one."
+  expect type_keys(edit app, ">").lines()[21] == replaced_notice
+}
+
 test "the screen says that her finished walk was replaced, until u has brought it back" {
   var app = open(walked_annex)
   expect type_keys(edit app, "^v^>").contains(replaced_notice)

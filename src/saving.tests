@@ -6,7 +6,7 @@ import server/scenarios {
   HostProcess, becomes_true, main_host, read_file, remove_file, run_command, start_command, wait,
   write_file,
 }
-import ./halls { school, tidy, with_bea }
+import ./halls { school, tidy, walked_annex, with_bea }
 import ./main
 import ./plan_file
 
@@ -73,6 +73,16 @@ test "a change is still there after the program is killed" {
     expect becomes_true(1s, () => read_file("hall.plan") != some(tidy))
     first.signal(:kill)
     expect shows(start_run(), "Ada can't use desk Register")
+  })
+}
+
+test "trying to turn a box doesn't rewrite the plan" {
+  on_machine(() => {
+    program = start_with(walked_annex)
+    program.type_text("f\x1b[Zr")
+    expect shows(program, "There's no front or back to box Main.")
+    program.type_text("uq")
+    expect program.wait_for_exit(5s) == 0 and read_file("hall.plan") == some(walked_annex)
   })
 }
 

@@ -1,4 +1,4 @@
-import ./driver { disk_full, open, saved, screen_after, select, type_keys }
+import ./driver { disk_full, open, saved, screen_after, select, type_keys, worded_problems }
 import ./halls { tidy, walked_annex }
 import ./plan_file
 
@@ -21,6 +21,18 @@ test "the screen shows the hall, the voter, her stops and who can see" {
     5 ██IN██████████EX██
     """
   expect screen.contains("No problems remain")
+}
+
+test "Enter does what Space does" {
+  var app = open(walked_annex)
+  _ = type_keys(edit app, "n^^\r")
+  expect saved(app).ends_with("walk Cleo from 2,7 ^^*\n")
+
+  app = open(walked_annex)
+  _ = type_keys(edit app, "l^>\r")
+  expect saved(app).contains("#ww.......#\n#E#######X#")
+  _ = type_keys(edit app, "\r")
+  expect app.survey.plan == plan_file.parse(walked_annex)
 }
 
 test "a notice lasts until the next key" {
@@ -71,6 +83,18 @@ test "m can leave a problem that a walk by hand cures, and the help says so" {
 test "? explains the map, and keys don't move anything meanwhile" {
   expect screen_after("?").contains("a walked square")
   expect screen_after("?^x?").contains("Ada at 2,5, step 0/15")
+}
+
+test "m and u do nothing while the sheet or the help is open" {
+  var app = open(walked_annex)
+  _ = type_keys(edit app, "{select(7, 3)}x")
+  for keys in ["pmup", "?mu?"] {
+    _ = type_keys(edit app, keys)
+    expect worded_problems(app) == ["Bea can't use a booth from 7,2."]
+  }
+
+  expect type_keys(edit app, "u").contains("No problems remain")
+  expect app.survey.plan == plan_file.parse(walked_annex)
 }
 
 test "p shows the sheet, which scrolls, and Esc goes back" {

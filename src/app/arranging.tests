@@ -31,6 +31,12 @@ test "a piece turns clockwise, all the way around" {
   }
 }
 
+test "a box isn't turned, and that isn't a change" {
+  var app = open(walked_annex)
+  expect type_keys(edit app, "{select(10, 4)}r").contains("There's no front or back to box Main.")
+  expect not app.has_made_change and type_keys(edit app, "u").contains("There's nothing to undo.")
+}
+
 test "one kind of tape replaces the other, and the cursor stays on the map" {
   expect screen_after("xl^a").contains("4 ██::")
   expect screen_after("xl^a ").contains("4 ██w ")

@@ -88,6 +88,13 @@ test "a voter who hasn't come in yet can try each entrance" {
   }
 }
 
+test "a new voter is offered another entrance, and taking it adds nobody" {
+  var app = open(walked_annex.replace("#E###", "#E##E"))
+  expect type_keys(edit app, "n").contains("Cleo at 2,7")
+  expect app.notice == "Press n again to try another entrance."
+  expect type_keys(edit app, "n").contains("Cleo at 5,7") and app.survey.plan.walks.size == 3
+}
+
 test "a deleted walk can be got back" {
   var app = open()
   app.delete_walk()
