@@ -7,8 +7,8 @@ import ./plan { Plan }
 import ./room { Room }
 import ./route { Stop }
 import ./sight
+import ./stopping
 import ./walk { Walk, unused_name }
-import ./watching
 
 pub fn is_open(room: Room, square: Square) -> Bool {
   room.hall.ground(square) is not :wall and room.piece_at(square) is none
@@ -63,7 +63,7 @@ pub fn passes(plan: Plan, walk: Walk) -> Bool {
 }
 
 pub fn is_used(plan: Plan, booth: Piece) -> Bool {
-  plan.walks.any(walk => passes(plan, walk.value) and watching.uses_booth(plan, walk.value, booth))
+  plan.walks.any(walk => passes(plan, walk.value) and stopping.uses_booth(plan, walk.value, booth))
 }
 
 pub fn mended(take plan: Plan) -> Plan {

@@ -5,8 +5,8 @@ import ./layer { Layer }
 import ./plan { Plan }
 import ./room { Room }
 import ./route { Stop, passes, serves }
+import ./stopping { first_stop_at, marks_at, rival }
 import ./walk { Walk }
-import ./watching { marks_at }
 
 // An area is all the floor that can be reached from one entrance, and from any others in it.
 type Floor = blocked | cut_off | area(Size)
@@ -222,18 +222,9 @@ pub fn Reach.why_unusable(self, plan: Plan, booth: Piece) -> Cause? {
 
   stop = plan.stops.first_where(each => each.accepts(booth)) else return :no_stop_for_it
   if first_stop_at(plan, booth) is none {
-    return :shares_square(rival(plan.room, stop, booth) else panic("or that stop would do"))
+    other = rival(plan.room, stop, booth, booth.front()) else panic("or that stop would do")
+    return :shares_square(other)
   }
 
   @why_no_walk(plan, booth.front())
-}
-
-// Returns the first stop that would count as using the booth.
-pub fn first_stop_at(plan: Plan, booth: Piece) -> Size? {
-  plan.stops.find_where(stop => stop.accepts(booth) and rival(plan.room, stop, booth) is none)
-}
-
-// Returns another booth that this stop could be at, when it's made in front of this one.
-pub fn rival(room: Room, stop: Stop, booth: Piece) -> Size? {
-  room.pieces.find_where(other => other.at != booth.at and stop.is_served(other, booth.front()))
 }

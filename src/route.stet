@@ -160,29 +160,6 @@ pub fn replay(room: Room, stops: [Stop], walk: Walk) -> Outcome {
   }
 }
 
-// A stop that could be at two pieces counts for both.
-pub spec fn makes_a_stop_at(stops: [Stop], steps: [Step], piece: Piece) -> Bool {
-  any index in 0..steps.size { is_stop_at(stops, steps, index, piece) }
-}
-
-spec fn is_stop_at(stops: [Stop], steps: [Step], index: Int, piece: Piece) -> Bool {
-  made = steps[..index].count(earlier => earlier.is_stop)
-  steps[index].is_stop and made < stops.size and serves(stops[made], piece, steps[index].at)
-}
-
-pub fn visits(stops: [Stop], steps: [Step], piece: Piece) -> Bool {
-  claim result == makes_a_stop_at(stops, steps, piece)
-
-  var made: Size = 0
-  for step in steps {
-    if not step.is_stop { continue }
-    if stops.get(made) is some(stop) and stop.is_served(piece, step.at) { return true }
-    made += 1
-  }
-
-  false
-}
-
 // Whether this step takes her onto a doorway, after her first stop and before her last.
 pub spec fn is_doorway_step(room: Room, steps: [Step], index: Int) -> Bool {
   not steps[index].is_stop

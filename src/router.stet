@@ -7,8 +7,8 @@ import ./reach { Reach, no_walk_could_use, passes_through }
 import ./route { passes }
 import ./search { Footing, Goal }
 import ./sight
+import ./stopping { marks_at }
 import ./walk { Walk }
-import ./watching { marks_at }
 
 // What the finished walks have taken up. A booth is known by its position among the pieces.
 pub type Traffic {
@@ -34,7 +34,7 @@ pub fn Traffic.add(edit self, plan: Plan, finished: Walk) {
   @ways_in.add_all(way_in)
   @ways_out.add_all(way_out)
   for index, piece in plan.room.pieces {
-    if piece.kind is :booth and watching.uses_booth(plan, finished, piece) { @booths.add(index) }
+    if piece.kind is :booth and stopping.uses_booth(plan, finished, piece) { @booths.add(index) }
   }
 }
 
@@ -95,11 +95,11 @@ pub fn Router.new_voter(self, traffic: Traffic, name: Str, booth: Size) -> Walk?
 
   piece = @plan.room.pieces[booth]
   if @reach.why_unusable(@plan, piece) is not none { return none }
-  stop = reach.first_stop_at(@plan, piece) else panic("a stop is for it")
+  stop = stopping.first_stop_at(@plan, piece) else panic("a stop is for it")
   entrance = @plan.room.hall.entrances().first_where(door => @reach.joins(door, piece.front()))
     else panic("its front is within reach")
   walk = @walk_along(traffic, name, entrance, legs.of_new_voter(@plan, stop, booth))
-  if not watching.uses_booth(@plan, walk, piece) { panic("a new voter uses her booth") }
+  if not stopping.uses_booth(@plan, walk, piece) { panic("a new voter uses her booth") }
   walk
 }
 
@@ -210,7 +210,8 @@ fn Router.nearest_places(
         piece = pieces[index]
 
         // She can't use a booth that shares its square, but a stop there is better than no walk.
-        is_shared = piece.kind is :booth and reach.rival(@plan.room, stop, piece) is not none
+        is_shared = piece.kind is :booth
+          and stopping.rival(@plan.room, stop, piece, piece.front()) is not none
         (is_shared, traffic.booths.has(index), piece.steps_to(near))
       })
     else panic("every stop is within reach")

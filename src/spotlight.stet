@@ -1,6 +1,7 @@
 // What the screen singles out, going by the selected voter and where she stands.
 import ./app { App }
 import ./furniture { Kind }
+import ./stopping
 import ./watching { Onlooker }
 
 // Returns the booth where the selected voter marks her ballot, if her walk has got to one.
@@ -12,7 +13,7 @@ pub fn her_box(app: App) -> Size? { her_piece(app, :box) }
 fn her_piece(app: App, kind: Kind) -> Size? {
   so_far = try app.walk_so_far()
   walk = app.survey.plan.walks[app.focus.walk].value
-  watching.piece_at_step(app.survey.plan, walk, kind, so_far.steps.size - 1)
+  stopping.piece_at_step(app.survey.plan, walk, kind, so_far.steps.size - 1)
 }
 
 // Returns the booth whose view is shown: hers while she's walking, or else the nearest.

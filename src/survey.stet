@@ -5,11 +5,10 @@ import ./furniture { Piece, occupies }
 import ./grid { Square }
 import ./plan { Plan }
 import ./reach { Cause, Reach, no_walk_could_use }
-import ./route {
-  Outcome, is_doorway_step, is_first_doorway_step, is_outcome_of, makes_a_stop_at, passes, serves,
-}
+import ./route { Outcome, is_doorway_step, is_first_doorway_step, is_outcome_of, passes, serves }
+import ./stopping { makes_a_stop_at, marks_at }
 import ./walk { Step }
-import ./watching { Onlooker, are_guards, are_onlookers, is_private, is_watched, marks_at }
+import ./watching { Onlooker, are_guards, are_onlookers, is_private, is_watched }
 
 // A number is a position among the plan's pieces, or among its walks if it's a walk's problem.
 pub type Problem =
@@ -259,9 +258,9 @@ fn Survey.is_tried(self, piece: Piece) -> Bool {
   for index, walk in @plan.walks {
     if @outcomes[index] is not :finished { continue }
     is_hers = if piece.kind is :booth {
-      watching.uses_booth(@plan, walk.value, piece)
+      stopping.uses_booth(@plan, walk.value, piece)
     } else {
-      route.visits(@plan.stops, walk.steps, piece)
+      stopping.visits(@plan.stops, walk.value, piece)
     }
 
     if is_hers { return true }

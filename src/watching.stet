@@ -1,149 +1,16 @@
 // Who is placed to see each booth and each ballot box.
-import ./furniture { Kind, Piece, is_beside, occupies }
+import ./furniture { Piece, is_beside, occupies }
 import ./grid { Square }
 import ./hall { Ground, Hall }
 import ./plan { Plan }
 import ./room { Room }
-import ./route { serves }
 import ./sight { has_view_of_box, has_view_of_surface, is_opaque, sees_box, sees_surface }
-import ./walk { Step, Walk }
+import ./stopping { comes_only_to_mark, visits_only_to_mark }
+import ./walk { Walk }
 
 pub type Role = staff(Text) | waiting | aisle | doorway | voter(Text)
 
 pub data Onlooker { at: Square, role: Role }
-
-// Whether this is where she marks her ballot. If her walk has just reached the booth, and that's
-// her next stop, she's taken to be about to.
-pub spec fn marks_at(plan: Plan, walk: Walk, booth: Piece) -> Bool {
-  (any index in 0..walk.steps.size { stops_at(plan, walk.steps, index, booth) })
-    or (walk.steps.last() is some(last)
-      and is_due(plan, walk.steps.count(step => step.is_stop), booth, last.at))
-}
-
-spec fn stops_at(plan: Plan, steps: [Step], index: Int, booth: Piece) -> Bool {
-  steps[index].is_stop
-    and is_due(plan, steps[..index].count(step => step.is_stop), booth, steps[index].at)
-}
-
-// Whether someone on this square, who has made that many stops, can make her next at this booth and
-// at no other. If two would do, nobody knows which she uses, and she can see into the other.
-spec fn is_due(plan: Plan, made: Int, booth: Piece, square: Square) -> Bool {
-  0 <= made < plan.stops.size
-    and serves(plan.stops[made], booth, square)
-    and every other in plan.room.pieces {
-      other.at == booth.at or not serves(plan.stops[made], other, square)
-    }
-}
-
-pub fn uses_booth(plan: Plan, walk: Walk, booth: Piece) -> Bool {
-  claim result == marks_at(plan, walk, booth)
-
-  var made: Size = 0
-  for index, step in walk.steps {
-    invariant made == walk.steps[..index].count(earlier => earlier.is_stop)
-    invariant every earlier in 0..index { not stops_at(plan, walk.steps, earlier, booth) }
-
-    if not step.is_stop { continue }
-    if is_her_only_choice(plan, made, booth, step.at) { return true }
-    made += 1
-  }
-
-  is_her_only_choice(plan, made, booth, walk.end())
-}
-
-// Returns the piece of this kind where she stops next, as seen from the step `now`, or else where
-// she stopped last.
-pub fn piece_at_step(plan: Plan, walk: Walk, kind: Kind, now: Size) -> Size? {
-  var made: Size = 0, latest: Size? = none
-  for index, step in walk.steps {
-    if not step.is_stop { continue }
-    if piece_for_stop(plan, kind, made, step.at) is some(piece) {
-      if index >= now { return piece }
-      latest = piece
-    }
-
-    made += 1
-  }
-
-  piece_for_stop(plan, kind, made, walk.end()) else latest
-}
-
-// A stop that could be at two booths is at neither. Of two boxes, it's at the first.
-fn piece_for_stop(plan: Plan, kind: Kind, made: Size, square: Square) -> Size? {
-  stop = try plan.stops.get(made)
-  plan.room.pieces.find_where(piece => {
-    piece.kind == kind
-      and stop.is_served(piece, square)
-      and (kind is not :booth or is_her_only_choice(plan, made, piece, square))
-  })
-}
-
-fn is_her_only_choice(plan: Plan, made: Size, booth: Piece, square: Square) -> Bool {
-  claim result == is_due(plan, made, booth, square)
-
-  stop = plan.stops.get(made) else return false
-  stop.is_served(booth, square)
-    and not plan.room.pieces.any(other => other.at != booth.at and stop.is_served(other, square))
-}
-
-// Whether she marks, or is about to, each time that she comes onto the square in front of the
-// booth. At any other time the ballot that's being marked there is someone else's.
-spec fn comes_only_to_mark(plan: Plan, steps: [Step], booth: Piece) -> Bool {
-  every index in 0..steps.size {
-    if not steps[index].is_stop and is_beside(booth, booth.facing, steps[index].at) {
-      stays_to_mark(plan, steps, index, booth)
-    }
-  }
-}
-
-spec fn stays_to_mark(plan: Plan, steps: [Step], arrival: Int, booth: Piece) -> Bool {
-  (any index in arrival + 1..steps.size {
-    stays(steps, arrival, index) and stops_at(plan, steps, index, booth)
-  })
-    or (stays(steps, arrival, steps.size - 1)
-      and is_due(plan, steps.count(step => step.is_stop), booth, steps[steps.size - 1].at))
-}
-
-spec fn stays(steps: [Step], arrival: Int, until: Int) -> Bool {
-  every index in arrival + 1..until + 1 { steps[index].is_stop }
-}
-
-fn visits_only_to_mark(plan: Plan, walk: Walk, booth: Piece) -> Bool {
-  require booth.kind is :booth
-
-  claim result == comes_only_to_mark(plan, walk.steps, booth)
-
-  front = booth.at.toward(booth.facing)
-  for index, step in walk.steps {
-    if not step.is_stop
-        and step.at == front
-        and not marks_before_leaving(plan, walk, index, booth) {
-      return false
-    }
-  }
-
-  true
-}
-
-fn marks_before_leaving(plan: Plan, walk: Walk, arrival: Size, booth: Piece) -> Bool {
-  require arrival < walk.steps.size
-
-  claim result == stays_to_mark(plan, walk.steps, arrival, booth)
-
-  var made: Size = walk.steps[..arrival + 1].count(step => step.is_stop)
-  for index in arrival + 1..walk.steps.size {
-    invariant made == walk.steps[..index].count(earlier => earlier.is_stop)
-    invariant stays(walk.steps, arrival, index - 1)
-    invariant every earlier in arrival + 1..index { not stops_at(plan, walk.steps, earlier, booth) }
-
-    step = walk.steps[index]
-    if not step.is_stop { return false }
-    if is_her_only_choice(plan, made, booth, step.at) { return true }
-    made += 1
-  }
-
-  is_her_only_choice(plan, made, booth, walk.end())
-}
 
 // Whether this is a waiting, staff or walking square. The square in front of the booth is left out
 // of the walk of a voter who comes there only to mark.
@@ -327,7 +194,7 @@ fn passers(plan: Plan, walk: Walk, booth: Piece) -> List<Onlooker> {
 
   claim every person: Onlooker { result.has(person) == is_passer(plan, walk, booth, person) }
 
-  own_square = booth.at.toward(booth.facing)
+  own_square = booth.front()
   is_hers = visits_only_to_mark(plan, walk, booth)
   walk.steps
     .filter(step => not (is_hers and step.at == own_square))
