@@ -23,7 +23,7 @@ spec fn is_leaving(steps: [Step], stop_count: Int, index: Int) -> Bool {
   if steps[index].is_stop { made > 0 and made + 1 >= stop_count } else { made >= stop_count }
 }
 
-// The line backs up along each way in, even where it isn't marked on the floor. A walk that
+// The line backs up along each way in, even where it isn't taped on the floor. A walk that
 // leaves the map is already a problem, where it does.
 pub spec fn is_crossing(plan: Plan, square: Square) -> Bool {
   plan.room.hall.has(square)

@@ -1,4 +1,4 @@
-// The empty hall: its walls and doors, and what's marked on its floor.
+// The empty hall: its walls and doors, and the tape on its floor.
 import ./grid { Square }
 
 // `symbol` stands for the ground in a plan's map.
@@ -19,15 +19,15 @@ pub fn Ground.is_entrance(self) -> Bool { self is :entrance | :two_way_door }
 pub fn Ground.is_exit(self) -> Bool { self is :exit | :two_way_door }
 pub fn Ground.is_door(self) -> Bool { @is_entrance() or @is_exit() }
 
-// Most of a hall is plain floor, so `marks` holds only the other squares.
+// Most of a hall is plain floor, so `features` holds only the other squares: walls, doors and tape.
 pub type Hall {
   pub readonly columns: Size,
   pub readonly rows: Size,
-  pub readonly marks: Map<Square, Ground>,
+  pub readonly features: Map<Square, Ground>,
 }
-  claim every square, _ in @marks { 1 <= square.column <= @columns and 1 <= square.row <= @rows }
+  claim every square, _ in @features { 1 <= square.column <= @columns and 1 <= square.row <= @rows }
 
-pub fn Hall.new(columns: Size, rows: Size) -> Hall { Hall { columns, rows, marks: Map() } }
+pub fn Hall.new(columns: Size, rows: Size) -> Hall { Hall { columns, rows, features: Map() } }
 
 pub fn Hall.has(self, square: Square) -> Bool {
   1 <= square.column <= @columns and 1 <= square.row <= @rows
@@ -35,13 +35,13 @@ pub fn Hall.has(self, square: Square) -> Bool {
 
 // Everything beyond the map's edge counts as wall.
 pub fn Hall.ground(self, square: Square) -> Ground {
-  if @has(square) { @marks.get(square) else :floor } else { :wall }
+  if @has(square) { @features.get(square) else :floor } else { :wall }
 }
 
 pub fn Hall.set_ground(edit self, square: Square, ground: Ground) {
   require @has(square)
 
-  if ground is :floor { _ = @marks.swap_remove(square) } else { @marks[square] = ground }
+  if ground is :floor { _ = @features.swap_remove(square) } else { @features[square] = ground }
 }
 
 pub fn Hall.squares(self) -> List<Square> {
@@ -71,11 +71,11 @@ pub fn Hall.entrances(self) -> List<Square> {
     result.has(square) == (@ground(square) is :entrance | :two_way_door)
   }
 
-  @marks.keys()
+  @features.keys()
     .filter(square => @ground(square).is_entrance())
     .sorted_by(square => (square.row, square.column))
 }
 
 pub fn Hall.exits(self) -> List<Square> {
-  @marks.keys().filter(square => @ground(square).is_exit())
+  @features.keys().filter(square => @ground(square).is_exit())
 }

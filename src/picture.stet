@@ -3,7 +3,7 @@ import extra/tui { Frame, Style }
 import ./furniture { Piece }
 import ./grid { Square }
 import ./hall { Ground, Hall }
-import ./marks
+import ./symbols
 import ./room { Room }
 import ./walk { Step }
 
@@ -32,7 +32,7 @@ fn piece_tile(pieces: [Piece], index: Size) -> Tile {
   match piece.kind {
     :desk => Tile { glyph: "D{piece.facing.arrow}", style: Style { color: :blue, bold: true } }
     :booth => Tile {
-      glyph: "{marks.of_booth(pieces, index)}{piece.facing.arrow}",
+      glyph: "{symbols.of_booth(pieces, index)}{piece.facing.arrow}",
       style: Style { color: :cyan, bold: true },
     }
     :box => Tile { glyph: "[]", style: Style { color: :magenta, bold: true } }

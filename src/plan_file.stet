@@ -46,7 +46,7 @@ pub fn parse(text: Str) -> Plan {
   }
 
   if room.hall.entrances().is_empty() { fail missing("entrance") }
-  if not room.hall.marks.any((_, ground) => ground.is_exit()) { fail missing("exit") }
+  if not room.hall.features.any((_, ground) => ground.is_exit()) { fail missing("exit") }
 
   Plan {
     title: title else fail missing("title"),

@@ -5,7 +5,7 @@ import ./layer { Layer }
 import ./plan { Plan }
 import ./room { Room }
 import ./route { Stop, passes, serves }
-import ./stopping { first_stop_at, marks_at, rival }
+import ./stopping { first_stop_at, marks_ballot_at, rival }
 import ./walk { Walk }
 
 // An area is all the floor that can be reached from one entrance, and from any others in it.
@@ -36,7 +36,7 @@ spec fn is_closed(floor: Layer<Floor>) -> Bool {
 }
 
 // Whether it leaves out nowhere that a voter could get to in this room.
-pub spec fn covers(reach: Reach, room: Room) -> Bool {
+pub spec fn leaves_nothing_out(reach: Reach, room: Room) -> Bool {
   is_closed(reach.floor) and every square: Square {
     ground = room.hall.ground(square)
     (floor_at(reach.floor, square) is not :blocked or not is_open(room, square))
@@ -46,7 +46,7 @@ pub spec fn covers(reach: Reach, room: Room) -> Bool {
 }
 
 pub fn Reach.new(room: Room) -> Reach {
-  claim covers(result, room)
+  claim leaves_nothing_out(result, room)
 
   var floor = open_floor(room)
   entrances = room.hall.entrances()
@@ -75,7 +75,7 @@ fn open_floor(room: Room) -> Layer<Floor> {
   claim is_unexplored(result, room)
 
   var floor = Layer.new(room.hall, Floor.cut_off)
-  for square, ground in room.hall.marks {
+  for square, ground in room.hall.features {
     if ground is :wall { floor.at(square) = :blocked }
   }
 
@@ -144,7 +144,7 @@ pub type Cause =
 
 // Returns why no walk through this square could pass, or none if one could.
 pub fn Reach.why_no_walk(self, plan: Plan, square: Square) -> Cause? {
-  proved require covers(self, plan.room)
+  proved require leaves_nothing_out(self, plan.room)
 
   claim if result is not none { not has_all_it_needs(self, plan, square) }
   claim every walk: Walk { result is none or not passes_through(plan, walk, square) } by {
@@ -180,7 +180,7 @@ spec fn has_place(reach: Reach, room: Room, stop: Stop, area: Floor) -> Bool {
 }
 
 proof fn a_walk_has_all_it_needs(reach: Reach, plan: Plan, walk: Walk, square: Square) {
-  require covers(reach, plan.room)
+  require leaves_nothing_out(reach, plan.room)
 
   claim if passes_through(plan, walk, square) { has_all_it_needs(reach, plan, square) }
 
@@ -191,7 +191,7 @@ proof fn a_walk_has_all_it_needs(reach: Reach, plan: Plan, walk: Walk, square: S
 
 // Her first steps, and the stops among them, are all in the area of her entrance.
 proof fn stays_in_her_area(reach: Reach, plan: Plan, walk: Walk, count: Int) {
-  require covers(reach, plan.room) and passes(plan.room, plan.stops, walk.steps)
+  require leaves_nothing_out(reach, plan.room) and passes(plan.room, plan.stops, walk.steps)
   require 1 <= count <= walk.steps.size
 
   spec area = floor_at(reach.floor, walk.steps[0].at)
@@ -209,14 +209,14 @@ proof fn stays_in_her_area(reach: Reach, plan: Plan, walk: Walk, count: Int) {
 
 pub spec fn no_walk_could_use(plan: Plan, booth: Piece) -> Bool {
   every walk: Walk {
-    not (passes(plan.room, plan.stops, walk.steps) and marks_at(plan, walk, booth))
+    not (passes(plan.room, plan.stops, walk.steps) and marks_ballot_at(plan, walk, booth))
   }
 }
 
 // Returns why no walk could use the booth, or none if one could.
 pub fn Reach.why_unusable(self, plan: Plan, booth: Piece) -> Cause? {
   require booth.kind is :booth
-  proved require covers(self, plan.room)
+  proved require leaves_nothing_out(self, plan.room)
 
   claim if result is not none { no_walk_could_use(plan, booth) }
 

@@ -7,7 +7,7 @@ import ./reach { Reach, no_walk_could_use, passes_through }
 import ./route { passes }
 import ./search { Footing, Goal }
 import ./sight
-import ./stopping { marks_at }
+import ./stopping { marks_ballot_at }
 import ./walk { Walk }
 
 // What the finished walks have taken up. A booth is known by its position among the pieces.
@@ -22,7 +22,7 @@ pub fn Traffic.new() -> Traffic { Traffic {} }
 pub spec fn is_her_booth(plan: Plan, walk: Walk, index: Int) -> Bool {
   plan.room.pieces.get(index) is some(piece)
     and piece.kind is :booth
-    and marks_at(plan, walk, piece)
+    and marks_ballot_at(plan, walk, piece)
 }
 
 pub fn Traffic.add(edit self, plan: Plan, finished: Walk) {
@@ -40,7 +40,7 @@ pub fn Traffic.add(edit self, plan: Plan, finished: Walk) {
 
 // `exposed` has the squares with a view into some booth.
 pub type Router { pub readonly plan: Plan, reach: Reach, exposed: Set<Square> }
-  claim reach.covers(@reach, @plan.room)
+  claim reach.leaves_nothing_out(@reach, @plan.room)
 
 pub fn Router.new(take plan: Plan) -> Router {
   claim identical(result.plan, old plan)

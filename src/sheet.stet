@@ -1,4 +1,4 @@
-// The setup sheet: where everything goes, with the remaining problems marked.
+// The setup sheet: where everything goes, with the remaining problems at_fault.
 import extra/tui { Frame }
 import ./grid { Square }
 import ./picture { Tile }
@@ -15,7 +15,7 @@ pub fn of(survey: Survey) -> Sheet {
   top: List<Text> = ["SETUP SHEET: {survey.plan.title}", "{wording.problem_count(problems.size)}."]
   Sheet {
     heading: (top + survey.plan.notes).join("\n"),
-    map: marked_map(survey, problems),
+    map: map_with_problems(survey, problems),
     details: details(survey, problems),
   }
 }
@@ -59,12 +59,12 @@ fn verdict(audience: Audience) -> Text {
 }
 
 // Puts a ! on each square that has a problem, and the problems' numbers at the end of its row.
-fn marked_map(survey: Survey, problems: [Problem]) -> List<Text> {
+fn map_with_problems(survey: Survey, problems: [Problem]) -> List<Text> {
   room = survey.plan.room
-  var marked = Set<Square>(), numbers_by_row = Map<Int, List<Text>>()
+  var at_fault = Set<Square>(), numbers_by_row = Map<Int, List<Text>>()
   for index, problem in problems {
     for square in survey.squares_of(problem) {
-      marked.add(square)
+      at_fault.add(square)
       numbers_by_row.get_or_insert(square.row, []).push_unique("{index + 1}")
     }
   }
@@ -76,7 +76,7 @@ fn marked_map(survey: Survey, problems: [Problem]) -> List<Text> {
   window = picture.window_around(room.hall, Square { column: 1, row: 1 }, frame)
   picture.draw(edit frame, room.hall, window, square => {
     tile = trails.get(square) else picture.room_tile(room, square)
-    if marked.has(square) { Tile { glyph: "!{tile.glyph.char_list()[1]}" } } else { tile }
+    if at_fault.has(square) { Tile { glyph: "!{tile.glyph.char_list()[1]}" } } else { tile }
   })
 
   var lines = List<Text>()

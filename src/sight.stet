@@ -61,7 +61,7 @@ pub spec fn is_facing(booth: Piece, eye: Square) -> Bool {
 }
 
 pub spec fn is_opaque(room: Room, square: Square) -> Bool {
-  room.hall.marks.get(square) == some(:wall)
+  room.hall.features.get(square) == some(:wall)
     or any piece in room.pieces { piece.kind is :booth | :screen and occupies(piece, square) }
 }
 
@@ -78,7 +78,7 @@ pub spec fn has_view_of_surface(room: Room, eye: Square, booth: Piece) -> Bool {
 pub spec fn has_view_of_box(room: Room, eye: Square, box: Square) -> Bool {
   every square: Square {
     if square != box
-        and (is_opaque(room, square) or room.hall.marks.get(square) == some(:waiting)) {
+        and (is_opaque(room, square) or room.hall.features.get(square) == some(:waiting)) {
       exact_contact(eye, box, square) is :misses
     }
   }
@@ -137,7 +137,7 @@ pub fn exposed_squares(room: Room) -> Set<Square> {
 fn opaque_squares(room: Room) -> List<Square> {
   claim every square: Square { result.has(square) == is_opaque(room, square) }
 
-  walls = room.hall.marks.keys().filter(square => room.hall.marks[square] is :wall)
+  walls = room.hall.features.keys().filter(square => room.hall.features[square] is :wall)
   walls + room.pieces.filter(piece => piece.kind.is_tall).flat_map(piece => piece.squares())
 }
 
@@ -156,7 +156,7 @@ pub fn sees_box(room: Room, eye: Square, box: Square) -> Bool {
 type Subject = surface | box
 
 spec fn is_obstacle(room: Room, square: Square, subject: Subject) -> Bool {
-  is_opaque(room, square) or (subject is :box and room.hall.marks.get(square) == some(:waiting))
+  is_opaque(room, square) or (subject is :box and room.hall.features.get(square) == some(:waiting))
 }
 
 spec fn is_in_way(obstacle: Square, eye: Square, target: Square, subject: Subject) -> Bool {
@@ -169,7 +169,7 @@ fn is_hidden(room: Room, eye: Square, target: Square, subject: Subject) -> Bool 
     is_obstacle(room, square, subject) and is_in_way(square, eye, target, subject)
   }
 
-  for square, ground in room.hall.marks {
+  for square, ground in room.hall.features {
     is_solid = ground is :wall or (ground is :waiting and subject is :box)
     if is_solid and hides(square, eye, target, subject) { return true }
   }

@@ -104,7 +104,7 @@ pub fn first_stop_at(plan: Plan, booth: Piece) -> Size? {
 
 // Whether this is where she marks her ballot. If her walk has just reached the booth, and that's
 // her next stop, she's taken to be about to.
-pub spec fn marks_at(plan: Plan, walk: Walk, booth: Piece) -> Bool {
+pub spec fn marks_ballot_at(plan: Plan, walk: Walk, booth: Piece) -> Bool {
   (any index in 0..walk.steps.size { stops_at(plan, walk.steps, index, booth) })
     or (walk.steps.last() is some(last)
       and is_due(plan, walk.steps.count(step => step.is_stop), booth, last.at))
@@ -116,7 +116,7 @@ spec fn stops_at(plan: Plan, steps: [Step], index: Int, booth: Piece) -> Bool {
 }
 
 pub fn uses_booth(plan: Plan, walk: Walk, booth: Piece) -> Bool {
-  claim result == marks_at(plan, walk, booth)
+  claim result == marks_ballot_at(plan, walk, booth)
 
   halts(walk).any(halt => is_her_only_choice(plan, halt, booth))
 }

@@ -6,7 +6,7 @@ import ./grid { Square }
 import ./plan { Plan }
 import ./reach { Cause, Reach, no_walk_could_use }
 import ./route { Outcome, is_doorway_step, is_first_doorway_step, is_outcome_of, passes, serves }
-import ./stopping { makes_a_stop_at, marks_at }
+import ./stopping { makes_a_stop_at, marks_ballot_at }
 import ./walk { Step }
 import ./watching { Onlooker, are_guards, are_onlookers, is_private, is_watched }
 
@@ -115,7 +115,7 @@ spec fn has_a_voter(plan: Plan, piece: Piece) -> Bool {
   any walk in plan.walks {
     passes(plan.room, plan.stops, walk.steps)
       and if piece.kind is :booth {
-        marks_at(plan, walk.value, piece)
+        marks_ballot_at(plan, walk.value, piece)
       } else {
         makes_a_stop_at(plan.stops, walk.steps, piece)
       }
@@ -239,7 +239,7 @@ fn Survey.has(self, problem: Problem) -> Bool {
 fn Survey.is_in_the_way(self, piece: Piece) -> Bool {
   claim result == covers_tape(@plan, piece)
 
-  @plan.room.hall.marks.any(
+  @plan.room.hall.features.any(
     (square, ground) => ground is :waiting | :aisle and piece.covers(square)
   )
 }

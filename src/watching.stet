@@ -34,7 +34,7 @@ pub spec fn is_private(plan: Plan, booth: Piece) -> Bool {
 // Whether someone in that role really is on that square.
 spec fn is_there(plan: Plan, booth: Piece, person: Onlooker) -> Bool {
   is_staff(plan.room, person)
-    or is_on_marked_ground(plan.room.hall, person)
+    or is_on_tape_or_door(plan.room.hall, person)
     or any walk in plan.walks { is_passer(plan, walk.value, booth, person) }
 }
 
@@ -44,7 +44,7 @@ spec fn is_staff(room: Room, person: Onlooker) -> Bool {
   }
 }
 
-spec fn is_on_marked_ground(hall: Hall, person: Onlooker) -> Bool {
+spec fn is_on_tape_or_door(hall: Hall, person: Onlooker) -> Bool {
   match person.role {
     :waiting => hall.ground(person.at) is :waiting
     :aisle => hall.ground(person.at) is :aisle
@@ -133,7 +133,7 @@ fn crowd(plan: Plan, booth: Piece) -> List<Onlooker> {
   staff = plan.room.pieces
     .filter(piece => piece.kind is :staff)
     .map(piece => Onlooker { at: piece.at, role: :staff(piece.name) })
-  staff + on_marked_ground(plan.room.hall) + voters(plan, booth)
+  staff + on_tape_or_doors(plan.room.hall) + voters(plan, booth)
 }
 
 table role_on(ground: Ground) -> Role? {
@@ -143,17 +143,17 @@ table role_on(ground: Ground) -> Role? {
   :floor or :wall                     => none
 }
 
-fn on_marked_ground(hall: Hall) -> List<Onlooker> {
+fn on_tape_or_doors(hall: Hall) -> List<Onlooker> {
   claim every square: Square {
     result.any(person => person.at == square) == (role_on(hall.ground(square)) is not none)
   }
 
-  claim every person: Onlooker { result.has(person) == is_on_marked_ground(hall, person) }
+  claim every person: Onlooker { result.has(person) == is_on_tape_or_door(hall, person) }
 
   var people = List<Onlooker>()
-  for at, ground in hall.marks {
+  for at, ground in hall.features {
     invariant every person: Onlooker {
-      people.has(person) == (is_on_marked_ground(hall, person) and not _rest.has(person.at))
+      people.has(person) == (is_on_tape_or_door(hall, person) and not _rest.has(person.at))
     }
 
     invariant every square: Square {
@@ -219,7 +219,7 @@ pub spec fn are_guards(staff: [Piece], plan: Plan, box: Piece) -> Bool {
 
 // However sight lines are worked out, staff can't see a box through a wall.
 pub proof fn nobody_watches_through_a_wall(room: Room, eye: Square, wall: Square, box: Square) {
-  require room.hall.marks.get(wall) == some(:wall)
+  require room.hall.features.get(wall) == some(:wall)
   require (eye.row == wall.row == box.row and eye.column < wall.column < box.column)
     or (eye.column == wall.column == box.column and eye.row < wall.row < box.row)
 

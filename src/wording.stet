@@ -1,7 +1,7 @@
 // The survey's findings in words, for both the screen and the sheet.
 import ./furniture { Piece }
 import ./grid { Square }
-import ./marks
+import ./symbols
 import ./plan { Plan }
 import ./reach { Cause }
 import ./route { Fault }
@@ -25,8 +25,8 @@ pub fn problem_count(count: Size) -> Text {
 
 pub fn placement(pieces: [Piece], index: Size) -> Text {
   piece = pieces[index]
-  mark = if piece.kind is :booth { "{marks.of_booth(pieces, index)}" } else { piece.name }
-  aside = if mark == piece.name { "" } else { " ({mark} on the map)" }
+  symbol = if piece.kind is :booth { "{symbols.of_booth(pieces, index)}" } else { piece.name }
+  aside = if symbol == piece.name { "" } else { " ({symbol} on the map)" }
   far_end = if piece.length > 1 { " to {piece.square(piece.length - 1)}" } else { "" }
   facing = if piece.kind is :desk | :booth { ", facing {piece.facing.name}" } else { "" }
   "{piece.label()}{aside} at {piece.at}{far_end}{facing}"

@@ -4,13 +4,13 @@ import ./furniture { Piece }
 // D is left out, since it stands for a desk.
 const letters: [u8] = "abcdefghijklmnopqrstuvwxyzABCEFGHIJKLMNOPQRSTUVWXYZ"
 
-// Returns a booth's name, if that will do as its mark.
-fn own_mark(piece: Piece) -> u8? {
+// Returns a booth's name, if that will do as its symbol.
+fn own_symbol(piece: Piece) -> u8? {
   [symbol] = piece.name.bytes else return none
   if piece.kind is :booth and (symbol.is_digit() or letters.has(symbol)) { symbol } else { none }
 }
 
-fn needs_letter(piece: Piece) -> Bool { piece.kind is :booth and own_mark(piece) is none }
+fn needs_letter(piece: Piece) -> Bool { piece.kind is :booth and own_symbol(piece) is none }
 
 // Returns the letters that aren't any booth's name.
 fn spare_letters(pieces: [Piece]) -> List<u8> {
@@ -20,7 +20,7 @@ fn spare_letters(pieces: [Piece]) -> List<u8> {
   for index, piece in pieces {
     invariant are_spare(spare, pieces[..index])
 
-    if own_mark(piece) is some(own) and spare.find(own) is some(at) { _ = spare.remove(at) }
+    if own_symbol(piece) is some(own) and spare.find(own) is some(at) { _ = spare.remove(at) }
   }
 
   spare
@@ -29,7 +29,7 @@ fn spare_letters(pieces: [Piece]) -> List<u8> {
 spec fn are_spare(spare: [u8], pieces: [Piece]) -> Bool {
   (every letter in spare { letter.is_letter() and letter != 'D' })
     and (every later in 0..spare.size, earlier in 0..later { spare[earlier] != spare[later] })
-    and (every piece in pieces, letter in spare { own_mark(piece) != letter })
+    and (every piece in pieces, letter in spare { own_symbol(piece) != letter })
     and spare.size + pieces.count(piece => piece.kind is :booth)
       >= 51 + pieces.count(piece => needs_letter(piece))
 }
@@ -40,12 +40,12 @@ pub fn of_booth(pieces: [Piece], index: Size) -> Char {
 
   claim result != 'D'
 
-  if own_mark(pieces[index]) is some(own) { return Char(own) }
+  if own_symbol(pieces[index]) is some(own) { return Char(own) }
   earlier = pieces[..index].count(piece => needs_letter(piece))
   Char(spare_letters(pieces).get(earlier) else '?')
 }
 
-// With up to 50 booths, no two have the same mark.
+// With up to 50 booths, no two have the same symbol.
 pub proof fn booths_are_told_apart(pieces: [Piece], first: Size, second: Size) {
   require pieces.count(piece => piece.kind is :booth) <= 50
   require first < second < pieces.size and pieces[first].name != pieces[second].name

@@ -7,7 +7,7 @@ fn annex_with_booths(first: Str, second: Str) -> Text {
   walked_annex.replace("booth 1 ", "booth {first} ").replace("booth 2 ", "booth {second} ")
 }
 
-test "a booth whose name isn't a mark gets a letter, on the screen and the sheet" {
+test "a booth whose name isn't a symbol gets a letter, on the screen and the sheet" {
   (first, second, drawn) = each(("10", "11", "a^• b^"), ("C", "D", "C^• a^"), ("10", "a", "b^• a^"))
   expect screen_after(each("", "p"), annex_with_booths(first, second)).contains("3 ██· • · {drawn}")
 }
@@ -21,7 +21,7 @@ test "once the letters have run out, a booth is drawn as ?" {
     .starts_with("1 abdefghijklmnopqrstuvwxyzABCEFGHIJKLMNOPQRSTUVWXYZ????cIO")
 }
 
-test "the furniture list and the line for a piece that's moved give a mark that isn't the name" {
+test "the furniture list and the line for a piece that's moved give a symbol that isn't the name" {
   var app = open(annex_with_booths("10", "a"))
   expect sheet.text(app.survey.value).contains("""
     [ ] booth 10 (b on the map) at 5,3, facing north: private
@@ -47,22 +47,22 @@ test "on the sheet a problem's ! covers a booth's letter, which the furniture li
   expect printed.contains("booth 10 (a on the map)") and printed.contains("booth 11 (b on the map)")
 }
 
-const own_marks = "0123456789abcdefghijklmnopqrstuvwxyzABCEFGHIJKLMNOPQRSTUVWXYZ"
+const own_symbols = "0123456789abcdefghijklmnopqrstuvwxyzABCEFGHIJKLMNOPQRSTUVWXYZ"
 
 // Returns up to 70 names that differ, of which any share may be single characters.
 fn piece_names(edit rng: random.Rng) -> List<Text> {
-  symbols = "{own_marks}DDD?![=>É票".char_list()
+  alphabet = "{own_symbols}DDD?![=>É票".char_list()
   longest = 1 + rng.below(3)
   var names = List<Text>()
   for _ in 0..=rng.below(70) {
-    name = List.filled_by(1 + rng.below(longest), _ => "{symbols[rng.below(symbols.size)]}")
+    name = List.filled_by(1 + rng.below(longest), _ => "{alphabet[rng.below(alphabet.size)]}")
     names.push_unique(name.join(""))
   }
 
   names
 }
 
-test "whatever booths are called, each has a mark of its own, which the sheet gives" (seed: u64) {
+test "whatever booths are called, each has a symbol of its own, which the sheet gives" (seed: u64) {
   var rng = random.new(seed)
   var plan = "title Row\nmap\n{".".repeat(71)}D\nend\nbox Main at 71,1\nstops box\n"
   var booths = List<(Text, Int)>()
@@ -76,20 +76,20 @@ test "whatever booths are called, each has a mark of its own, which the sheet gi
   }
 
   row = screen_after("", plan, (200, 24)).lines()[3].char_list()
-  marks = booths.map(((_, column)) => "{row[2 * column]}")
-  expect not marks.has("D")
+  symbols = booths.map(((_, column)) => "{row[2 * column]}")
+  expect not symbols.has("D")
   if booths.size <= 50 {
-    expect Set.of(marks).size == booths.size and not marks.has("?")
+    expect Set.of(symbols).size == booths.size and not symbols.has("?")
   }
 
   list = sheet.text(open(plan).survey.value)
-  var free = own_marks[10..].char_list().map(letter => "{letter}")
+  var free = own_symbols[10..].char_list().map(letter => "{letter}")
   free.retain(letter => not booths.any(booth => booth.0 == letter))
   for index, (name, column) in booths {
-    mark = marks[index]
-    keeps_name = name.size == 1 and own_marks.contains(name)
-    expect mark == if keeps_name { name } else if free.is_empty() { "?" } else { free.remove(0) }
-    aside = if mark == name { "" } else { " ({mark} on the map)" }
+    symbol = symbols[index]
+    keeps_name = name.size == 1 and own_symbols.contains(name)
+    expect symbol == if keeps_name { name } else if free.is_empty() { "?" } else { free.remove(0) }
+    aside = if symbol == name { "" } else { " ({symbol} on the map)" }
     expect list.contains("[ ] booth {name}{aside} at {column},1,")
   }
 }
