@@ -23,7 +23,7 @@ data Options {
 
 Options is cli.Cli { plan as "PLAN" }
 
-// Each of these two says which files it writes. Nothing is ever removed.
+// Only the two saves write files, and each says which. Nothing is ever removed.
 claim never uses files except [files.read, Stored.save, Rescue.save]
 
 const save_interval = 250ms

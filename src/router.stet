@@ -103,22 +103,22 @@ pub fn Router.new_voter(self, traffic: Traffic, name: Str, booth: Size) -> Walk?
   walk
 }
 
+// The two ends of her own walk, which mustn't cross, as far as they're known. `way_in` is empty
+// until she has made her first stop, and `way_out` has just the squares that are kept from her old
+// walk.
+type OwnWays { way_in: Set<Square> = Set(), way_out: Set<Square> }
+
 fn Router.walk_along(self, traffic: Traffic, name: Str, entrance: Square, course: [Leg]) -> Walk {
   claim result.name == name and passes(@plan.room, @plan.stops, result.steps)
 
-  var walk = Walk.new(name, entrance)
+  var walk = Walk.new(name, entrance), own = OwnWays { way_out: legs.kept_way_out(course) }
   for index, leg in course {
     for square in leg.kept { walk.go_to(square) }
-
-    // This is the end of her own walk that the stretch mustn't cross.
-    hers = if index == 0 {
-      legs.kept_way_out(course)
-    } else {
-      crossing.ends_of(walk.steps, @plan.stops.size).0
-    }
-
-    for direction in @new_stretch(traffic, hers, index, walk.end(), leg.aim) { walk.go(direction) }
+    for direction in @new_stretch(traffic, own, index, walk.end(), leg.aim) { walk.go(direction) }
     if leg.aim is not :exit { walk.make_stop() }
+    if index == 0 {
+      own.way_in = crossing.ends_of(walk.steps, @plan.stops.size).0
+    }
   }
 
   // The search isn't proved, so its answer is checked.
@@ -136,7 +136,7 @@ type Part = way_in | between_stops | onto_last_stop | way_out
 fn Router.new_stretch(
   self,
   traffic: Traffic,
-  hers: Set<Square>,
+  own: OwnWays,
   made: Size,
   from: Square,
   aim: Aim,
@@ -153,26 +153,20 @@ fn Router.new_stretch(
   // Her way out begins on the square of her last stop, unless that's the head of the line.
   last_part = if made > 0 and made == stop_count - 1 { :onto_last_stop } else { part }
   goals = @ends(traffic, made, from, aim)
-    .map(at => Goal { at, footing: @footing(traffic, hers, last_part, at) })
+    .map(at => Goal { at, footing: @footing(traffic, own, last_part, at) })
   search.best_way(@plan.room.hall, from, goals, square => {
-    if @reach.joins(from, square) { @footing(traffic, hers, part, square) } else { none }
+    if @reach.joins(from, square) { @footing(traffic, own, part, square) } else { none }
   }) else panic("her aim is within reach")
 }
 
-fn Router.footing(
-  self,
-  traffic: Traffic,
-  hers: Set<Square>,
-  part: Part,
-  square: Square,
-) -> Footing {
+fn Router.footing(self, traffic: Traffic, own: OwnWays, part: Part, square: Square) -> Footing {
   ground = @plan.room.hall.ground(square)
   if ground == if part is :way_in { :waiting } else { :aisle } { return Footing {} }
   crosses = match part {
-    :way_in => traffic.ways_out.has(square) or hers.has(square)
+    :way_in => traffic.ways_out.has(square) or own.way_out.has(square)
     :between_stops => false
     :onto_last_stop | :way_out =>
-      ground is :waiting or traffic.ways_in.has(square) or hers.has(square)
+      ground is :waiting or traffic.ways_in.has(square) or own.way_in.has(square)
   }
 
   Footing {

@@ -26,12 +26,17 @@ fn spare_letters(pieces: [Piece]) -> List<u8> {
   spare
 }
 
+// The English alphabet in both cases, without D. It isn't taken from `letters`, so that the proof
+// fails if one of those goes missing.
+const letter_count = 2 * 26 - 1
+
+// The last condition says that only a booth which goes by its own name can use a letter up.
 spec fn are_spare(spare: [u8], pieces: [Piece]) -> Bool {
   (every letter in spare { letter.is_letter() and letter != 'D' })
     and (every later in 0..spare.size, earlier in 0..later { spare[earlier] != spare[later] })
     and (every piece in pieces, letter in spare { own_symbol(piece) != letter })
     and spare.size + pieces.count(piece => piece.kind is :booth)
-      >= 51 + pieces.count(piece => needs_letter(piece))
+      >= letter_count + pieces.count(piece => needs_letter(piece))
 }
 
 // Booths that can't go by their names take the spare letters, in the plan's order.
