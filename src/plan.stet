@@ -29,11 +29,6 @@ pub spec fn has_every_stop(plan: Plan) -> Bool {
   }
 }
 
-pub spec fn alters_only_pieces(before: Plan, after: Plan) -> Bool {
-  identical(after, Plan { ..before, room: after.room })
-    and identical(after.room.hall, before.room.hall)
-}
-
 // A piece that has to stay, since a plan can't be opened unless each stop has one.
 pub data Needed { label: Text }
 
@@ -59,57 +54,64 @@ fn Plan.needs(self, index: Size) -> Bool {
   })
 }
 
+pub spec fn alters_only_pieces(before: Plan, after: Plan) -> Bool {
+  identical(after, Plan { ..before, room: after.room })
+    and identical(after.room.hall, before.room.hall)
+}
+
+spec fn alters_only_ground_at(square: Square, before: Plan, after: Plan) -> Bool {
+  identical(after, Plan { ..before, room: after.room })
+    and after.room.pieces == before.room.pieces
+    and every other: Square {
+      other == square or after.room.hall.ground(other) == before.room.hall.ground(other)
+    }
+}
+
 // Returns the change that undoes this one. It fails if something is in the way, or if a stop would
 // be left with no piece.
 pub fn Plan.apply(edit self, take change: Change) -> Change {
-  spec pieces = (old @room).pieces
+  spec was = old self
+  spec hall = was.room.hall
+  spec pieces = was.room.pieces
 
-  // It alters only what it names, and never a wall or a door.
-  claim every square: Square {
-    ((old change) is :tape(taped, _) and taped == square)
-      or @room.hall.ground(square) == (old @room).hall.ground(square)
-  }
+  claim if fails { identical(self, was) }
 
-  claim every square: Square {
-    if (old @room).hall.ground(square) is not :floor | :waiting | :aisle {
-      @room.hall.ground(square) == (old @room).hall.ground(square)
-    }
-  }
-
-  claim @title == old @title and @notes == old @notes and @stops == old @stops
-  claim (old change) is :walks(_) or identical(@walks, old @walks)
-  claim (old change) is not :walks(_) or identical(@room, old @room)
-  claim if fails or (old change) is not :insert(_, _) | :remove(_) {
-    @room.pieces.size == (old @room).pieces.size and every index in 0..@room.pieces.size {
-      ((old change) is :place(moved, _) and moved == index)
-        or @room.pieces[index] == (old @room).pieces[index]
-    }
-  }
-
-  // It's refused only for those reasons, and what it returns names what was there before.
+  // Each arm says when the change is made, what the whole plan is then, and what undoes it.
   claim match old change {
-    :walks(walks) => succeeds and identical(@walks, walks) and result == :walks(old @walks)
-    :place(index, piece) => succeeds == fits((old @room).hall, (old @room).pieces, index, piece)
+    :walks(walks) =>
+      succeeds and identical(self, Plan { ..was, walks }) and result == :walks(was.walks)
+    :place(index, piece) => succeeds == fits(hall, pieces, index, piece)
       and if succeeds {
-        @room.pieces[index] == piece and result == :place(index, (old @room).pieces[index])
+        alters_only_pieces(was, self)
+          and @room.pieces == pieces[..index] + [piece] + pieces[index + 1..]
+          and result == :place(index, pieces[index])
       }
-    :insert(index, piece) => succeeds == fits((old @room).hall, pieces, pieces.size, piece)
+    :insert(index, piece) => succeeds == fits(hall, pieces, pieces.size, piece)
       and if succeeds {
-        @room.pieces == pieces[..index] + [piece] + pieces[index..] and result == :remove(index)
+        alters_only_pieces(was, self)
+          and @room.pieces == pieces[..index] + [piece] + pieces[index..]
+          and result == :remove(index)
       }
-    :remove(index) => fails == is_needed(old self, index)
+    :remove(index) => fails == is_needed(was, index)
       and if succeeds {
-        @room.pieces == pieces[..index] + pieces[index + 1..]
+        alters_only_pieces(was, self)
+          and @room.pieces == pieces[..index] + pieces[index + 1..]
           and result == :insert(index, pieces[index])
       }
-    :tape(square, tape) => succeeds
-        == ((old @room).hall.ground(square) is :floor | :waiting | :aisle)
+    :tape(square, tape) => succeeds == (hall.ground(square) is :floor | :waiting | :aisle)
       and if succeeds {
-        @room.hall.ground(square) == tape
+        alters_only_ground_at(square, was, self)
+          and @room.hall.ground(square) == tape
           and result is :tape(at, before)
           and at == square
-          and before == (old @room).hall.ground(square)
+          and before == hall.ground(square)
       }
+  }
+
+  // However those are worded, no change ever alters a wall or a door.
+  claim every square: Square {
+    hall.ground(square) is :floor | :waiting | :aisle
+      or @room.hall.ground(square) == hall.ground(square)
   }
 
   match take change {
