@@ -94,25 +94,63 @@ pub proof fn nobody_walks_past_a_private_booth(plan: Plan, booth: Piece, walker:
 pub fn onlookers(plan: Plan, booth: Piece) -> List<Onlooker> {
   require booth.kind is :booth
 
-  claim result.is_empty() == is_private(plan, booth)
   claim are_onlookers(result, plan, booth)
+  claim result.is_empty() == is_private(plan, booth) by {
+    no_onlooker_means_private(result, plan, booth)
+  }
 
   those_who_see(crowd(plan, booth), plan.room, booth)
 }
 
+// `is_private` goes by square and `are_onlookers` by person, and the two agree.
+proof fn no_onlooker_means_private(people: [Onlooker], plan: Plan, booth: Piece) {
+  require are_onlookers(people, plan, booth)
+
+  claim people.is_empty() == is_private(plan, booth)
+
+  if people.first() is some(person) {
+    prove people.has(person) and is_peopled(plan, booth, person.at)
+  } else {
+    prove every square: Square {
+      not (is_peopled(plan, booth, square) and has_view_of_surface(plan.room, square, booth))
+    } by {
+      someone_is_there(plan, booth, square)
+    }
+  }
+}
+
+proof fn someone_is_there(plan: Plan, booth: Piece, at: Square) {
+  claim if is_peopled(plan, booth, at) {
+    any person: Onlooker { person.at == at and is_there(plan, booth, person) }
+  }
+
+  // The prover tries only the people who are mentioned.
+  prove if role_on(plan.room.hall.ground(at)) is some(role) {
+    is_there(plan, booth, Onlooker { at, role })
+  }
+
+  prove every piece in plan.room.pieces {
+    if piece.kind is :staff and piece.at == at {
+      is_there(plan, booth, Onlooker { at, role: :staff(piece.name) })
+    }
+  }
+
+  prove every walk in plan.walks {
+    if passes_by(plan, walk.value, booth, at) {
+      is_there(plan, booth, Onlooker { at, role: :voter(walk.name) })
+    }
+  }
+}
+
 // Walks share most of their squares, so each sight line is traced just once.
 fn those_who_see(people: [Onlooker], room: Room, booth: Piece) -> List<Onlooker> {
-  claim result.is_empty()
-    == every person in people { not has_view_of_surface(room, person.at, booth) }
   claim every person: Onlooker {
     result.has(person) == (people.has(person) and has_view_of_surface(room, person.at, booth))
   }
 
   var has_view = Map<Square, Bool>(), seeing = List<Onlooker>()
-  for index, person in people {
+  for person in people {
     invariant every square, known in has_view { known == has_view_of_surface(room, square, booth) }
-    invariant seeing.is_empty()
-      == every earlier in people[..index] { not has_view_of_surface(room, earlier.at, booth) }
 
     if not has_view.has(person.at) { has_view[person.at] = sees_surface(room, person.at, booth) }
     if has_view[person.at] { seeing.push(person) }
@@ -123,10 +161,6 @@ fn those_who_see(people: [Onlooker], room: Room, booth: Piece) -> List<Onlooker>
 
 fn crowd(plan: Plan, booth: Piece) -> List<Onlooker> {
   require booth.kind is :booth
-
-  claim every square: Square {
-    result.any(person => person.at == square) == is_peopled(plan, booth, square)
-  }
 
   claim every person: Onlooker { result.has(person) == is_there(plan, booth, person) }
 
@@ -144,21 +178,12 @@ table role_on(ground: Ground) -> Role? {
 }
 
 fn on_tape_or_doors(hall: Hall) -> List<Onlooker> {
-  claim every square: Square {
-    result.any(person => person.at == square) == (role_on(hall.ground(square)) is not none)
-  }
-
   claim every person: Onlooker { result.has(person) == is_on_tape_or_door(hall, person) }
 
   var people = List<Onlooker>()
   for at, ground in hall.features {
     invariant every person: Onlooker {
       people.has(person) == (is_on_tape_or_door(hall, person) and not _rest.has(person.at))
-    }
-
-    invariant every square: Square {
-      people.any(person => person.at == square)
-        == (role_on(hall.ground(square)) is not none and not _rest.has(square))
     }
 
     if role_on(ground) is some(role) { people.push(Onlooker { at, role }) }
@@ -169,11 +194,6 @@ fn on_tape_or_doors(hall: Hall) -> List<Onlooker> {
 
 fn voters(plan: Plan, booth: Piece) -> List<Onlooker> {
   require booth.kind is :booth
-
-  claim every square: Square {
-    result.any(person => person.at == square)
-      == any walk in plan.walks { passes_by(plan, walk.value, booth, square) }
-  }
 
   claim every person: Onlooker {
     result.has(person) == any walk in plan.walks { is_passer(plan, walk.value, booth, person) }
@@ -187,10 +207,6 @@ fn voters(plan: Plan, booth: Piece) -> List<Onlooker> {
 
 fn passers(plan: Plan, walk: Walk, booth: Piece) -> List<Onlooker> {
   require booth.kind is :booth
-
-  claim every square: Square {
-    result.any(person => person.at == square) == passes_by(plan, walk, booth, square)
-  }
 
   claim every person: Onlooker { result.has(person) == is_passer(plan, walk, booth, person) }
 
