@@ -1,33 +1,66 @@
 # A Voter's Walk
 
-Walk through a planned polling place as a voter, in a terminal. At each step the screen shows who could see her marking surface, and whether staff can see her ballot box. Nudge the furniture, and every saved walk is checked again. The result is a setup sheet with the remaining problems marked.
+This program is for volunteers who have one evening to set up a hall as a polling place. You open a plan of the hall in a terminal, and walk a voter through it. At each step the screen shows who could see her marking surface, and whether staff can see her ballot box. When you move the furniture, every saved walk is checked again. At the end you get a setup sheet, which says where everything goes and marks the problems that remain.
 
-    stet build                                # writes tmp/main
+## Mending your first problem
+Build the program, and open a copy of the example hall.
+
+    stet build
     cp examples/school.plan tmp/hall.plan
-    tmp/main tmp/hall.plan                    # prints the sheet when you quit
-    tmp/main tmp/hall.plan --sheet            # only prints the sheet
+    tmp/main tmp/hall.plan
 
-The example hall has four problems to mend. Changes are saved in the plan as you make them. If that fails, or something else has changed the file, the screen says so, and your plan is printed when you quit.
+The screen says that 4 problems remain, and lists them under the map. The second is "No staff can see box Main.", because a tall screen stands between the box and the staff. You can mend that by moving Tom past the screen.
+
+1. Press `f` to move furniture, which includes the staff's chairs. The nearest piece is selected, so the screen says "Moving staff Tom at 14,10". That's column 14 and row 10.
+2. Press Down once, and then Right five times. The screen now says "Tom can see box Main".
+3. Press `q` to quit, which prints the setup sheet.
+
+These are some of the sheet's lines:
+
+    SETUP SHEET: Ashgrove School hall
+    3 problems remain.
+
+    PROBLEMS (marked ! above)
+    1. Booth 2 is overlooked by the line at 7,11, a doorway at 7,12 and Ada's walk at 9,7.
+    2. The line crosses the way out at (4,9).
+    3. No finished walk uses booth 2.
+
+    [ ] box Main at 19,9: watched by Tom
+    [ ] staff Tom at 19,11
+
+Your change was saved in tmp/hall.plan, so you can open it again and go on. To print the sheet without opening the hall, run `tmp/main tmp/hall.plan --sheet`.
+
+## Setting up a hall
+Write a plan of your own hall, as "Writing a plan" describes below. Then give each booth a voter, either by walking her to each stop and out, or by pressing `m` to have her route found. Move the furniture, the line and the walks until no problems remain.
+
+The arrow keys move one of three things, and `w`, `f` and `l` choose which.
+
+| Key | What the other keys then do |
+|-|-|
+| `w` walks a voter | Arrows step, and Space or Enter makes her next stop. `,` and `.` replay her walk. Tab picks the next voter, `n` adds one and `x` deletes one. |
+| `f` moves furniture | Arrows nudge the piece, `r` turns it and `x` takes it away. Tab or Shift-Tab picks another piece. |
+| `l` lays the line | Arrows move the cursor. Space or Enter lays or lifts a waiting square, and `a` does the same for an aisle. `s` puts up a screen. |
+| Any of the three | `m` finds routes, `u` undoes, `p` shows the sheet, `?` explains the map and `q` quits. |
+
+While the sheet or the help is open, `m` and `u` do nothing. The arrows scroll it, Esc goes back to the hall and `q` still quits.
+
+A step that follows her saved walk leaves it alone, and any other step replaces the rest of it. If that walk was finished, the screen says so until it's finished again, and repeating `u` brings the old one back.
+
+A new screen is one square long, and is named Screen1, Screen2 and so on. Any piece can be taken away, except the only one for a listed stop, since the plan couldn't be opened without it. `u` brings the piece back. Whatever you do to the furniture, walks stay as they were keyed until you mend them.
+
+### Finding routes
+When you press `m`, the program mends each walk that doesn't pass, and keeps what's still good of it. It also adds a voter for each booth that no finished walk uses. One `u` takes it all back.
+
+A stretch is a voter's way to her next stop, or to the exit. For a new one, `m` first chooses the piece that she goes to, and then her way there. She keeps out of doorways between her stops only if there's another way to that piece, even if a farther piece could be reached indoors. After that, she keeps to the line and the aisles, and out of the booths' views and other voters' way where she can. `m` chooses one stretch at a time, so walking her by hand may still cure a problem that's listed. NOTES.md says just how a route is chosen.
+
+If no walk could use a booth, its problem says why. `m` adds no voter for a second desk or box, so if one is listed as unused, walk someone as far as her stop there and press `m` again.
+
+A booth may be private only because of a route, so tape the routes on the floor. The sheet shows the walked squares, and lists each finished walk's entrance, turns, stops and exit, as in `2,7 2,5* 3,5 3,2 5,2* 6,2 6,5 10,5* 10,7`.
+
+### Saving, and the rescue copy
+Changes are saved in the plan as you make them. If that fails, or something else has changed the file, the screen says so, and your plan is printed when you quit.
 
 Once you've made a change, a plan that isn't safely in its own file is also kept beside it, as hall.plan.rescue, even if the terminal is closed. If that name is taken, or something else changes the copy, it's the first free one of hall.plan.rescue2, hall.plan.rescue3 and so on. The warning and the last message name the copy, or say that it can't be written. It's an ordinary plan, which you can open, or rename to hall.plan. The program never removes one.
-
-| Key | Then |
-|-|-|
-| `w` walk | Arrows step, and Space makes her next stop. `,` and `.` replay her walk. Tab picks the next voter, `n` adds one and `x` deletes one. |
-| `f` furniture | Arrows nudge, `r` turns, `x` takes the piece away, and Tab or Shift-Tab picks another piece. |
-| `l` line | Arrows move the cursor. Space lays or lifts a waiting square, and `a` an aisle. `s` puts up a screen. |
-| any time | `m` finds routes, `u` undoes, `p` shows the sheet, `?` explains the map and `q` quits. |
-
-A step that leaves her saved walk replaces the rest of it. If that walk was finished, the screen says so until it's finished again, and repeating `u` brings the old one back.
-
-A new screen is one square long, and is named Screen1, Screen2 and so on. Any piece can be taken away, except the only one for a listed stop, since the plan couldn't be opened without it. Walks stay as they were keyed until you mend them, and `u` brings the piece back.
-
-## Finding routes
-After a nudge has broken some walks, press `m`. It mends each walk that doesn't pass, keeping what's still good of it, and adds a voter for each booth that no finished walk uses. One `u` takes it all back.
-
-A stretch is a voter's way to her next stop, or to the exit. In a new one, she keeps out of doorways between her stops if there's any other way. After that, she keeps to the line and the aisles, and out of the booths' views and other voters' way where she can. `m` chooses one stretch at a time, so walking her by hand may still cure a problem that's listed. NOTES.md says just how a route is chosen.
-
-A booth may be private only because of a route, so tape the routes. The sheet marks the walked squares, and lists each finished walk's entrance, turns, stops and exit, as in `2,7 2,5* 3,5 3,2 5,2* 6,2 6,5 10,5* 10,7`. If no walk could use a booth, its problem says why. `m` adds no voter for a second desk or box, so if one is listed as unused, walk someone as far as her stop there and press `m` again.
 
 ## Writing a plan
 
@@ -60,55 +93,62 @@ A booth may be private only because of a route, so tape the routes. The sheet ma
 - `stops` lists them in order. Each is a piece's name, or `desk`, `booth` or `box` for any of that kind. Every walk also begins at an entrance and ends at an exit.
 - The program writes the `walk` lines. In them, `*` is a stop.
 
-## What counts as a clear view
-Sight lines run between the centers of squares. Walls, screens and booths block them, and desks and boxes don't. A marking surface can be seen from less than 45 degrees either side of straight in front, even through a gap between two corners. Someone at exactly 45 degrees doesn't overlook the booth, even at the voter's shoulder. Staff need more than that to watch a box: a corner blocks their view, and so does a waiting square. NOTES.md says which squares count as walking squares, and what a crossing is.
+## What counts as a problem
+The screen and the sheet list these:
+- A booth is overlooked, because a waiting, staff or walking square has a clear view of its marking surface. Walking squares are doorways, aisles and saved walks, so other floor counts as empty. A voter on the square in front of a booth doesn't count against it, so long as she only ever comes there to mark.
+- A box is unwatched, because no member of staff has a clear view of it.
+- A finished walk steps onto a doorway between her stops.
+- A way out crosses the line.
+- Nobody has walked through yet, or a saved walk fails.
+- Some part of a piece stands on the line or an aisle.
+- No finished walk uses a booth. Once any walk is finished, the same goes for each desk or box that a stop allows.
 
-## What's proved
-For the plan as it stands after any change:
-- A booth is listed as overlooked exactly when a waiting, staff or walking square has a clear view of its surface. Walking squares are doorways, aisles and saved walks, so other floor counts as empty. A voter on the square in front of a booth doesn't count against it, so long as she only ever comes there to mark.
-- A booth's onlookers are exactly those who have such a view. Each has the right role and name, and is placed at the nearest square that they can see it from.
-- A box is listed as unwatched exactly when no member of staff has a clear view of it, and the staff who are found for it are exactly those who have one.
-- A saved walk passes exactly when it starts at an entrance, keeps out of walls and furniture, makes each stop in order and ends at an exit. A stop is made from the front of a desk or a booth, or from any side of a box. A broken walk is blamed on its first wrong step, for a true reason.
-- The crossings that are found are exactly the squares of the map where a way out meets the line.
-- Each other problem is listed exactly when it's there too: a crossing, a failed walk, a finished walk that steps onto a doorway between her stops, no walk at all, a booth that no finished walk uses, and any part of a piece on the line or an aisle. Once any walk is finished, so is a desk or a box that a stop allows and no finished walk stops at.
-- No problems remain only if no walk steps onto a doorway between her stops, and some finished walk stops at each desk, booth and box that voters may use.
-- Each problem but "no walk at all" has a place on the map: every square of a crossing, a square of the piece at fault, the first such doorway, or a square of the failed walk.
-- No furniture is in a wall, in a doorway or on other furniture, and a move is refused only if it would be. Tape is refused only on a wall or a door, so it can go under furniture.
-- A move alters just one piece, and tape just one square. Neither alters a walk. That it's the selected piece or square, and that the piece goes the way you asked, are only tested.
-- When an unused booth's problem gives a cause, no walk at all could use that booth. That it's the right cause, and that every such booth gets one, are only tested.
-- No booth's mark is D, and with up to 50 booths, no two with different names have the same mark. Which letter each gets, and that the screen and the sheet draw it, are only tested.
+A clear view goes by sight lines, which run between the centers of squares. Walls, screens and booths block them, and desks and boxes don't. A marking surface can be seen from less than 45 degrees either side of straight in front, even through a gap between two corners. Someone at exactly 45 degrees doesn't overlook the booth, even at the voter's shoulder. Staff need more than that to watch a box: a corner blocks their view, and so does a waiting square. NOTES.md has the finer points, such as what a crossing is.
 
-For `m`:
-- It never alters a finished walk, the furniture or the tape, and every voter keeps her name and her place in the list.
-- It leaves a walk failing only if no walk at all could pass, and a booth unused only if no walk at all could use it. What's proved is that it never gives up too soon. That a walk which it finds does pass, and that a new voter uses her booth, are checked on every call, and a miss would be a panic.
-- It can find exactly the squares that have a clear view into some booth. That its routes go by those squares, and keep off them where they can, is only tested.
+## What's proved, and what's only tested
+What's proved holds for every plan, as it stands after any change. What's tested has been tried on examples and on random halls and keys. The proofs begin once the plan has been read, and end before the findings are shown. They take on trust the program's way of looking up what's on the floor at a square, which is only tested. None of them rules out a panic, where the program meets a fault of its own and gives no answer. Where a rule is said to be checked on every call, a miss would be such a panic.
 
-For `s` and `x`:
-- Neither alters another piece, the order of the others, the tape or a walk.
-- `s` puts up a screen at the cursor exactly when there's room. It's one square long, faces south, comes last and has a name that no other piece has. That it's the first free name is only tested.
-- `x` takes away the selected piece unless it's the only one for a stop, and it never leaves a stop without one. That the saved plan can then be opened, and which piece is selected next, are only tested.
-- One `u` straight after either change gives back exactly the plan that there was, with the same piece selected. That a piece which comes back still fits is checked on every call, and a miss would be a panic.
+**The verdicts are proved.** A booth's onlookers are exactly those who have a clear view of its surface. Each has the right role and name, and is placed at the nearest square that they can see it from. The staff who are found for a box are exactly those who have a clear view of it, and the crossings are exactly the squares of the map where a way out meets the line. A saved walk passes exactly when it starts at an entrance, keeps out of walls and furniture, makes each stop in order and ends at an exit. A stop is made from the front of a desk or a booth, or from any side of a box. A broken walk is blamed on its first wrong step, for a true reason.
 
-These proofs don't cover reading the plan or showing the findings. They also take on trust the program's way of looking up what's on the floor at a square, which is only tested. None of them rules out a panic, where the program meets a fault of its own and gives no answer. That only a desk or a screen is longer than one square is checked at run time.
+**So is the list of problems.** Each of the problems above is listed exactly when it's there. The list is empty only if every walk passes and keeps out of doorways between her stops, and some finished walk stops at each desk, booth and box that voters may use. Each problem has a place on the map, unless it's that nobody has walked through. That place is every square of a crossing, a square of the piece at fault, the first doorway between her stops, or a square of the failed walk. When an unused booth's problem gives a cause, no walk at all could use that booth. That it's the right cause, and that every such booth gets one, are only tested.
 
-A save writes only the file that it's given, and a rescue only that file's rescue copies. Nothing else writes a file, and nothing removes one. That much is checked by the compiler or proved. It's only tested that the file they're given is the plan's, that a copy's name is spelled as above, and that they leave other people's text alone. The limits in package.stet let only src/storage.stet use files, but allow it any file, since they can't name just those beside the plan.
+**Changes to the room are proved to alter only what they name.** A move alters just one piece, and tape just one square. Putting up a screen or taking a piece away leaves the other pieces, their order and the tape as they were. None of these alters a walk. No furniture is ever in a wall, in a doorway or on other furniture, and a move or a new screen is refused only if it would be. Tape is refused only on a wall or a door, so it can go under furniture. That a move or tape goes to the selected piece or square, and that the piece goes the way you asked, are only tested. That only a desk or a screen is longer than one square is checked as the program runs.
 
-These are only tested:
-- The words, colors and marks that put the findings on the screen and the sheet, including that each problem is counted once, which booth and which box are shown as hers, and that the voter hides a box or sees into a booth from where she now stands.
-- Which route `m` chooses and what it keeps of the old one, which are compared with a plain model in small halls. So are the counts in its notice. The routes and walked squares on the sheet are only tested too.
-- Which key does what in each mode, any other undo, the reminder that a finished walk was replaced, and reading and writing a plan's text.
-- Saving and the rescue copy, which are tried with a power cut or a disk failure at each point, a lost terminal, an edit by someone else and two copies at once. A kill or a power cut can lose changes since the last save, which comes every quarter of a second, or after a change that takes longer. Keys that are still waiting to be handled then are lost too. An editor's save can be lost if it lands in the instant before this program's does, in the plan or in a rescue copy.
+It's also proved that a new screen stands at the cursor, is one square long, faces south, comes last in the plan and has a name that no other piece has. That it's the first free name is only tested. `x` is proved to take away the selected piece unless it's the only one for a stop, and never to leave a stop without one. That the saved plan can then be opened, and which piece is selected next, are only tested. One `u` straight after either change is proved to give back exactly the plan that there was, with the same piece selected, though that a piece which comes back still fits is checked on every call. Any other undo is only tested.
 
-The geometry of a sight line is also compared with a plain model. test/evening.py mends the example hall in the built program, and works in one of 200 by 100 squares with 60 booths and 60 walks, where a change takes about a quarter of a second. There `m` has to find all 60 walks in 10 seconds, and takes under one. It also closes a real terminal on work that can't be saved. test/pieces.py puts up screens and takes pieces away in the large hall, and test/doorways.py splits it with a wall that has one doorway.
+**Finding routes is proved never to give up too soon.** `m` leaves a walk failing only if no walk at all could pass, and a booth unused only if no walk at all could use it. It never alters a finished walk, the furniture or the tape, and every voter keeps her name and her place in the list. That a walk which it finds does pass, and that a new voter uses her booth, are checked on every call. It's proved to find exactly the squares that have a clear view into some booth, but that its routes go by those squares, and keep off them where they can, is only tested. So are which route it chooses, what it keeps of the old one and the counts in its notice, which are compared with a plain model in small halls.
+
+**Showing the findings is only tested.** That covers the words, colors and marks on the screen and the sheet, and the sheet's routes and walked squares. It includes that each problem is counted once, which booth and which box are shown as hers, and that the voter hides a box or sees into a booth from where she now stands. Which key does what in each mode, and the reminder that a finished walk was replaced, are only tested too. The one proof here is that no booth's symbol is D, and that with up to 50 booths, no two with different names have the same symbol. Which letter each gets, and that the screen and the sheet draw it, are only tested.
+
+**Saving is mostly tested.** It's proved, or checked by the compiler, that a save writes only the file that it's given, and a rescue only that file's rescue copies. Nothing else writes a file, and nothing removes one. The limits in package.stet let only src/storage.stet use files, but allow it any file, since they can't name just those beside the plan. It's only tested that the file they're given is the plan's, that a copy's name is spelled as above, that they leave other people's text alone, and that a plan's text is read and written correctly. The tests try a power cut or a disk failure at each point, a lost terminal, an edit by someone else and two copies of the program at once.
+
+Some work can still be lost. A kill or a power cut can lose the changes since the last save, which comes every quarter of a second, or after a change that takes longer. Keys that are still waiting to be handled then are lost too. An editor's save can be lost if it lands in the instant before this program's does, in the plan or in a rescue copy.
+
+**The built program is tested too,** on a real terminal. The scripts in test/ mend the example hall, and close the terminal on work that can't be saved. They also work in a hall of 200 by 100 squares with 60 booths and 60 walks, where a change takes about a quarter of a second. There they put up screens, take pieces away and split the hall with a wall that has one doorway, and `m` has to find all 60 walks in 10 seconds. In the open hall it takes under one.
 
 ## The code
+Run `stet test` as you work. A change has to pass `stet prove --thorough` and `stet test --thorough --scripts`.
+
 | In src/ | What it has |
 |-|-|
 | grid, hall, furniture, room, walk, plan | What a plan is made of |
-| sight, watching, route, crossing | The rules |
+| sight, watching | What can be seen from where, and who is placed to see each booth and box |
+| route, stopping, crossing | Whether a walk passes, which piece she uses at each stop, and where a way out meets the line |
 | reach, layer | Where a voter can get to, and why no walk could use a booth |
 | mending, legs, router, search | What `m` does: which walks it takes, what it keeps of each, and how it finds the rest |
 | survey | A plan with every verdict on it |
 | plan_file, storage | The plan's text, its file and its rescue copies |
-| wording, marks, picture, sheet | Words, the booths' marks and maps, and the setup sheet |
-| app, view, scene, panels, main | The interface |
+| wording, symbols, picture, sheet | Words, the booths' symbols, maps and the setup sheet |
+| app, and its parts in app/ | The state of the interface, each key's action and undo |
+| reminder, spotlight | The reminder of a replaced walk, and what the screen singles out |
+| view, scene, panels, main | The keys and the layout, the live map, the words around it, and the program's start and end |
+
+A subject's tests are in the .tests file beside it. Those in sight.tests also compare the geometry of a sight line with a plain model. These files stand alone:
+
+| File | What it has |
+|-|-|
+| src/halls.tests, src/random_halls.tests | The plans that tests share, and halls drawn from a seed |
+| src/driver.tests | Helpers that open a plan, type keys and read the screen |
+| src/mending_model.tests | The plain model of `m` |
+| src/saving.tests | Tests of saving, in whole runs on a simulated machine |
+| test/driver.py, test/arena.py | The scripts' helpers, which run the built program and write the large hall |

@@ -1,5 +1,5 @@
 import ./driver { disk_full, open, saved, screen_after, select, type_keys, worded_problems }
-import ./halls { tidy, walked_annex }
+import ./halls { school, tidy, walked_annex }
 import ./plan_file
 
 // Choosing among a few keys often gets further than typing at random.
@@ -21,6 +21,24 @@ test "the screen shows the hall, the voter, her stops and who can see" {
     5 ██IN██████████EX██
     """
   expect screen.contains("No problems remain")
+}
+
+test "the example in README.md runs as it's shown" {
+  var app = open(school)
+  screen = type_keys(edit app, "f")
+  expect screen.contains("4 problems remain") and screen.contains("2. No staff can see box Main.")
+  expect screen.contains("Moving staff Tom at 14,10")
+  expect type_keys(edit app, "v>>>>>").contains("Tom can see box Main")
+
+  printed = sheet.text(app.survey.value)
+  expect printed.starts_with("SETUP SHEET: Ashgrove School hall\n3 problems remain.\n")
+  expect printed.contains("""
+    PROBLEMS (marked ! above)
+    1. Booth 2 is overlooked by the line at 7,11, a doorway at 7,12 and Ada's walk at 9,7.
+    2. The line crosses the way out at (4,9).
+    3. No finished walk uses booth 2.
+    """)
+  expect printed.contains("[ ] box Main at 19,9: watched by Tom\n[ ] staff Tom at 19,11\n")
 }
 
 test "Enter does what Space does" {
