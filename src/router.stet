@@ -34,6 +34,12 @@ pub fn Traffic.add(edit self, plan: Plan, finished: Walk) {
   @ways_in.add_all(way_in)
   @ways_out.add_all(way_out)
   for index, piece in plan.room.pieces {
+    // Without this, the proof depends on a long search.
+    invariant every booth: Size {
+      @booths.has(booth)
+        == ((old @booths).has(booth) or (booth < index and is_her_booth(plan, finished, booth)))
+    }
+
     if piece.kind is :booth and stopping.uses_booth(plan, finished, piece) { @booths.add(index) }
   }
 }
