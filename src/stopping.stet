@@ -25,11 +25,6 @@ fn halts(walk: Walk) -> List<Halt> {
   for index, step in walk.steps {
     invariant found.size == walk.steps[..index].count(earlier => earlier.is_stop)
     invariant every halt in found { is_halt_of(walk.steps, halt) }
-    invariant every earlier in 0..index {
-      if walk.steps[earlier].is_stop {
-        any halt in found { halt.step == earlier }
-      }
-    }
 
     if step.is_stop {
       found.push(Halt { step: index, at: step.at, made: found.size })

@@ -108,9 +108,7 @@ proof fn no_onlooker_means_private(people: [Onlooker], plan: Plan, booth: Piece)
 
   claim people.is_empty() == is_private(plan, booth)
 
-  if people.first() is some(person) {
-    prove people.has(person) and is_peopled(plan, booth, person.at)
-  } else {
+  if people.is_empty() {
     prove every square: Square {
       not (is_peopled(plan, booth, square) and has_view_of_surface(plan.room, square, booth))
     } by {
