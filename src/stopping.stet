@@ -9,43 +9,20 @@ import ./walk { Step, Walk }
 // She stands on that square at that step, and has `made` stops behind her.
 type Halt { step: Size, at: Square, made: Size }
 
-// Returns a halt for each of her stops. The last is one more, a step beyond the end of her walk,
-// for the stop that she may be about to make there.
-fn halts(walk: Walk) -> List<Halt> {
-  claim every halt in result { is_halt_of(walk.steps, halt) }
-  claim every index in 0..walk.steps.size {
-    if walk.steps[index].is_stop {
-      any halt in result { halt.step == index }
-    }
-  }
-
-  claim any halt in result { halt.step == walk.steps.size }
-
-  var found = List<Halt>()
+// Tries a halt for each of her stops in turn, until one passes the test. The last is one more, a
+// step beyond the end of her walk, for the stop that she may be about to make there. This runs for
+// every booth and walk each time that the screen is drawn, so it builds no list.
+fn any_halt(walk: Walk, passes_test: fn(Halt) -> Bool) -> Bool {
+  var made: Size = 0
   for index, step in walk.steps {
-    invariant found.size == walk.steps[..index].count(earlier => earlier.is_stop)
-    invariant every halt in found { is_halt_of(walk.steps, halt) }
+    invariant made == walk.steps[..index].count(earlier => earlier.is_stop)
 
-    if step.is_stop {
-      found.push(Halt { step: index, at: step.at, made: found.size })
-    }
+    if not step.is_stop { continue }
+    if passes_test(Halt { step: index, at: step.at, made }) { return true }
+    made += 1
   }
 
-  found.push(Halt { step: walk.steps.size, at: walk.end(), made: found.size })
-  found
-}
-
-spec fn is_halt_of(steps: [Step], halt: Halt) -> Bool {
-  if halt.step < steps.size {
-    steps[halt.step].is_stop
-      and halt.at == steps[halt.step].at
-      and halt.made == steps[..halt.step].count(step => step.is_stop)
-  } else {
-    halt.step == steps.size
-      and steps.last() is some(last)
-      and halt.at == last.at
-      and halt.made == steps.count(step => step.is_stop)
-  }
+  passes_test(Halt { step: walk.steps.size, at: walk.end(), made })
 }
 
 // A stop that could be at two pieces counts for both.
@@ -61,7 +38,7 @@ spec fn is_stop_at(stops: [Stop], steps: [Step], index: Int, piece: Piece) -> Bo
 pub fn visits(stops: [Stop], walk: Walk, piece: Piece) -> Bool {
   claim result == makes_a_stop_at(stops, walk.steps, piece)
 
-  halts(walk).any(halt => {
+  any_halt(walk, halt => {
     halt.step < walk.steps.size
       and stops.get(halt.made) is some(stop)
       and stop.is_served(piece, halt.at)
@@ -113,7 +90,7 @@ spec fn stops_at(plan: Plan, steps: [Step], index: Int, booth: Piece) -> Bool {
 pub fn uses_booth(plan: Plan, walk: Walk, booth: Piece) -> Bool {
   claim result == marks_ballot_at(plan, walk, booth)
 
-  halts(walk).any(halt => is_her_only_choice(plan, halt, booth))
+  any_halt(walk, halt => is_her_only_choice(plan, halt, booth))
 }
 
 // Whether she marks, or is about to, each time that she comes onto the square in front of the
@@ -160,7 +137,7 @@ fn marks_before_leaving(plan: Plan, walk: Walk, arrival: Size, booth: Piece) -> 
 
   claim result == stays_to_mark(plan, walk.steps, arrival, booth)
 
-  halts(walk).any(halt => {
+  any_halt(walk, halt => {
     halt.step > arrival
       and walk.steps[arrival + 1..halt.step].all(step => step.is_stop)
       and is_her_only_choice(plan, halt, booth)
@@ -171,11 +148,11 @@ fn marks_before_leaving(plan: Plan, walk: Walk, arrival: Size, booth: Piece) -> 
 // she stopped last.
 pub fn piece_at_step(plan: Plan, walk: Walk, kind: Kind, now: Size) -> Size? {
   var latest: Size? = none
-  for halt in halts(walk) {
-    piece = piece_for_halt(plan, kind, halt) else continue
-    if halt.step >= now { return piece }
+  _ = any_halt(walk, halt => {
+    piece = piece_for_halt(plan, kind, halt) else return false
     latest = piece
-  }
+    halt.step >= now
+  })
 
   latest
 }
