@@ -120,7 +120,7 @@ It's also proved that a new screen stands at the cursor, is one square long, fac
 
 **Showing the findings is only tested.** That covers the words, colors and marks on the screen and the sheet, and the sheet's routes and walked squares. It includes that each problem is counted once, which booth and which box are shown as hers, and that the voter hides a box or sees into a booth from where she now stands. Which key does what in each mode, and the reminder that a finished walk was replaced, are only tested too. The one proof here is that no booth's symbol is D, and that with up to 50 booths, no two with different names have the same symbol. Which letter each gets, and that the screen and the sheet draw it, are only tested.
 
-**Saving is mostly tested.** It's proved, or checked by the compiler, that a save writes only the file that it's given, and a rescue only that file's rescue copies. Nothing else writes a file, and nothing removes one. The limits in package.stet let only src/storage.stet use files, but allow it any file, since they can't name just those beside the plan. It's only tested that the file they're given is the plan's, that a copy's name is spelled as above, that they leave other people's text alone, and that a plan's text is read and written correctly. The tests try a power cut or a disk failure at each point, a lost terminal, an edit by someone else and two copies of the program at once.
+**Most of saving is only tested.** It's proved, or checked by the compiler, that a save writes only the file that it's given, and a rescue only that file's rescue copies. Nothing else writes a file, and nothing removes one. The limits in package.stet let only src/storage.stet use files, but allow it any file, since they can't name just those beside the plan. It's only tested that the file they're given is the plan's, that a copy's name is spelled as above, that they leave other people's text alone, and that a plan's text is read and written correctly. The tests try a power cut or a disk failure at each point, a lost terminal, an edit by someone else and two copies of the program at once.
 
 Some work can still be lost. A kill or a power cut can lose the changes since the last save, which comes every quarter of a second, or after a change that takes longer. Keys that are still waiting to be handled then are lost too. An editor's save can be lost if it lands in the instant before this program's does, in the plan or in a rescue copy.
 
